@@ -1,0 +1,14 @@
+# Notes
+
+## Open questions
+- Should level and size count when an excerpt is compared with a recording? SPEC.md doesn't say. By default only shape counts, as is usual for shapelets, and the caller can choose otherwise.
+- Which excerpts are tested? Trying every length is too slow for real recordings, so by default the lengths double. The caller can name any others.
+- What is "most informative", and what is the "best" threshold? Both are taken to mean the highest information gain among the splits that leave the minimum on both sides.
+
+## Rules that must always hold
+1. Every shapelet is an actual slice of the training recording that it names.
+2. Abandoning early never changes which tested candidate wins, or where it fits best.
+3. Every split leaves at least the minimum number of examples on both sides.
+4. No other allowed threshold would have told more, for that shapelet.
+5. A verdict's evidence is true: it lists the questions that led to the label, each with the place where the shapelet fits best and how closely.
+6. Input that can't be measured is refused with a reason, and never gets a label.
