@@ -1,0 +1,127 @@
+// Finds the place in a series where an excerpt fits best.
+
+import math
+
+// What counts when two stretches are compared.
+pub type Comparison =
+  | shape     // Each is shifted to a mean of 0, and scaled to a standard deviation of 1.
+  | centered  // Each is shifted to a mean of 0, so size counts but level doesn't.
+  | raw       // The values are compared as they are.
+
+// The root mean square of the differences between two stretches.
+pub type Distance = F64 where it >= 0.0
+
+pub data Match { start: Size, distance: Distance }
+
+// Beyond this, a sum of squared differences could overflow.
+pub const max_magnitude = 1e140
+
+// This is false for NaN and the infinities too.
+pub fn is_measurable(value: F64) -> Bool { value.abs() <= max_magnitude }
+
+// Returns where the excerpt fits best, or the first such place if several tie.
+pub fn best_match(excerpt: [F64], series: [F64], comparison: Comparison) -> Match {
+  require 1 <= excerpt.size <= series.size
+
+  Windows(series, excerpt.size, comparison).closest(normalized(excerpt, comparison))
+}
+
+// Returns a stretch without what the comparison ignores.
+pub fn normalized(stretch: [F64], comparison: Comparison) -> List<F64> {
+  require stretch.size >= 1
+
+  (offset, scale) = offset_and_scale(stretch, comparison)
+  stretch.map(value => (value - offset) * scale)
+}
+
+fn offset_and_scale(stretch: [F64], comparison: Comparison) -> (F64, F64) {
+  require stretch.size >= 1
+
+  match comparison {
+    :raw => (0.0, 1.0)
+    :centered => (mean_of(stretch), 1.0)
+    :shape => {
+      mean = mean_of(stretch)
+      squares = math.sum_of(stretch, value => (value - mean) * (value - mean))
+      deviation = (squares / F64(stretch.size)).sqrt()
+
+      // Scaling up a flat stretch would make a shape out of its rounding errors.
+      is_flat = deviation <= 4.0 * F64.epsilon() * mean.abs()
+      (mean, if is_flat { 0.0 } else { 1.0 / deviation })
+    }
+  }
+}
+
+// Summing the differences from the first value keeps a high level from drowning a small signal.
+fn mean_of(stretch: [F64]) -> F64 {
+  require stretch.size >= 1
+
+  first = stretch[0]
+  first + math.sum_of(stretch, value => value - first) / F64(stretch.size)
+}
+
+// This many neighboring windows make a block, and are measured side by side.
+const lanes = 16
+
+// How many values a block compares before it looks again at whether to give up.
+const values_per_look = 8
+
+// All the stretches of one length in a series, ready to be compared with many patterns. The lists
+// are padded to whole blocks, with windows that are infinitely far from any pattern.
+pub type Windows { length: Size, values: List<F64>, offsets: List<F64>, scales: List<F64> }
+
+pub fn Windows.new(series: [F64], length: Size, comparison: Comparison) -> Windows {
+  require 1 <= length <= series.size
+
+  count = series.size - length + 1
+  padded_count = count.round_up(lanes)
+  var offsets = List.filled(padded_count, F64.infinity()), scales = List.filled(padded_count, 1.0)
+  for start in 0..count {
+    (offsets[start], scales[start]) = offset_and_scale(series[start..start + length], comparison)
+  }
+
+  var values = copy series
+  values.grow_by(padded_count - count, 0.0)
+  Windows { length, values, offsets, scales }
+}
+
+// Returns the first of the windows that are closest to a pattern, which is already normalized.
+pub simd fn Windows.closest(self, pattern: [F64]) -> Match {
+  require pattern.size == @length
+
+  var best_start: Size = 0, best_sum = F64.infinity()
+  for first in 0..@offsets.size by lanes {
+    sums = @block_sums(first, pattern, best_sum) else continue
+    for lane in 0..lanes {
+      if sums[lane] < best_sum { (best_start, best_sum) = (first + lane, sums[lane]) }
+    }
+  }
+
+  Match { start: best_start, distance: (best_sum / F64(@length)).sqrt() }
+}
+
+// Returns the sum of squared differences for each window of a block, or none once they have all
+// reached the limit. A sum never shrinks, even by rounding, so none of them could end below it.
+inline fn Windows.block_sums(self, first: Size, pattern: [F64], limit: F64) -> [F64; lanes]? {
+  offsets = @offsets[first..first + lanes]
+  scales = @scales[first..first + lanes]
+  values = @values[first..first + pattern.size + lanes - 1]
+  var sums = [0.0; lanes]
+  for from in 0..pattern.size by values_per_look {
+    for at in from..min(from + values_per_look, pattern.size) {
+      for lane in 0..lanes {
+        difference = (values[at + lane] - offsets[lane]) * scales[lane] - pattern[at]
+        sums[lane] += difference * difference
+      }
+    }
+
+    var below_limit: u64 = 0
+    for lane in 0..lanes {
+      below_limit |= if sums[lane] < limit { 1 } else { 0 }
+    }
+
+    if below_limit == 0 { return none }
+  }
+
+  sums
+}
