@@ -1,0 +1,46 @@
+import /tests/plain
+
+fn split_of(points: [(F64, Int)], min_examples: Size) -> Split? {
+  splitter = Splitter { class_count: 3, min_examples, entropy: Entropy(points.size) }
+  splitter.best_split(points.map(((distance, class)) => Reading { distance, class }))
+}
+
+test "the threshold is in the middle of the gap, whatever the order" {
+  expect split_of([(6.0, 1), (1.0, 0), (7.0, 1), (2.0, 0)], 1)
+    == Split { threshold: 4.0, disorder: 0, margin: 4.0 }
+}
+
+test "a perfect split is passed over if it leaves too few on one side" {
+  points = [(1.0, 0), (2.0, 1), (3.0, 1), (4.0, 1), (5.0, 1)]
+  expect split_of(points, 1)?.threshold == 1.5
+  expect split_of(points, 2)?.threshold == 2.5
+  expect split_of(points, 3) is none
+}
+
+test "equal distances can't be split" {
+  expect split_of([(1.0, 0), (1.0, 1)], 1) is none
+  expect split_of([], 1) is none
+}
+
+test "a tie goes to the wider margin, and then to the lower threshold" {
+  expect split_of([(1.0, 0), (2.0, 1), (4.0, 0)], 1)?.threshold == 3.0
+  expect split_of([(1.0, 0), (2.0, 1), (3.0, 0)], 1)?.threshold == 1.5
+}
+
+test "neighboring floats end up on different sides" {
+  low = 1.0 + F64.epsilon()
+  expect split_of([(low, 0), (low.nextafter(2.0), 1)], 1)?.threshold == low
+}
+
+test "no allowed threshold gains more" (drawn: List<(u8, u8)>, minimum: u8) {
+  min_examples = 1 + Int(minimum) % 4
+  points = drawn.map(((distance, class)) => (F64(distance % 16), Int(class) % 3))
+  examples = points.map(((distance, class)) => plain.Labeled { distance, label: "{class}" })
+  best_gain = plain.best_gain(examples, min_examples)
+  found = split_of(points, min_examples)
+  expect (found is none) == (best_gain is none)
+  if found is some(split) and best_gain is some(gain) {
+    expect plain.is_allowed(examples, split.threshold, min_examples)
+    expect plain.gain(examples, split.threshold).is_near(gain, 1e-9)
+  }
+}
