@@ -1,0 +1,22 @@
+// The labeled series that a classifier learns from.
+
+// The values are evenly spaced in time. Recordings needn't all have the same length.
+pub data Recording { name: Text, label: Text, values: List<F64> }
+
+// A recording with its class, which is its label's position among all the labels.
+pub data Example { recording: read Recording, class: Size }
+
+// Returns each label once, in order.
+pub fn labels_of(recordings: [Recording]) -> List<Text> {
+  Set.of(recordings.map(recording => recording.label)).keys().sorted()
+}
+
+pub fn examples_of(recordings: [Recording], labels: [Text]) -> List<Example> {
+  var examples = List<Example>()
+  for recording in recordings {
+    class = labels.find(recording.label) else panic("every label is listed")
+    examples.push(Example { recording, class })
+  }
+
+  examples
+}

@@ -1,0 +1,83 @@
+// Tries excerpts of the examples, to find the one that splits them best.
+
+import parallel
+import ./matching { Comparison, Windows }
+import ./recording { Example }
+import ./splitting { Reading, Split, Splitter }
+
+// The candidates are the excerpts of these lengths that start at a multiple of the stride.
+pub data Search {
+  lengths: List<Size>,
+  stride: Size where it >= 1,
+  comparison: Comparison,
+  splitter: Splitter,
+}
+
+// The source is a position among the examples.
+pub data Candidate { source: Size, start: Size, length: Size }
+
+type Leader { candidate: Candidate, split: Split }
+
+// Returns the candidate with the best split, or none if no allowed split gains anything. Of several
+// that tie, it returns the first by length, then by source, and then by start.
+pub fn Search.winner(self, examples: [Example]) -> Candidate? {
+  totals = List.filled_by(@splitter.class_count, class => {
+    examples.count(example => example.class == class)
+  })
+
+  disorder = @splitter.entropy.disorder(totals)
+  if disorder == 0 { return none }
+
+  var leader: Leader? = none
+  for length in @lengths {
+    targets = parallel.map(examples, example => Target {
+      windows: Windows(example.recording.values, length, @comparison),
+      class: example.class,
+    })
+
+    round = Round { length, targets, max_disorder: leader?.split.disorder else (disorder - 1) }
+    finalists = parallel.filled_by(examples.size, source => {
+      @best_in_source(source, examples[source].recording.values, round)
+    })
+
+    for finalist in finalists { challenge(edit leader, finalist else continue) }
+  }
+
+  leader?.candidate
+}
+
+// An example, ready for candidates to be measured against it.
+type Target { windows: Windows, class: Size }
+
+// What the candidates of one length share. One whose split has more than `max_disorder` has lost.
+type Round { length: Size, targets: List<Target>, max_disorder: Int }
+
+fn Search.best_in_source(self, source: Size, values: [F64], round: Round) -> Leader? {
+  var leader: Leader? = none
+  for start in 0..=values.size - round.length by @stride {
+    pattern = matching.normalized(values[start..start + round.length], @comparison)
+    max_disorder = leader?.split.disorder else round.max_disorder
+    split = @split_within(max_disorder, pattern, round) else continue
+    candidate = Candidate { source, start, length: round.length }
+    challenge(edit leader, Leader { candidate, split })
+  }
+
+  leader
+}
+
+// Returns a pattern's best split, or none if that has more than `max_disorder`.
+fn Search.split_within(self, max_disorder: Int, pattern: [F64], round: Round) -> Split? {
+  var readings = List<Reading>()
+  for target in round.targets {
+    distance = target.windows.closest(pattern).distance
+    readings.push(Reading { distance, class: target.class })
+  }
+
+  split = try @splitter.best_split(readings)
+  if split.disorder <= max_disorder { split } else { none }
+}
+
+fn challenge(edit leader: Leader?, challenger: Leader) {
+  if leader is some(current) and not challenger.split.beats(current.split) { return }
+  leader = challenger
+}

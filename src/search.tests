@@ -1,0 +1,76 @@
+import random
+import /tests/samples { Grain }
+import ./entropy { Entropy }
+import ./recording { Recording }
+
+fn winner_among(series: [(Text, List<F64>)], lengths: [Size], stride: Size = 1) -> Candidate? {
+  recordings = series.map(((label, values)) => Recording { name: "", label, values })
+  splitter = Splitter { class_count: 2, min_examples: 1, entropy: Entropy(series.size) }
+  search = Search { lengths, stride, comparison: :raw, splitter }
+  search.winner(recording.examples_of(recordings, recording.labels_of(recordings)))
+}
+
+test "of the perfect candidates, the one with the widest margin wins" {
+  series: List<(Text, List<F64>)> = [("good", [0.0, 0.0, 0.0]), ("bad", [0.0, 7.0, 9.0, 0.0])]
+  expect winner_among(series, [2, 3]) == Candidate { source: 1, start: 1, length: 2 }
+
+  // This stride skips [7, 9]. The margin of [9, 0] is 6.36, and that of [0, 0, 0] is 6.58.
+  expect winner_among(series, [2], stride: 2) == Candidate { source: 1, start: 2, length: 2 }
+  expect winner_among(series, [2, 3], stride: 2) == Candidate { source: 0, start: 0, length: 3 }
+}
+
+test "a full tie goes to the shortest and earliest candidate" {
+  series: List<(Text, List<F64>)> = [("good", [0.0, 0.0, 0.0]), ("bad", [1.0, 1.0, 1.0])]
+  expect winner_among(series, [1, 2]) == Candidate { source: 0, start: 0, length: 1 }
+}
+
+test "nothing wins if nothing is gained" {
+  expect winner_among([("good", [0.0]), ("good", [1.0])], [1]) is none
+  expect winner_among([("good", [0.0]), ("bad", [0.0]), ("good", [1.0]), ("bad", [1.0])], [1])
+    is none
+}
+
+// Measures every candidate against every example, one after another.
+fn exhaustive_winner(search: Search, examples: [Example]) -> Candidate? {
+  var scored = List<(Candidate, Split)>()
+  for length in search.lengths {
+    for source, example in examples {
+      values = example.recording.values
+      for start in 0..=values.size - length by search.stride {
+        readings = examples.map(other => {
+          found = matching.best_match(
+            values[start..start + length],
+            other.recording.values,
+            search.comparison,
+          )
+          Reading { distance: found.distance, class: other.class }
+        })
+
+        split = search.splitter.best_split(readings) else continue
+        unsplit = search.splitter.entropy.disorder(search.splitter.class_counts(readings))
+        if split.disorder < unsplit { scored.push((Candidate { source, start, length }, split)) }
+      }
+    }
+  }
+
+  (try scored.min_by(((_, split)) => (split.disorder, -split.margin))).0
+}
+
+test "the winner is the one that an exhaustive search finds" (
+  seed: u32,
+  comparison: Comparison,
+  grain: Grain,
+) {
+  var rng = random.new(seed)
+  recordings = samples.recordings(edit rng, 2 + rng.below(20), 2 + rng.below(5), grain)
+  labels = recording.labels_of(recordings)
+  examples = recording.examples_of(recordings, labels)
+  splitter = Splitter {
+    class_count: labels.size,
+    min_examples: 1 + rng.below(4),
+    entropy: Entropy(examples.size),
+  }
+
+  search = Search { lengths: [2, 3, 5], stride: 1 + rng.below(2), comparison, splitter }
+  expect search.winner(examples) == exhaustive_winner(search, examples)
+}
