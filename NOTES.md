@@ -12,3 +12,10 @@
 4. No other allowed threshold would have told more, for that shapelet.
 5. A verdict's evidence is true: it lists the questions that led to the label, each with the place where the shapelet fits best and how closely.
 6. Input that can't be measured is refused with a reason, and never gets a label.
+
+## Other rules
+- If splits gain the same, the one with the wider gap between its two sides wins. After that the shorter excerpt does, then the earlier recording, the earlier start and the lower threshold.
+- A threshold lies in the middle of its gap, and examples at equal distances are never parted.
+- If a shapelet fits equally well in several places, the first is reported.
+- When only shape counts, all flat stretches match each other exactly, and are at distance 1 from any other stretch. Differences as small as rounding errors count as flat.
+- If the shortest recording has fewer than 8 values, the default length is 4, or that recording's whole length if that's less.
