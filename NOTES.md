@@ -19,3 +19,5 @@
 - If a shapelet fits equally well in several places, the first is reported.
 - When only shape counts, all flat stretches match each other exactly, and are at distance 1 from any other stretch. Differences as small as rounding errors count as flat.
 - If the shortest recording has fewer than 8 values, the default length is 4, or that recording's whole length if that's less.
+- A leaf takes its most common label, or the first in byte order if several tie.
+- A branch ends when no allowed split gains anything. A question that gains something is kept, even if both of its sides get the same label.

@@ -1,5 +1,8 @@
 // A slow and obvious model, written from SPEC.md. It calls none of the package's code.
 
+import /src/matching { Comparison }
+import /src/recording { Recording }
+
 pub data Labeled { distance: F64, label: Text }
 
 // The information that a threshold gains, in bits.
@@ -32,3 +35,33 @@ fn entropy(examples: [Labeled]) -> F64 {
 
   bits
 }
+
+// The distance from an excerpt to each place in a series.
+pub fn distances(excerpt: [F64], series: [F64], comparison: Comparison) -> List<F64> {
+  pattern = normalized(excerpt, comparison)
+  List.filled_by(series.size - excerpt.size + 1, start => {
+    window = normalized(series[start..start + excerpt.size], comparison)
+    mean(List.filled_by(window.size, at => (window[at] - pattern[at]).powi(2))).sqrt()
+  })
+}
+
+// How far an excerpt is from its best place in each recording. The distances are rounded, so that
+// those which are equal in theory can't be split here.
+pub fn measure(excerpt: [F64], recordings: [Recording], comparison: Comparison) -> List<Labeled> {
+  recordings.map(recording => {
+    least = distances(excerpt, recording.values, comparison).min() else panic("the excerpt fits")
+    Labeled { distance: least.round_to(9), label: recording.label }
+  })
+}
+
+fn normalized(values: [F64], comparison: Comparison) -> List<F64> {
+  centered = values.map(value => value - mean(values))
+  deviation = mean(centered.map(value => value * value)).sqrt()
+  match comparison {
+    :raw => values
+    :centered => centered
+    :shape => centered.map(value => if deviation == 0.0 { 0.0 } else { value / deviation })
+  }
+}
+
+fn mean(values: [F64]) -> F64 { values.sum() / F64(values.size) }

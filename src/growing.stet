@@ -1,0 +1,95 @@
+// Grows a tree, by making the best excerpt a question and going on with each of its sides.
+
+import ./entropy { Entropy }
+import ./input { Options, TrainError }
+import ./recording { Example, Recording }
+import ./search { Candidate, Search }
+import ./splitting { Reading, Splitter }
+import ./tree { Fork, Leaf, Node, Question, Shapelet }
+
+pub fn grow(recordings: [Recording], options: Options) -> Fork fails TrainError {
+  input.check(recordings, options)
+
+  labels = recording.labels_of(recordings)
+  shortest = recordings.map(each => each.values.size).min() else panic("there are recordings")
+  search = Search {
+    lengths: options.lengths_to_try(shortest),
+    stride: options.stride,
+    comparison: options.comparison,
+    splitter: Splitter {
+      class_count: labels.size,
+      min_examples: options.min_examples,
+      entropy: Entropy(recordings.size),
+    },
+  }
+
+  // A tree with no question would give verdicts with nothing behind them.
+  examples = recording.examples_of(recordings, labels)
+  grow_fork(examples, search, options.max_questions) else fail :nothing_separates
+}
+
+// Returns none if the examples should be a leaf instead.
+fn grow_fork(examples: [Example], search: Search, questions_left: Size) -> Fork? {
+  decreases (questions_left, 0)
+
+  if questions_left == 0 { return none }
+  shapelet = cut_out(try search.winner(examples), examples, search)
+  question = question_about(shapelet, examples, search.splitter)
+  (near, far) = divide(examples, question)
+  Fork {
+    question,
+    near: grow_node(near, search, questions_left - 1),
+    far: grow_node(far, search, questions_left - 1),
+  }
+}
+
+fn grow_node(examples: [Example], search: Search, questions_left: Size) -> Node {
+  decreases (questions_left, 1)
+
+  fork = grow_fork(examples, search, questions_left) else return :leaf(leaf_of(examples))
+  :fork(fork)
+}
+
+fn cut_out(candidate: Candidate, examples: [Example], search: Search) -> Shapelet {
+  Candidate { source, start, length } = candidate
+  Recording { name, values, .. } = examples[source].recording
+  Shapelet {
+    source: name,
+    start,
+    values: values[start..start + length],
+    comparison: search.comparison,
+  }
+}
+
+// Sets the threshold by the same measurements that a verdict makes.
+fn question_about(take shapelet: Shapelet, examples: [Example], splitter: Splitter) -> Question {
+  readings = examples.map(example => reading_of(example, shapelet))
+  split = splitter.best_split(readings) else panic("the search's winner has a split")
+  unsplit = splitter.entropy.disorder(splitter.class_counts(readings))
+  gain = entropy.bits_per_example(unsplit - split.disorder, examples.size)
+  Question { shapelet, threshold: split.threshold, gain }
+}
+
+fn reading_of(example: Example, shapelet: Shapelet) -> Reading {
+  Reading { distance: shapelet.best_match(example.recording.values).distance, class: example.class }
+}
+
+// Returns the near examples and the far ones.
+fn divide(examples: [Example], question: Question) -> (List<Example>, List<Example>) {
+  var near = List<Example>(), far = List<Example>()
+  for example in examples {
+    is_near = question.is_near(reading_of(example, question.shapelet).distance)
+    if is_near { near.push(example) } else { far.push(example) }
+  }
+
+  (near, far)
+}
+
+// Chooses the most common label, or the first in order of several that tie.
+fn leaf_of(examples: [Example]) -> Leaf {
+  var counts = Map<Text, Int>()
+  for example in examples { counts.increment(example.recording.label) }
+  entries = counts.entry_list()
+  top = entries.min_by(entry => (-entry.value, entry.key[..])) else panic("no side is empty")
+  Leaf { label: top.key, agreeing: top.value, total: examples.size }
+}

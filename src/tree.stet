@@ -1,0 +1,21 @@
+// The decision tree, whose questions each ask how closely a shapelet fits.
+
+import ./matching { Comparison, Distance, Match }
+
+// The values of the training recording named `source`, from `start` on.
+pub data Shapelet { source: Text, start: Size, values: List<F64>, comparison: Comparison }
+
+// The gain is how much the answer told of a training recording's label, in bits.
+pub data Question { shapelet: Shapelet, threshold: F64, gain: F64 }
+
+pub type Node = leaf(Leaf) | fork(Fork)
+pub data Fork { question: Question, near: Node, far: Node }
+
+// Of the `total` training recordings that ended here, `agreeing` had this label.
+pub data Leaf { label: Text, agreeing: Size, total: Size }
+
+internal fn Shapelet.best_match(self, series: [F64]) -> Match {
+  matching.best_match(@values, series, @comparison)
+}
+
+internal fn Question.is_near(self, distance: Distance) -> Bool { distance <= @threshold }
