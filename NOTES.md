@@ -21,3 +21,4 @@
 - If the shortest recording has fewer than 8 values, the default length is 4, or that recording's whole length if that's less.
 - A leaf takes its most common label, or the first in byte order if several tie.
 - A branch ends when no allowed split gains anything. A question that gains something is kept, even if both of its sides get the same label.
+- A new recording is refused as too short only if a question on its own path doesn't fit in it.

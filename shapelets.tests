@@ -1,0 +1,91 @@
+import random
+import ./tests/plain
+import ./tests/samples { Grain }
+
+// It asks whether there's a spike, and if not, whether there's a long dip.
+fn spike_or_dip() -> Classifier {
+  spike = Shapelet { source: "a", start: 0, values: [0.0, 9.0], comparison: :raw }
+  dip = Shapelet { source: "b", start: 0, values: [-4.0, -4.0, -4.0], comparison: :raw }
+  second = Fork {
+    question: Question { shapelet: dip, threshold: 1.0, gain: 1.0 },
+    near: :leaf(Leaf { label: "dip", agreeing: 2, total: 3 }),
+    far: :leaf(Leaf { label: "good", agreeing: 4, total: 4 }),
+  }
+
+  root = Fork {
+    question: Question { shapelet: spike, threshold: 2.0, gain: 1.0 },
+    near: :leaf(Leaf { label: "spike", agreeing: 5, total: 5 }),
+    far: :fork(second),
+  }
+
+  Classifier { root }
+}
+
+test "a verdict has the evidence for each question that was asked" {
+  found = spike_or_dip().classify([0.0, 0.0, -4.5, -3.5, -4.5, 0.0])
+  expect (found.label, found.agreeing, found.total) == ("dip", 2, 3)
+  expect found.steps.map(step => (step.start, step.end, step.distance, step.is_near))
+    == [(0, 2, 40.5.sqrt(), false), (2, 5, 0.5, true)]
+}
+
+test "a distance that equals the threshold is near" {
+  expect spike_or_dip().classify([2.0, 11.0, 0.0]).label == "spike"
+  expect spike_or_dip().classify([2.0, 11.001, 0.0]).label == "good"
+}
+
+test "a recording that can't be measured gets no label" {
+  classifier = spike_or_dip()
+  expect classifier.classify([]) fails :too_short(2)
+  expect classifier.classify([0.0, 0.0]) fails :too_short(3)
+  expect classifier.classify([0.0, 9.0, each(F64.nan(), -F64.infinity(), 1e141)]) fails :bad_value(
+    2
+  )
+}
+
+// Noise, with a notch of 8 values if a place for it is given.
+fn noise(edit rng: random.Rng, notch_start: Int?) -> List<F64> {
+  List.filled_by(40, at => {
+    rng.float() - if notch_start is some(start) and start <= at < start + 8 { 5.0 } else { 0.0 }
+  })
+}
+
+test "a planted fault is learned, and found in a new place" {
+  var rng = random.new(1)
+  recordings = List.filled_by(10, number => Recording {
+    name: "run {number}",
+    label: if number < 5 { "faulty" } else { "good" },
+    values: noise(edit rng, if number < 5 { 10 + number } else { none }),
+  })
+
+  classifier = train(recordings, Options { comparison: each(Comparison.all) })
+  expect classifier.classify(noise(edit rng, none)).label == "good"
+
+  // A shapelet may take in up to 15 values on either side of the notch, and has to fit whole.
+  found = classifier.classify(noise(edit rng, 24) + noise(edit rng, none))
+  expect found.label == "faulty"
+  expect found.steps is [step] and step.is_near and step.start < 32 and step.end > 24
+}
+
+test "verdicts agree with the plain model, and with what training counted" (
+  seed: u32,
+  comparison: Comparison,
+  grain: Grain,
+) {
+  var rng = random.new(seed)
+  recordings = samples.recordings(edit rng, 12, 3, grain)
+  options = Options { lengths: [3, 5], min_examples: 1 + rng.below(4), comparison }
+  classifier = train(recordings, options) catch :too_few_labels | :nothing_separates { return }
+  verdicts = recordings.map(each => classifier.classify(each.values))
+  for at, found in verdicts {
+    for step in found.steps {
+      distances = plain.distances(step.question.shapelet.values, recordings[at].values, comparison)
+      expect step.distance.is_near(distances[step.start], 1e-9)
+      expect distances.all(distance => distance > step.distance - 1e-9)
+    }
+
+    expect found.total == verdicts.count(other => answers(other) == answers(found))
+    expect found.total >= options.min_examples
+  }
+}
+
+fn answers(found: Verdict) -> List<Bool> { found.steps.map(step => step.is_near) }
