@@ -29,6 +29,7 @@ pub fn grow(recordings: [Recording], options: Options) -> Fork fails TrainError 
 }
 
 // Returns none if the examples should be a leaf instead.
+// allow(deep-input): each level uses up a question, and has fewer examples than the last.
 fn grow_fork(examples: [Example], search: Search, questions_left: Size) -> Fork? {
   decreases (questions_left, 0)
 
