@@ -32,6 +32,12 @@ pub fn Entropy.disorder(self, counts: [Int]) -> Int {
   @n_log_n[counts.sum()] - counts.sum(count => @n_log_n[count])
 }
 
+// How much a group's disorder grows when examples of one class are added. The group had `size`
+// examples, and `alike` of them were of that class.
+pub fn Entropy.growth(self, size: Int, alike: Int, added: Int) -> Int {
+  (@n_log_n[size + added] - @n_log_n[size]) - (@n_log_n[alike + added] - @n_log_n[alike])
+}
+
 // A bound on how far rounding can move the difference between two splits' disorders. A logarithm is
 // off by about half a unit for each of its at most 56 prime factors, and each example counts toward
 // two logarithms in each split.

@@ -22,3 +22,9 @@ test "each term is off by less than its quarter of the rounding error" {
     expect (F64(entropy.n_log_n[n]) - exact).abs() < F64(n) * allowed_per_example
   }
 }
+
+test "growth is the difference between two disorders" (alike: u8, others: u8, added: u8) {
+  entropy = Entropy(3 * 255)
+  expect entropy.growth(Int(alike) + others, alike, added)
+    == entropy.disorder([Int(alike) + added, others]) - entropy.disorder([alike, others])
+}

@@ -2,6 +2,7 @@
 
 import parallel
 import ./matching { Comparison, Windows }
+import ./pruning { is_hopeless }
 import ./recording { Example }
 import ./splitting { Reading, Split, Splitter }
 
@@ -28,14 +29,16 @@ pub fn Search.winner(self, examples: [Example]) -> Candidate? {
   disorder = @splitter.entropy.disorder(totals)
   if disorder == 0 { return none }
 
+  mixed = with_classes_mixed(examples, totals)
   var leader: Leader? = none
   for length in @lengths {
-    targets = parallel.map(examples, example => Target {
+    targets = parallel.map(mixed, example => Target {
       windows: Windows(example.recording.values, length, @comparison),
       class: example.class,
     })
 
-    round = Round { length, targets, max_disorder: leader?.split.disorder else (disorder - 1) }
+    max_disorder = leader?.split.disorder else (disorder - 1)
+    round = Round { length, targets, totals, max_disorder }
     finalists = parallel.filled_by(examples.size, source => {
       @best_in_source(source, examples[source].recording.values, round)
     })
@@ -46,11 +49,24 @@ pub fn Search.winner(self, examples: [Example]) -> Candidate? {
   leader?.candidate
 }
 
+// Spreads each class evenly through the list. A poor candidate only shows itself once it has been
+// measured against several classes.
+fn with_classes_mixed(examples: [Example], totals: [Int]) -> List<Example> {
+  var counts = List.filled(totals.size, 0), ranked = List<(F64, Example)>()
+  for example in examples {
+    ranked.push((F64(counts[example.class]) / F64(totals[example.class]), example))
+    counts[example.class] += 1
+  }
+
+  ranked.sort_by(((share, _)) => share)
+  ranked.map(((_, example)) => example)
+}
+
 // An example, ready for candidates to be measured against it.
 type Target { windows: Windows, class: Size }
 
 // What the candidates of one length share. One whose split has more than `max_disorder` has lost.
-type Round { length: Size, targets: List<Target>, max_disorder: Int }
+type Round { length: Size, targets: List<Target>, totals: [Int], max_disorder: Int }
 
 fn Search.best_in_source(self, source: Size, values: [F64], round: Round) -> Leader? {
   var leader: Leader? = none
@@ -67,8 +83,14 @@ fn Search.best_in_source(self, source: Size, values: [F64], round: Round) -> Lea
 
 // Returns a pattern's best split, or none if that has more than `max_disorder`.
 fn Search.split_within(self, max_disorder: Int, pattern: [F64], round: Round) -> Split? {
-  var readings = List<Reading>()
+  var readings = List<Reading>(), next_look = 3
   for target in round.targets {
+    // A look takes longer as the readings grow, so the looks get further apart.
+    if readings.size == next_look {
+      if is_hopeless(@splitter, readings, round.totals, max_disorder) { return none }
+      next_look += 1 + next_look / 4
+    }
+
     distance = target.windows.closest(pattern).distance
     readings.push(Reading { distance, class: target.class })
   }

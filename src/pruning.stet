@@ -1,0 +1,74 @@
+// Tells when a candidate has lost, before it has been measured against every example.
+//
+// It supposes that the remaining examples fall in the best way that they could. Two facts about
+// entropy make that quick to work out:
+// - A split's disorder is concave in its counts, so it's lowest when the remaining examples of each
+//   class all go to the same side.
+// - Leaving an example out never raises the disorder.
+
+import ./entropy { Entropy }
+import ./splitting { Reading, Splitter }
+
+// The ways to place classes double with each one, so the smallest of any more are left out.
+const max_placed_classes = 4
+
+// Returns true only if every split will have more than `max_disorder`, wherever the remaining
+// examples fall. The totals count each class's examples, whether or not they've been measured.
+pub fn is_hopeless(
+  splitter: Splitter,
+  measured: [Reading],
+  totals: [Int],
+  max_disorder: Int,
+) -> Bool {
+  entropy = splitter.entropy
+  far = splitter.class_counts(measured)
+  groups = largest_remaining(totals, far)
+  var cut = Cut { near: List.filled(totals.size, 0), disorder: entropy.disorder(far), far }
+
+  // The two facts hold for exact logarithms, so a close call isn't trusted.
+  limit = max_disorder + entropy.rounding_error()
+
+  // The cut above all the readings mirrors the one below them, so it needn't be tried.
+  sorted = measured.sorted_by(reading => reading.distance)
+  for at, reading in sorted {
+    if at == 0 or sorted[at - 1].distance < reading.distance {
+      least = cut.disorder + cut.least_growth(at, sorted.size - at, groups, entropy)
+      if least <= limit { return false }
+    }
+
+    class = reading.class
+    cut.disorder += entropy.growth(at, cut.near[class], 1)
+    cut.near[class] += 1
+    cut.far[class] -= 1
+    cut.disorder -= entropy.growth(sorted.size - at - 1, cut.far[class], 1)
+  }
+
+  not measured.is_empty()
+}
+
+// The examples of one class that haven't been measured.
+type Group { class: Size, count: Int }
+
+fn largest_remaining(totals: [Int], measured: [Int]) -> List<Group> {
+  var groups =
+    List.filled_by(totals.size, class => Group { class, count: totals[class] - measured[class] })
+  groups.retain(group => group.count > 0)
+  groups.sort_by(group => -group.count)
+  groups.truncate(max_placed_classes)
+  groups
+}
+
+// How many measured examples of each class are on each side of a threshold, and their disorder.
+type Cut { near: List<Int>, far: List<Int>, disorder: Int }
+
+// Tries each group on each side, and returns the least that they add to the disorder. The sizes
+// include the groups that have already been placed.
+// allow(deep-input): there are at most max_placed_classes groups.
+fn Cut.least_growth(self, near_size: Int, far_size: Int, groups: [Group], entropy: Entropy) -> Int {
+  [Group { class, count }, ..] = groups else return 0
+  if_near = entropy.growth(near_size, @near[class], count)
+    + @least_growth(near_size + count, far_size, groups[1..], entropy)
+  if_far = entropy.growth(far_size, @far[class], count)
+    + @least_growth(near_size, far_size + count, groups[1..], entropy)
+  min(if_near, if_far)
+}

@@ -1,0 +1,42 @@
+import random
+import ./entropy { Entropy }
+
+fn in_order(classes: [Size]) -> List<Reading> {
+  List.filled_by(classes.size, at => Reading { distance: F64(at), class: classes[at] })
+}
+
+test "three readings can show that a candidate won't match a perfect split" {
+  splitter = Splitter { class_count: 2, min_examples: 1, entropy: Entropy(100) }
+  expect is_hopeless(splitter, in_order([0, 1, 0]), [50, 50], 0)
+  expect not is_hopeless(splitter, in_order([1, 0, 0]), [50, 50], 0)
+  expect not is_hopeless(splitter, [], [50, 50], 0)
+}
+
+test "a candidate that could still tie is kept, since it may have a wider margin" {
+  splitter = Splitter { class_count: 2, min_examples: 1, entropy: Entropy(100) }
+  one_misplaced = splitter.entropy.disorder([1, 50])
+  expect not is_hopeless(splitter, in_order([0, 1, 0]), [50, 50], one_misplaced)
+  expect is_hopeless(splitter, in_order([0, 1, 0, 1, 0]), [50, 50], one_misplaced)
+}
+
+test "the best cut may lie beyond everything that's been measured" {
+  splitter = Splitter { class_count: 2, min_examples: 1, entropy: Entropy(6) }
+  expect not is_hopeless(splitter, in_order([0, 0, 0]), [3, 3], 0)
+}
+
+test "a candidate is never called hopeless for a score that it goes on to reach" (seed: u32) {
+  var rng = random.new(seed)
+  class_count = 2 + rng.below(6)
+  overlap = 1 + rng.below(5)
+  readings = List.filled_by(2 + rng.below(30), _ => {
+    class = rng.below(class_count)
+    Reading { distance: F64(class + rng.below(overlap)), class }
+  })
+
+  splitter = Splitter { class_count, min_examples: 1, entropy: Entropy(readings.size) }
+  split = splitter.best_split(readings) else return
+  totals = splitter.class_counts(readings)
+  for count in 0..=readings.size {
+    expect not is_hopeless(splitter, readings[..count], totals, split.disorder)
+  }
+}
