@@ -64,7 +64,7 @@ fn mean_of(stretch: [F64]) -> F64 {
 const lanes = 16
 
 // How many values a block compares before it looks again at whether to give up.
-const values_per_look = 8
+const values_per_look = 16
 
 // All the stretches of one length in a series, ready to be compared with many patterns. The lists
 // are padded to whole blocks, with windows that are infinitely far from any pattern.

@@ -65,6 +65,8 @@ type Cut { near: List<Int>, far: List<Int>, disorder: Int }
 // include the groups that have already been placed.
 // allow(deep-input): there are at most max_placed_classes groups.
 fn Cut.least_growth(self, near_size: Int, far_size: Int, groups: [Group], entropy: Entropy) -> Int {
+  decreases groups.size
+
   [Group { class, count }, ..] = groups else return 0
   if_near = entropy.growth(near_size, @near[class], count)
     + @least_growth(near_size + count, far_size, groups[1..], entropy)

@@ -6,6 +6,8 @@ import ./pruning { is_hopeless }
 import ./recording { Example }
 import ./splitting { Reading, Split, Splitter }
 
+const candidates_per_scout = 16
+
 // The candidates are the excerpts of these lengths that start at a multiple of the stride.
 pub data Search {
   lengths: List<Size>,
@@ -29,6 +31,14 @@ pub fn Search.winner(self, examples: [Example]) -> Candidate? {
   disorder = @splitter.entropy.disorder(totals)
   if disorder == 0 { return none }
 
+  // A quick pass over a few of the candidates sets a bar, so that the rest are abandoned sooner.
+  // The full pass tries those few again, and so the order of ties is unchanged.
+  scout = @leader(examples, totals, @stride * candidates_per_scout, disorder - 1)
+  @leader(examples, totals, @stride, scout?.split.disorder else (disorder - 1))?.candidate
+}
+
+// Returns the best of the candidates at this stride, leaving out any with more than `bar` disorder.
+fn Search.leader(self, examples: [Example], totals: [Int], stride: Int, bar: Int) -> Leader? {
   mixed = with_classes_mixed(examples, totals)
   var leader: Leader? = none
   for length in @lengths {
@@ -37,8 +47,7 @@ pub fn Search.winner(self, examples: [Example]) -> Candidate? {
       class: example.class,
     })
 
-    max_disorder = leader?.split.disorder else (disorder - 1)
-    round = Round { length, targets, totals, max_disorder }
+    round = Round { length, stride, targets, totals, max_disorder: leader?.split.disorder else bar }
     finalists = parallel.filled_by(examples.size, source => {
       @best_in_source(source, examples[source].recording.values, round)
     })
@@ -46,7 +55,7 @@ pub fn Search.winner(self, examples: [Example]) -> Candidate? {
     for finalist in finalists { challenge(edit leader, finalist else continue) }
   }
 
-  leader?.candidate
+  leader
 }
 
 // Spreads each class evenly through the list. A poor candidate only shows itself once it has been
@@ -66,11 +75,11 @@ fn with_classes_mixed(examples: [Example], totals: [Int]) -> List<Example> {
 type Target { windows: Windows, class: Size }
 
 // What the candidates of one length share. One whose split has more than `max_disorder` has lost.
-type Round { length: Size, targets: List<Target>, totals: [Int], max_disorder: Int }
+type Round { length: Size, stride: Int, targets: List<Target>, totals: [Int], max_disorder: Int }
 
 fn Search.best_in_source(self, source: Size, values: [F64], round: Round) -> Leader? {
   var leader: Leader? = none
-  for start in 0..=values.size - round.length by @stride {
+  for start in 0..=values.size - round.length by round.stride {
     pattern = matching.normalized(values[start..start + round.length], @comparison)
     max_disorder = leader?.split.disorder else round.max_disorder
     split = @split_within(max_disorder, pattern, round) else continue
@@ -88,7 +97,7 @@ fn Search.split_within(self, max_disorder: Int, pattern: [F64], round: Round) ->
     // A look takes longer as the readings grow, so the looks get further apart.
     if readings.size == next_look {
       if is_hopeless(@splitter, readings, round.totals, max_disorder) { return none }
-      next_look += 1 + next_look / 4
+      next_look += next_look / 2
     }
 
     distance = target.windows.closest(pattern).distance
