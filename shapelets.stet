@@ -3,6 +3,7 @@
 
 pub module
 
+import ./src/describing
 import ./src/growing
 import ./src/input
 import ./src/matching
@@ -30,6 +31,10 @@ pub type Step = verdict.Step
 pub type ClassifyError = verdict.ClassifyError
 
 pub type Classifier { pub readonly root: Fork }
+
+pub Classifier is Shown {
+  fn text(self) -> Text { describing.tree_text(@root) }
+}
 
 // Learns what tells the recordings' labels apart. The same input always gives the same classifier.
 pub fn train(recordings: [Recording], options: Options = Options {}) -> Classifier

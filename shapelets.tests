@@ -42,6 +42,24 @@ test "a recording that can't be measured gets no label" {
   )
 }
 
+test "a classifier and its verdicts can be printed" {
+  expect "{spike_or_dip()}" == """
+    if a[0..2] fits within 2.00
+      spike (5 of 5)
+    else
+      if b[0..3] fits within 1.00
+        dip (2 of 3)
+      else
+        good (4 of 4)
+    """
+
+  expect "{spike_or_dip().classify([0.0, 0.0, -4.5, -3.5, -4.5, 0.0])}" == """
+    dip (2 of 3)
+      a[0..2] fits best at 0..2, at distance 6.36 (beyond 2.00)
+      b[0..3] fits best at 2..5, at distance 0.500 (within 1.00)
+    """
+}
+
 // Noise, with a notch of 8 values if a place for it is given.
 fn noise(edit rng: random.Rng, notch_start: Int?) -> List<F64> {
   List.filled_by(40, at => {

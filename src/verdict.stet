@@ -1,5 +1,6 @@
 // Follows the tree for a new recording, and keeps the evidence for each turn.
 
+import ./describing
 import ./matching { Distance, Match, is_measurable, max_magnitude }
 import ./tree { Fork, Question }
 
@@ -12,6 +13,10 @@ pub data Verdict {
 
   // The questions that were asked, in order. There's always at least one.
   steps: List<Step>,
+}
+
+pub Verdict is Shown {
+  fn text(self) -> Text { describing.verdict_text(self) }
 }
 
 // The question's shapelet fits best at `start..end` of the new recording. It's near if the distance

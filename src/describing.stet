@@ -1,0 +1,54 @@
+// Puts trees and verdicts into words.
+
+import ./tree { Fork, Node, Question, Shapelet }
+import ./verdict { Verdict }
+
+pub fn tree_text(root: Fork) -> Text {
+  var lines = List<Text>()
+  add_fork(edit lines, root, "")
+  lines.join("\n")
+}
+
+fn add_fork(edit lines: List<Text>, fork: Fork, indent: Str) {
+  Question { shapelet, threshold, .. } = fork.question
+  lines.push("{indent}if {slice_name(shapelet)} fits within {brief(threshold)}")
+  add_node(edit lines, fork.near, "{indent}  ")
+  lines.push("{indent}else")
+  add_node(edit lines, fork.far, "{indent}  ")
+}
+
+fn add_node(edit lines: List<Text>, node: Node, indent: Str) {
+  match node {
+    :leaf(leaf) => lines.push("{indent}{leaf.label} ({leaf.agreeing} of {leaf.total})")
+    :fork(fork) => add_fork(edit lines, fork, indent)
+  }
+}
+
+pub fn verdict_text(verdict: Verdict) -> Text {
+  var text = "{verdict.label} ({verdict.agreeing} of {verdict.total})"
+  for step in verdict.steps {
+    side = if step.is_near { "within" } else { "beyond" }
+    text.add("\n  {slice_name(step.question.shapelet)} fits best at {step.start}..{step.end}")
+    text.add(", at distance {brief(step.distance)} ({side} {brief(step.question.threshold)})")
+  }
+
+  text
+}
+
+fn slice_name(shapelet: Shapelet) -> Text {
+  "{shapelet.source}[{shapelet.start}..{shapelet.start + shapelet.values.size}]"
+}
+
+// Keeps at least three significant digits, since a distance may be in any unit.
+fn brief(distance: F64) -> Text {
+  exponent = distance.log10().floor().to_int(-15, 15) else return "{distance}"
+  distance.to_fixed(max(2 - exponent, 0))
+}
+
+test brief {
+  0.0         => "0"
+  0.000012345 => "0.0000123"
+  1.0         => "1.00"
+  12345.6     => "12346"
+  1e100       => "1e+100"
+}
