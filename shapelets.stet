@@ -3,6 +3,7 @@
 
 pub module
 
+import json { Json }
 import ./src/describing
 import ./src/growing
 import ./src/input
@@ -31,6 +32,8 @@ pub type Step = verdict.Step
 pub type ClassifyError = verdict.ClassifyError
 
 pub type Classifier { pub readonly root: Fork }
+
+pub Classifier is Json
 
 pub Classifier is Shown {
   fn text(self) -> Text { describing.tree_text(@root) }

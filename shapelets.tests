@@ -107,3 +107,21 @@ test "verdicts agree with the plain model, and with what training counted" (
 }
 
 fn answers(found: Verdict) -> List<Bool> { found.steps.map(step => step.is_near) }
+
+test "a classifier reads back from JSON exactly" (seed: u32, comparison: Comparison) {
+  var rng = random.new(seed)
+  classifier = train(samples.recordings(edit rng, 20, 4, :fine), Options { comparison })
+  expect json.decode<Classifier>(json.encode_deep(classifier)) == classifier
+}
+
+test "a damaged classifier is refused as it's read" {
+  (sound, damaged) = each(
+    ("[0,9]", "[]"),
+    ("[0,9]", `[0,"NaN"]`),
+    ("[0,9]", "[0,1e200]"),
+    (`"threshold":1`, `"threshold":"NaN"`),
+  )
+
+  saved = json.encode_deep(spike_or_dip())
+  expect json.decode<Classifier>(saved.replace(sound, damaged)) fails json.Error { .. }
+}

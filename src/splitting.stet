@@ -8,7 +8,7 @@ pub data Reading { distance: Distance, class: Size }
 
 // The examples at or below the threshold are near, and the others are far. The margin is the gap
 // between the farthest near one and the nearest far one.
-pub data Split { threshold: F64, disorder: Int, margin: F64 }
+pub data Split { threshold: Distance, disorder: Int, margin: F64 }
 
 // The more informative split wins, and if they tie, the one with more room for error.
 pub fn Split.beats(self, other: Split) -> Bool {
@@ -51,7 +51,7 @@ pub fn Splitter.class_counts(self, readings: [Reading]) -> List<Int> {
   counts
 }
 
-fn threshold_between(low: Distance, high: Distance) -> F64 {
+fn threshold_between(low: Distance, high: Distance) -> Distance {
   // The middle of two neighboring floats may round to the higher, which has to stay far.
   middle = (low + high) / 2.0
   if low <= middle < high { middle } else { low }

@@ -1,12 +1,18 @@
 // The decision tree, whose questions each ask how closely a shapelet fits.
 
-import ./matching { Comparison, Distance, Match }
+import ./matching { Comparison, Distance, Match, is_measurable }
 
 // The values of the training recording named `source`, from `start` on.
-pub data Shapelet { source: Text, start: Size, values: List<F64>, comparison: Comparison }
+pub data Shapelet {
+  source: Text,
+  start: Size,
+  values: List<F64>
+    where it.size >= 1 and it.all(is_measurable), "must be one or more measurable numbers",
+  comparison: Comparison,
+}
 
 // The gain is how much the answer told of a training recording's label, in bits.
-pub data Question { shapelet: Shapelet, threshold: F64, gain: F64 }
+pub data Question { shapelet: Shapelet, threshold: Distance, gain: F64 }
 
 pub type Node = leaf(Leaf) | fork(Fork)
 pub data Fork { question: Question, near: Node, far: Node }
