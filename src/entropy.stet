@@ -29,6 +29,8 @@ fn rounded_log(n: Int) -> Int {
 
 // The counts say how many examples of each class the group has.
 pub fn Entropy.disorder(self, counts: [Int]) -> Int {
+  claim result == @disorder_of(counts)
+
   @n_log_n[counts.sum()] - counts.sum(count => @n_log_n[count])
 }
 
@@ -45,4 +47,10 @@ pub fn Entropy.rounding_error(self) -> Int { 128 * @n_log_n.size }
 
 pub fn bits_per_example(disorder: Int, example_count: Size) -> F64 {
   F64(disorder) / F64(units_per_bit) / F64(example_count)
+}
+
+// What `disorder` returns, for claims.
+pub spec fn Entropy.disorder_of(self, counts: [Int]) -> Int {
+  opaque
+  (@n_log_n.get(counts.sum()) else 0) - counts.sum(count => @n_log_n.get(count) else 0)
 }

@@ -1,0 +1,134 @@
+// What it means for a split to be the best, and why trying each cut of the sorted readings finds
+// it.
+
+part of splitting
+
+// The split is allowed, and no allowed threshold has less disorder. It's none only if no threshold
+// is allowed.
+pub spec fn Splitter.is_best(self, best: Split?, readings: [Reading]) -> Bool {
+  (if best is some(split) {
+    @allows(readings, split.threshold) and split.disorder == @disorder_at(readings, split.threshold)
+  })
+    and every threshold: F64 {
+      if @allows(readings, threshold) {
+        best is some(split) and split.disorder <= @disorder_at(readings, threshold)
+      }
+    }
+}
+
+pub spec fn Splitter.allows(self, readings: [Reading], threshold: F64) -> Bool {
+  near_side(readings, threshold).size >= @min_examples
+    and far_side(readings, threshold).size >= @min_examples
+}
+
+pub spec fn Splitter.disorder_at(self, readings: [Reading], threshold: F64) -> Int {
+  @disorder_in(near_side(readings, threshold)) + @disorder_in(far_side(readings, threshold))
+}
+
+spec fn near_side(readings: [Reading], threshold: F64) -> [Reading] {
+  readings.filter(reading => reading.distance <= threshold)
+}
+
+spec fn far_side(readings: [Reading], threshold: F64) -> [Reading] {
+  readings.filter(reading => not (reading.distance <= threshold))
+}
+
+spec fn Splitter.disorder_in(self, side: [Reading]) -> Int {
+  @entropy.disorder_of(@counts_of(side))
+}
+
+pub spec fn Splitter.counts_of(self, readings: [Reading]) -> [Int] {
+  range_list(0, @class_count).map(class => readings.count(reading => reading.class == class))
+}
+
+spec fn is_in_order(sorted: [Reading]) -> Bool {
+  every j in 0..sorted.size {
+    every i in 0..j { sorted[i].distance <= sorted[j].distance }
+  }
+}
+
+// Like `is_best`, but among the cuts before `end`.
+spec fn Splitter.is_best_cut(self, best: Split?, sorted: [Reading], end: Int) -> Bool {
+  (if best is some(split) {
+    cut = near_side(sorted, split.threshold).size
+    @allows_cut(sorted, cut) and split.disorder == @disorder_of_cut(sorted, cut)
+  })
+    and every cut in 1..end {
+      if @allows_cut(sorted, cut) {
+        best is some(split) and split.disorder <= @disorder_of_cut(sorted, cut)
+      }
+    }
+}
+
+spec fn Splitter.allows_cut(self, sorted: [Reading], cut: Int) -> Bool {
+  @min_examples <= cut <= sorted.size - @min_examples
+    and sorted[cut - 1].distance < sorted[cut].distance
+}
+
+spec fn Splitter.disorder_of_cut(self, sorted: [Reading], cut: Int) -> Int {
+  require 0 <= cut <= sorted.size
+
+  @disorder_in(sorted[..cut]) + @disorder_in(sorted[cut..])
+}
+
+proof fn threshold_makes_a_cut(sorted: [Reading], threshold: F64) {
+  require is_in_order(sorted)
+
+  spec cut = near_side(sorted, threshold).size
+
+  claim every at in 0..sorted.size { (sorted[at].distance <= threshold) == (at < cut) }
+  claim near_side(sorted, threshold) == sorted[..cut]
+  claim far_side(sorted, threshold) == sorted[cut..]
+
+  if sorted.size > 0 { threshold_makes_a_cut(sorted[..sorted.size - 1], threshold) }
+}
+
+proof fn order_is_ignored(splitter: Splitter, a: [Reading], b: [Reading], threshold: F64) {
+  require is_permutation(a, b)
+
+  claim splitter.allows(a, threshold) == splitter.allows(b, threshold)
+  claim splitter.disorder_at(a, threshold) == splitter.disorder_at(b, threshold)
+
+  prove splitter.counts_of(near_side(a, threshold)) == splitter.counts_of(near_side(b, threshold))
+  prove splitter.counts_of(far_side(a, threshold)) == splitter.counts_of(far_side(b, threshold))
+}
+
+proof fn threshold_matches_its_cut(
+  splitter: Splitter,
+  readings: [Reading],
+  sorted: [Reading],
+  threshold: F64,
+) {
+  require is_permutation(readings, sorted), is_in_order(sorted)
+
+  spec cut = near_side(sorted, threshold).size
+
+  claim splitter.allows(readings, threshold) == splitter.allows_cut(sorted, cut)
+  claim splitter.disorder_at(readings, threshold) == splitter.disorder_of_cut(sorted, cut)
+
+  order_is_ignored(splitter, readings, sorted, threshold)
+  threshold_makes_a_cut(sorted, threshold)
+}
+
+proof fn best_cut_is_best_split(
+  splitter: Splitter,
+  readings: [Reading],
+  sorted: [Reading],
+  best: Split?,
+) {
+  require is_permutation(readings, sorted), is_in_order(sorted)
+  require splitter.is_best_cut(best, sorted, sorted.size)
+  claim splitter.is_best(best, readings)
+
+  if best is some(split) {
+    threshold_matches_its_cut(splitter, readings, sorted, split.threshold)
+  }
+
+  prove every threshold: F64 {
+    if splitter.allows(readings, threshold) {
+      best is some(split) and split.disorder <= splitter.disorder_at(readings, threshold)
+    }
+  } by {
+    threshold_matches_its_cut(splitter, readings, sorted, threshold)
+  }
+}
