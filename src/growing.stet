@@ -1,5 +1,7 @@
 // Grows a tree, by making the best excerpt a question and going on with each of its sides.
 
+part growing_proofs
+
 import ./entropy { Entropy }
 import ./input { Options, TrainError }
 import ./recording { Example, Recording }
@@ -8,35 +10,51 @@ import ./splitting { Reading, Splitter }
 import ./tree { Fork, Leaf, Node, Question, Shapelet }
 
 pub fn grow(recordings: [Recording], options: Options) -> Fork fails TrainError {
+  claim if succeeds { has_true_shapelets(result, recordings) }
+  claim if succeeds {
+    has_best_splits(result, recording.examples_of(recordings), splitter_for(recordings, options))
+  }
+
   input.check(recordings, options)
 
-  labels = recording.labels_of(recordings)
   shortest = recordings.map(each => each.values.size).min() else panic("there are recordings")
   search = Search {
     lengths: options.lengths_to_try(shortest),
     stride: options.stride,
     comparison: options.comparison,
-    splitter: Splitter {
-      class_count: labels.size,
-      min_examples: options.min_examples,
-      entropy: Entropy(recordings.size),
-    },
+    splitter: splitter_for(recordings, options),
   }
 
   // A tree with no question would give verdicts with nothing behind them.
-  examples = recording.examples_of(recordings, labels)
-  grow_fork(examples, search, options.max_questions) else fail :nothing_separates
+  examples = recording.examples_of(recordings)
+  root = grow_fork(examples, search, options.max_questions) else fail :nothing_separates
+  proof examples_are_recordings(root, examples, recordings)
+  root
+}
+
+fn splitter_for(recordings: [Recording], options: Options) -> Splitter {
+  claim result.min_examples == options.min_examples
+
+  Splitter {
+    class_count: recording.labels_of(recordings).size,
+    min_examples: options.min_examples,
+    entropy: Entropy(recordings.size),
+  }
 }
 
 // Returns none if the examples should be a leaf instead.
 // allow(deep-input): each level uses up a question, and has fewer examples than the last.
 fn grow_fork(examples: [Example], search: Search, questions_left: Size) -> Fork? {
   decreases (questions_left, 0)
+  claim if result is some(fork) {
+    is_cut_from(fork, examples) and has_best_splits(fork, examples, search.splitter)
+  }
 
   if questions_left == 0 { return none }
   shapelet = cut_out(try search.winner(examples), examples, search)
   question = question_about(shapelet, examples, search.splitter)
   (near, far) = divide(examples, question)
+  proof sides_have_enough(question, examples, search.splitter)
   Fork {
     question,
     near: grow_node(near, search, questions_left - 1),
@@ -46,12 +64,17 @@ fn grow_fork(examples: [Example], search: Search, questions_left: Size) -> Fork?
 
 fn grow_node(examples: [Example], search: Search, questions_left: Size) -> Node {
   decreases (questions_left, 1)
+  claim if result is :fork(fork) {
+    is_cut_from(fork, examples) and has_best_splits(fork, examples, search.splitter)
+  }
 
   fork = grow_fork(examples, search, questions_left) else return :leaf(leaf_of(examples))
   :fork(fork)
 }
 
 fn cut_out(candidate: Candidate, examples: [Example], search: Search) -> Shapelet {
+  claim any example in examples { is_slice_of(result, example.recording) }
+
   Candidate { source, start, length } = candidate
   Recording { name, values, .. } = examples[source].recording
   Shapelet {
@@ -64,22 +87,32 @@ fn cut_out(candidate: Candidate, examples: [Example], search: Search) -> Shapele
 
 // Sets the threshold by the same measurements that a verdict makes.
 fn question_about(take shapelet: Shapelet, examples: [Example], splitter: Splitter) -> Question {
-  readings = examples.map(example => reading_of(example, shapelet))
+  claim identical(result.shapelet, old shapelet)
+  claim has_best_threshold(result, examples, splitter)
+
+  readings = examples.map(example => measure(example, shapelet))
+  prove identical(readings, examples.map(example => reading_of(example, shapelet)))
   split = splitter.best_split(readings) else panic("the search's winner has a split")
   unsplit = splitter.entropy.disorder(splitter.class_counts(readings))
   gain = entropy.bits_per_example(unsplit - split.disorder, examples.size)
   Question { shapelet, threshold: split.threshold, gain }
 }
 
-fn reading_of(example: Example, shapelet: Shapelet) -> Reading {
-  Reading { distance: shapelet.best_match(example.recording.values).distance, class: example.class }
+fn measure(example: Example, shapelet: Shapelet) -> Reading {
+  claim identical(result, reading_of(example, shapelet))
+
+  found = shapelet.best_match(example.recording.values) else panic("every length was checked")
+  Reading { distance: found.distance, class: example.class }
 }
 
 // Returns the near examples and the far ones.
 fn divide(examples: [Example], question: Question) -> (List<Example>, List<Example>) {
+  claim identical(result.0, near_side(examples, question))
+  claim identical(result.1, far_side(examples, question))
+
   var near = List<Example>(), far = List<Example>()
   for example in examples {
-    is_near = question.is_near(reading_of(example, question.shapelet).distance)
+    is_near = question.is_near(measure(example, question.shapelet).distance)
     if is_near { near.push(example) } else { far.push(example) }
   }
 

@@ -11,7 +11,11 @@ pub fn labels_of(recordings: [Recording]) -> List<Text> {
   Set.of(recordings.map(recording => recording.label)).keys().sorted()
 }
 
-pub fn examples_of(recordings: [Recording], labels: [Text]) -> List<Example> {
+pub fn examples_of(recordings: [Recording]) -> List<Example> {
+  claim result.size == recordings.size
+  claim every at, example in result { identical(example.recording, recordings[at]) }
+
+  labels = labels_of(recordings)
   var examples = List<Example>()
   for recording in recordings {
     class = labels.find(recording.label) else panic("every label is listed")

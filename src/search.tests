@@ -7,7 +7,7 @@ fn winner_among(series: [(Text, List<F64>)], lengths: [Size], stride: Size = 1) 
   recordings = series.map(((label, values)) => Recording { name: "", label, values })
   splitter = Splitter { class_count: 2, min_examples: 1, entropy: Entropy(series.size) }
   search = Search { lengths, stride, comparison: :raw, splitter }
-  search.winner(recording.examples_of(recordings, recording.labels_of(recordings)))
+  search.winner(recording.examples_of(recordings))
 }
 
 test "of the perfect candidates, the one with the widest margin wins" {
@@ -64,7 +64,7 @@ test "the winner is the one that an exhaustive search finds" (
   var rng = random.new(seed)
   recordings = samples.recordings(edit rng, 2 + rng.below(20), 2 + rng.below(5), grain)
   labels = recording.labels_of(recordings)
-  examples = recording.examples_of(recordings, labels)
+  examples = recording.examples_of(recordings)
   splitter = Splitter {
     class_count: labels.size,
     min_examples: 1 + rng.below(4),

@@ -20,7 +20,9 @@ pub data Fork { question: Question, near: Node, far: Node }
 // Of the `total` training recordings that ended here, `agreeing` had this label.
 pub data Leaf { label: Text, agreeing: Size, total: Size }
 
-internal fn Shapelet.best_match(self, series: [F64]) -> Match {
+// Returns none if the series is too short to hold the whole shapelet.
+internal fn Shapelet.best_match(self, series: [F64]) -> Match? {
+  if series.size < @values.size { return none }
   matching.best_match(@values, series, @comparison)
 }
 

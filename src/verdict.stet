@@ -51,8 +51,6 @@ fn follow(fork: Fork, values: [F64], take steps: List<Step>) -> Verdict fails Cl
 
 fn ask(question: Question, values: [F64]) -> Step fails ClassifyError {
   length = question.shapelet.values.size
-  if values.size < length { fail :too_short(length) }
-
-  Match { start, distance } = question.shapelet.best_match(values)
+  Match { start, distance } = question.shapelet.best_match(values) else fail :too_short(length)
   Step { question, start, end: start + length, distance, is_near: question.is_near(distance) }
 }

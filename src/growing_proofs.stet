@@ -1,0 +1,90 @@
+// The rules that every fork of a grown tree follows.
+
+part of growing
+
+// Every shapelet is an actual slice of the training recording that it names.
+pub spec fn has_true_shapelets(fork: Fork, recordings: [Recording]) -> Bool {
+  (any source in recordings { is_slice_of(fork.question.shapelet, source) })
+    and (if fork.near is :fork(inner) { has_true_shapelets(inner, recordings) })
+    and (if fork.far is :fork(inner) { has_true_shapelets(inner, recordings) })
+}
+
+// Every question leaves enough of the examples that reach it on both sides, and has the best
+// threshold that does.
+pub spec fn has_best_splits(fork: Fork, examples: [Example], splitter: Splitter) -> Bool {
+  near = near_side(examples, fork.question)
+  far = far_side(examples, fork.question)
+  min(near.size, far.size) >= splitter.min_examples
+    and has_best_threshold(fork.question, examples, splitter)
+    and (if fork.near is :fork(inner) { has_best_splits(inner, near, splitter) })
+    and (if fork.far is :fork(inner) { has_best_splits(inner, far, splitter) })
+}
+
+spec fn is_slice_of(shapelet: Shapelet, source: Recording) -> Bool {
+  end = shapelet.start + shapelet.values.size
+  shapelet.source == source.name
+    and end <= source.values.size
+    and identical(shapelet.values, source.values[shapelet.start..end])
+}
+
+spec fn has_best_threshold(question: Question, examples: [Example], splitter: Splitter) -> Bool {
+  readings = examples.map(example => reading_of(example, question.shapelet))
+  splitter.allows(readings, question.threshold) and every other: F64 {
+    if splitter.allows(readings, other) {
+      splitter.disorder_at(readings, question.threshold) <= splitter.disorder_at(readings, other)
+    }
+  }
+}
+
+// The 0 only gives this a value for every input. Training never measures a recording that's too
+// short.
+spec fn reading_of(example: Example, shapelet: Shapelet) -> Reading {
+  distance = shapelet.best_match(example.recording.values)?.distance else 0.0
+  Reading { distance, class: example.class }
+}
+
+spec fn near_side(examples: [Example], question: Question) -> [Example] {
+  examples.filter(example => reading_of(example, question.shapelet).distance <= question.threshold)
+}
+
+spec fn far_side(examples: [Example], question: Question) -> [Example] {
+  examples.filter(example => reading_of(example, question.shapelet).distance > question.threshold)
+}
+
+// Every shapelet is a slice of one of the examples that reach its question.
+spec fn is_cut_from(fork: Fork, examples: [Example]) -> Bool {
+  (any example in examples { is_slice_of(fork.question.shapelet, example.recording) })
+    and (if fork.near is :fork(inner) { is_cut_from(inner, near_side(examples, fork.question)) })
+    and (if fork.far is :fork(inner) { is_cut_from(inner, far_side(examples, fork.question)) })
+}
+
+proof fn examples_are_recordings(fork: Fork, examples: [Example], recordings: [Recording]) {
+  require is_cut_from(fork, examples)
+  require every example in examples {
+    any each in recordings { identical(example.recording, each) }
+  }
+
+  claim has_true_shapelets(fork, recordings)
+
+  if fork.near is :fork(inner) {
+    examples_are_recordings(inner, near_side(examples, fork.question), recordings)
+  }
+
+  if fork.far is :fork(inner) {
+    examples_are_recordings(inner, far_side(examples, fork.question), recordings)
+  }
+}
+
+proof fn sides_have_enough(question: Question, examples: [Example], splitter: Splitter) {
+  require has_best_threshold(question, examples, splitter)
+  claim near_side(examples, question).size >= splitter.min_examples
+  claim far_side(examples, question).size >= splitter.min_examples
+
+  spec readings = examples.map(example => reading_of(example, question.shapelet))
+  prove readings.count(reading => reading.distance <= question.threshold) == examples.count(
+    example => reading_of(example, question.shapelet).distance <= question.threshold
+  )
+  prove readings.count(reading => not (reading.distance <= question.threshold)) == examples.count(
+    example => reading_of(example, question.shapelet).distance > question.threshold
+  )
+}
