@@ -1,5 +1,7 @@
 // Finds the place in a series where an excerpt fits best.
 
+part matching_proofs
+
 import math
 
 // What counts when two stretches are compared.
@@ -69,6 +71,7 @@ const values_per_look = 16
 // All the stretches of one length in a series, ready to be compared with many patterns. The lists
 // are padded to whole blocks, with windows that are infinitely far from any pattern.
 pub type Windows { length: Size, values: List<F64>, offsets: List<F64>, scales: List<F64> }
+  where length >= 1 and offsets.size >= 1
 
 pub fn Windows.new(series: [F64], length: Size, comparison: Comparison) -> Windows {
   require 1 <= length <= series.size
@@ -89,10 +92,16 @@ pub fn Windows.new(series: [F64], length: Size, comparison: Comparison) -> Windo
 pub simd fn Windows.closest(self, pattern: [F64]) -> Match {
   require pattern.size == @length
 
+  claim @is_closest(result, pattern)
+
   var best_start: Size = 0, best_sum = F64.infinity()
   for first in 0..@offsets.size by lanes {
+    invariant @is_best_before(first, best_start, best_sum, pattern)
+
     sums = @block_sums(first, pattern, best_sum) else continue
     for lane in 0..lanes {
+      invariant @is_best_before(first + lane, best_start, best_sum, pattern)
+
       if sums[lane] < best_sum { (best_start, best_sum) = (first + lane, sums[lane]) }
     }
   }
@@ -103,12 +112,21 @@ pub simd fn Windows.closest(self, pattern: [F64]) -> Match {
 // Returns the sum of squared differences for each window of a block, or none once they have all
 // reached the limit. A sum never shrinks, even by rounding, so none of them could end below it.
 inline fn Windows.block_sums(self, first: Size, pattern: [F64], limit: F64) -> [F64; lanes]? {
+  claim every lane in 0..lanes {
+    full = @sum_at(first + lane, pattern, pattern.size)
+    if result is some(found) { identical(found[lane], full) } else { not (full < limit) }
+  }
+
   offsets = @offsets[first..first + lanes]
   scales = @scales[first..first + lanes]
   values = @values[first..first + pattern.size + lanes - 1]
   var sums = [0.0; lanes]
   for from in 0..pattern.size by values_per_look {
+    invariant @has_sums(sums, first, pattern, from)
+
     for at in from..min(from + values_per_look, pattern.size) {
+      invariant @has_sums(sums, first, pattern, at)
+
       for lane in 0..lanes {
         difference = (values[at + lane] - offsets[lane]) * scales[lane] - pattern[at]
         sums[lane] += difference * difference
@@ -120,6 +138,7 @@ inline fn Windows.block_sums(self, first: Size, pattern: [F64], limit: F64) -> [
       below_limit |= if sums[lane] < limit { 1 } else { 0 }
     }
 
+    proof sums_never_shrink(self, first, pattern, min(from + values_per_look, pattern.size), limit)
     if below_limit == 0 { return none }
   }
 
