@@ -2,7 +2,7 @@
 
 import ./describing
 import ./matching { Distance, Match, is_measurable, max_magnitude }
-import ./tree { Fork, Question }
+import ./tree { Fork, Leaf, Question }
 
 pub data Verdict {
   label: Text,
@@ -35,22 +35,48 @@ pub ClassifyError is Shown {
 }
 
 pub fn classify(root: Fork, values: [F64]) -> Verdict fails ClassifyError {
+  claim if succeeds { leads_to(result.label, result.steps, root, values) }
+  claim if succeeds { values.all(value => value.is_finite()) }
+
   if values.find_where(value => not is_measurable(value)) is some(at) { fail :bad_value(at) }
-  follow(root, values, [])
+  follow(root, values)
 }
 
-fn follow(fork: Fork, values: [F64], take steps: List<Step>) -> Verdict fails ClassifyError {
+fn follow(fork: Fork, values: [F64]) -> Verdict fails ClassifyError {
+  claim if succeeds { leads_to(result.label, result.steps, fork, values) }
+
   step = ask(fork.question, values)
   next = if step.is_near { fork.near } else { fork.far }
-  steps.push(step)
-  match next {
-    :leaf(leaf) => Verdict { label: leaf.label, agreeing: leaf.agreeing, total: leaf.total, steps }
-    :fork(inner) => follow(inner, values, steps)
+  var verdict = match next {
+    :leaf(Leaf { label, agreeing, total }) => Verdict { label, agreeing, total, steps: [] }
+    :fork(inner) => follow(inner, values)
   }
+
+  verdict.steps.insert(0, step)
+  verdict
 }
 
 fn ask(question: Question, values: [F64]) -> Step fails ClassifyError {
   length = question.shapelet.values.size
   Match { start, distance } = question.shapelet.best_match(values) else fail :too_short(length)
   Step { question, start, end: start + length, distance, is_near: question.is_near(distance) }
+}
+
+// The steps are the true answers to the questions on a path from the fork to a leaf with the label.
+spec fn leads_to(label: Str, steps: [Step], fork: Fork, values: [F64]) -> Bool {
+  decreases steps.size
+
+  step = steps.first() else return false
+  next = if step.is_near { fork.near } else { fork.far }
+  is_true_answer(step, fork.question, values) and match next {
+    :leaf(leaf) => steps.size == 1 and label == leaf.label
+    :fork(inner) => leads_to(label, steps[1..], inner, values)
+  }
+}
+
+spec fn is_true_answer(step: Step, question: Question, values: [F64]) -> Bool {
+  identical(step.question, question)
+    and question.shapelet.best_match(values) == Match { start: step.start, distance: step.distance }
+    and step.end - step.start == question.shapelet.values.size
+    and step.is_near == (step.distance <= question.threshold)
 }
