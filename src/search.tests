@@ -1,4 +1,5 @@
 import random
+import /tests/exhaustive
 import /tests/samples { Grain }
 import ./entropy { Entropy }
 import ./recording { Recording }
@@ -30,32 +31,6 @@ test "nothing wins if nothing is gained" {
     is none
 }
 
-// Measures every candidate against every example, one after another.
-fn exhaustive_winner(search: Search, examples: [Example]) -> Candidate? {
-  var scored = List<(Candidate, Split)>()
-  for length in search.lengths {
-    for source, example in examples {
-      values = example.recording.values
-      for start in 0..=values.size - length by search.stride {
-        readings = examples.map(other => {
-          found = matching.best_match(
-            values[start..start + length],
-            other.recording.values,
-            search.comparison,
-          )
-          Reading { distance: found.distance, class: other.class }
-        })
-
-        split = search.splitter.best_split(readings) else continue
-        unsplit = search.splitter.entropy.disorder(search.splitter.class_counts(readings))
-        if split.disorder < unsplit { scored.push((Candidate { source, start, length }, split)) }
-      }
-    }
-  }
-
-  (try scored.min_by(((_, split)) => (split.disorder, -split.margin))).0
-}
-
 test "the winner is the one that an exhaustive search finds" (
   seed: u32,
   comparison: Comparison,
@@ -72,5 +47,5 @@ test "the winner is the one that an exhaustive search finds" (
   }
 
   search = Search { lengths: [2, 3, 5], stride: 1 + rng.below(2), comparison, splitter }
-  expect search.winner(examples) == exhaustive_winner(search, examples)
+  expect search.winner(examples) == exhaustive.winner(search, examples)
 }
