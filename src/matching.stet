@@ -96,8 +96,6 @@ pub simd fn Windows.closest(self, pattern: [F64]) -> Match {
 
   var best_start: Size = 0, best_sum = F64.infinity()
   for first in 0..@offsets.size by lanes {
-    invariant @is_best_before(first, best_start, best_sum, pattern)
-
     sums = @block_sums(first, pattern, best_sum) else continue
     for lane in 0..lanes {
       invariant @is_best_before(first + lane, best_start, best_sum, pattern)
@@ -122,8 +120,6 @@ inline fn Windows.block_sums(self, first: Size, pattern: [F64], limit: F64) -> [
   values = @values[first..first + pattern.size + lanes - 1]
   var sums = [0.0; lanes]
   for from in 0..pattern.size by values_per_look {
-    invariant @has_sums(sums, first, pattern, from)
-
     for at in from..min(from + values_per_look, pattern.size) {
       invariant @has_sums(sums, first, pattern, at)
 

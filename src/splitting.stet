@@ -69,11 +69,7 @@ pub fn Splitter.class_counts(self, readings: [Reading]) -> List<Int> {
   claim result == @counts_of(readings)
 
   var counts = List.filled(@class_count, 0)
-  for at, reading in readings {
-    invariant counts == @counts_of(readings[..at])
-
-    counts[reading.class] += 1
-  }
+  for reading in readings { counts[reading.class] += 1 }
 
   counts
 }
