@@ -72,7 +72,7 @@ fn check_recording(recording: Recording, lengths: [Positive]) fails TrainError {
 const shortest_default_length = 4
 
 // Returns the lengths to try, shortest first, given the size of the shortest recording.
-pub fn Options.lengths_to_try(self, shortest: Positive) -> List<Size> {
+internal fn Options.lengths_to_try(self, shortest: Positive) -> List<Size> {
   if not @lengths.is_empty() {
     return Set.of(@lengths.map(length => Size(length))).keys().sorted()
   }

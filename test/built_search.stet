@@ -1,5 +1,5 @@
-// Tests run on one thread and without vectors. This compares the search with the exhaustive one as
-// a built program runs it, and on more and longer recordings.
+// Tests run on one thread. This compares the search with the exhaustive one on real threads, and on
+// more and longer recordings.
 
 import random
 import /src/entropy { Entropy }
@@ -25,8 +25,8 @@ fn main() -> u8 {
   for class_count in [2, 6] {
     recordings = made_up(edit rng, class_count)
     examples = recording.examples_of(recordings)
-    splitter = Splitter { class_count, min_examples: 3, entropy: Entropy(examples.size) }
     for comparison in Comparison.all {
+      splitter = Splitter { class_count, min_examples: 3, entropy: Entropy(examples.size) }
       search = Search { lengths: [5, 17, 40], stride: 3, comparison, splitter }
       winner = search.winner(examples)
       if winner is none or winner != exhaustive.winner(search, examples) {
