@@ -1,21 +1,21 @@
 # Notes
 
 ## Open questions
-- Should level and size count when an excerpt is compared with a recording? SPEC.md doesn't say. By default only shape counts, as is usual for shapelets, and the caller can choose otherwise.
-- Which excerpts are tested? Trying every length is too slow for real recordings, so by default the lengths double. The caller can name any others.
-- What is "most informative", and what is the "best" threshold? Both are taken to mean the highest information gain among the splits that leave the minimum on both sides.
+None.
 
 ## Rules that must always hold
 1. Every shapelet is an actual slice of the training recording that it names.
 2. Abandoning early never changes which tested candidate wins, or where it fits best.
 3. Every split leaves at least the minimum number of examples on both sides.
-4. No other allowed threshold would have told more, for that shapelet.
+4. No other allowed threshold would have a higher information gain, for that shapelet.
 5. A verdict's evidence is true: it lists the questions that led to the label, each with the place where the shapelet fits best and how closely.
 6. Input that can't be measured is refused with a reason, and never gets a label.
+7. Recordings that match a shapelet equally well are never put on different sides of its question.
+8. A training recording, when classified, reaches the leaf that counted it.
 
 ## Other rules
 - If splits gain the same, the one with the wider gap between its two sides wins. After that the shorter excerpt does, then the earlier recording, the earlier start and the lower threshold.
-- A threshold lies in the middle of its gap, and examples at equal distances are never parted.
+- A threshold lies in the middle of its gap. If the gap is so narrow that the middle can't be told from a side, the threshold lies just above the near side.
 - If a shapelet fits equally well in several places, the first is reported.
 - When only shape counts, all flat stretches match each other exactly, and are at distance 1 from any other stretch. Differences as small as rounding errors count as flat.
 - If the shortest recording has fewer than 8 values, the default length is 4, or that recording's whole length if that's less.

@@ -46,9 +46,9 @@ faulty (2 of 2)
 Positions count from 0, and a range leaves out its end. "2 of 2" says that two training recordings gave the same answers, and that both had this label.
 
 - **A verdict** has a `label`, those counts as `agreeing` and `total`, and `steps`. Each step has the `start`, `end` and `distance` of the best match, `is_near`, and its `question`.
-- **A question** has a `threshold`, its information `gain` in bits, and a `shapelet`, which has its `values` and the `source` and `start` that they came from. `classifier.root` is the whole tree.
+- **A question** has a `threshold` and its `slack` (see below), its information `gain` in bits, and a `shapelet`, which has its `values` and the `source` and `start` that they came from. `classifier.root` is the whole tree.
 - **A distance** is the root mean square difference at the place where the shapelet fits best. It has to fit whole, so a fault at the very edge of a recording can be missed.
-- **To save a classifier,** call `json.encode_deep(classifier)`, and to load it, `json.decode<shapelets.Classifier>(text)`.
+- **To save a classifier,** call `json.encode_deep(classifier)`, and to load it, `json.decode<shapelets.Classifier>(text)`. One that was saved without a `slack` gets 0. If its threshold ran between equal distances, they're all near now, so train it again to get true counts.
 
 | Option | Default | Meaning |
 |-|-|-|
@@ -59,6 +59,19 @@ Positions count from 0, and a range leaves out its end. "2 of 2" says that two t
 | `comparison` | `:shape` | `:shape` ignores a stretch's level and size, `:centered` only its level, and `:raw` nothing |
 
 `train` fails with a `TrainError` if a recording is empty or shorter than one of the lengths, two share a name, there are too few recordings or labels to split, or no excerpt helps. `classify` fails with a `ClassifyError` if the recording is shorter than a shapelet that it's asked about. Both refuse NaN, infinities and values beyond ±1e140, where a sum of squares could overflow.
+
+## What counts as equal
+Floats round, so distances that are equal on paper can differ in their last digits. Each distance therefore has a slack, and **two distances count as equal if they differ by no more than their slacks together.**
+
+```text
+slack = 5e-16 × (level + length × (range + distance))
+```
+
+The level is the size of the shapelet's mean or, unless the comparison is `:raw`, of the matching stretch's if that's larger. The length and range are the shapelet's. When only shape counts, a level or a range is measured in its own stretch's standard deviations. A threshold's slack is the mean of those of the two distances that it lies between.
+
+No threshold parts equal distances, and a distance that equals a threshold is near.
+
+**The limit** is about 15 digits of the values, in any unit down to 1e-160. A real difference within the slacks is lost, such as 0.000001 on a level of 1,000,000,000, and one of just a few slacks may count in one comparison and not in another. The slack covers reading a value from a decimal, and a rounding or so more. If your values carry more error than that, as they do after subtracting a large offset, round them to the sensor's places first.
 
 ## Speed
 Training uses all cores. It gives up on a place once that can't be the closest, and on a candidate once it can't win, which saves the most when there are few labels and a clear difference. The time grows with the square of the number of recordings, and faster than that with their length. For long ones, name the `lengths` that you expect a fault to have, and raise `stride` to a fraction of those.

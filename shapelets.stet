@@ -5,6 +5,7 @@ pub module
 
 import json { Json }
 import ./src/describing
+import ./src/estimate
 import ./src/growing
 import ./src/input
 import ./src/matching
@@ -12,7 +13,7 @@ import ./src/recording
 import ./src/tree
 import ./src/verdict
 
-pub type Distance = matching.Distance
+pub type Distance = estimate.Distance
 
 pub type Positive = input.Positive
 

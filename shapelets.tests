@@ -114,12 +114,24 @@ test "a classifier reads back from JSON exactly" (seed: u32, comparison: Compari
   expect json.decode<Classifier>(json.encode_deep(classifier)) == classifier
 }
 
+test "a classifier that was saved without a slack loads, and parts no equal distances" {
+  saved = `{"root":{"question":{"shapelet":{"source":"a","start":0,"values":[0,0,0,1],`
+    + `"comparison":"shape"},"threshold":7.343435057440258e-17,"gain":1},`
+    + `"near":{"leaf":{"label":"good","agreeing":2,"total":2}},`
+    + `"far":{"leaf":{"label":"faulty","agreeing":2,"total":2}}}}`
+
+  classifier = json.decode<Classifier>(saved)
+  expect classifier.classify([0.0, 0.0, 0.0, F64(each(1..=8))]).label == "good"
+  expect classifier.classify([0.0, 1.0, 0.0, 0.0]).label == "faulty"
+}
+
 test "a damaged classifier is refused as it's read" {
   (sound, damaged) = each(
     ("[0,9]", "[]"),
     ("[0,9]", `[0,"NaN"]`),
     ("[0,9]", "[0,1e200]"),
     (`"threshold":1`, `"threshold":"NaN"`),
+    (`"slack":0`, `"slack":-1`),
   )
 
   saved = json.encode_deep(spike_or_dip())

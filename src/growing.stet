@@ -3,6 +3,7 @@
 part growing_proofs
 
 import ./entropy { Entropy }
+import ./estimate { Estimate }
 import ./input { Options, TrainError }
 import ./recording { Example, Recording }
 import ./search { Candidate, Search }
@@ -95,7 +96,7 @@ fn question_about(take shapelet: Shapelet, examples: [Example], splitter: Splitt
   split = splitter.best_split(readings) else panic("the search's winner has a split")
   unsplit = splitter.entropy.disorder(splitter.class_counts(readings))
   gain = entropy.bits_per_example(unsplit - split.disorder, examples.size)
-  Question { shapelet, threshold: split.threshold, gain }
+  Question { shapelet, threshold: split.threshold.value, gain, slack: split.threshold.slack }
 }
 
 fn measure(example: Example, shapelet: Shapelet) -> Reading {

@@ -13,11 +13,14 @@ fn tree_of(points: [(Text, F64)], max_questions: Size = 5) -> Fork {
 }
 
 test "two labels take one question" {
-  expect tree_of([("good", 1.0), ("bad", 8.0), ("good", 2.0), ("bad", 9.0)]) == Fork {
+  root = tree_of([("good", 1.0), ("bad", 8.0), ("good", 2.0), ("bad", 9.0)])
+  expect root.question.slack.is_near(5e-16 * (1.0 + 4.0), 1e-30)
+  expect root == Fork {
     question: Question {
       shapelet: Shapelet { source: "run 0", start: 0, values: [1.0], comparison: :raw },
       threshold: 4.0,
       gain: 1.0,
+      slack: root.question.slack,
     },
     near: :leaf(Leaf { label: "good", agreeing: 2, total: 2 }),
     far: :leaf(Leaf { label: "bad", agreeing: 2, total: 2 }),
@@ -61,7 +64,7 @@ fn expect_rules(node: Node, recordings: [Recording], options: Options, depth: In
       }
     }
     :fork(fork) => {
-      Question { shapelet, threshold, gain } = fork.question
+      Question { shapelet, threshold, gain, slack: _ } = fork.question
       source = recordings.first_where(each => each.name == shapelet.source) else panic("no source")
       expect shapelet.values == source.values[shapelet.start..shapelet.start + shapelet.values.size]
 

@@ -29,9 +29,9 @@ spec fn is_slice_of(shapelet: Shapelet, source: Recording) -> Bool {
 
 spec fn has_best_threshold(question: Question, examples: [Example], splitter: Splitter) -> Bool {
   readings = examples.map(example => reading_of(example, question.shapelet))
-  splitter.allows(readings, question.threshold) and every other: F64 {
+  splitter.allows(readings, limit_of(question)) and every other: F64 {
     if splitter.allows(readings, other) {
-      splitter.disorder_at(readings, question.threshold) <= splitter.disorder_at(readings, other)
+      splitter.disorder_at(readings, limit_of(question)) <= splitter.disorder_at(readings, other)
     }
   }
 }
@@ -39,16 +39,23 @@ spec fn has_best_threshold(question: Question, examples: [Example], splitter: Sp
 // The 0 only gives this a value for every input. Training never measures a recording that's too
 // short.
 spec fn reading_of(example: Example, shapelet: Shapelet) -> Reading {
-  distance = shapelet.best_match(example.recording.values)?.distance else 0.0
+  distance = shapelet.best_match(example.recording.values)?.distance else Estimate { value: 0.0 }
   Reading { distance, class: example.class }
 }
 
+// The highest that the threshold could be on paper.
+spec fn limit_of(question: Question) -> F64 { question.threshold + question.slack }
+
 spec fn near_side(examples: [Example], question: Question) -> [Example] {
-  examples.filter(example => reading_of(example, question.shapelet).distance <= question.threshold)
+  examples.filter(
+    example => reading_of(example, question.shapelet).distance.low() <= limit_of(question)
+  )
 }
 
 spec fn far_side(examples: [Example], question: Question) -> [Example] {
-  examples.filter(example => reading_of(example, question.shapelet).distance > question.threshold)
+  examples.filter(
+    example => reading_of(example, question.shapelet).distance.low() > limit_of(question)
+  )
 }
 
 // Every shapelet is a slice of one of the examples that reach its question.
@@ -81,10 +88,11 @@ proof fn sides_have_enough(question: Question, examples: [Example], splitter: Sp
   claim far_side(examples, question).size >= splitter.min_examples
 
   spec readings = examples.map(example => reading_of(example, question.shapelet))
-  prove readings.count(reading => reading.distance <= question.threshold) == examples.count(
-    example => reading_of(example, question.shapelet).distance <= question.threshold
+  prove readings.count(reading => reading.distance.low() <= limit_of(question)) == examples.count(
+    example => reading_of(example, question.shapelet).distance.low() <= limit_of(question)
   )
-  prove readings.count(reading => not (reading.distance <= question.threshold)) == examples.count(
-    example => reading_of(example, question.shapelet).distance > question.threshold
-  )
+  prove readings.count(reading => not (reading.distance.low() <= limit_of(question)))
+    == examples.count(
+      example => reading_of(example, question.shapelet).distance.low() > limit_of(question)
+    )
 }

@@ -3,6 +3,7 @@
 part matching_proofs
 
 import math
+import ./estimate { Distance, Estimate }
 
 // What counts when two stretches are compared.
 pub type Comparison =
@@ -10,10 +11,7 @@ pub type Comparison =
   | centered  // Each is shifted to a mean of 0, so size counts but level doesn't.
   | raw       // The values are compared as they are.
 
-// The root mean square of the differences between two stretches.
-pub type Distance = F64 where it >= 0.0
-
-pub data Match { start: Size, distance: Distance }
+pub data Match { start: Size, distance: Estimate }
 
 // Beyond this, a sum of squared differences could overflow.
 pub const max_magnitude = 1e140
@@ -25,16 +23,29 @@ pub fn is_measurable(value: F64) -> Bool { value.abs() <= max_magnitude }
 pub fn best_match(excerpt: [F64], series: [F64], comparison: Comparison) -> Match {
   require 1 <= excerpt.size <= series.size
 
-  Windows(series, excerpt.size, comparison).closest(normalized(excerpt, comparison))
+  Windows(series, excerpt.size, comparison).closest(Pattern(excerpt, comparison))
 }
 
-// Returns a stretch without what the comparison ignores.
-pub fn normalized(stretch: [F64], comparison: Comparison) -> List<F64> {
-  require stretch.size >= 1
+// An excerpt without what the comparison ignores, and what its distances' slack depends on.
+pub type Pattern { values: List<F64>, range: F64, blur: F64 }
 
-  (offset, scale) = offset_and_scale(stretch, comparison)
-  stretch.map(value => (value - offset) * scale)
+pub fn Pattern.new(excerpt: [F64], comparison: Comparison) -> Pattern {
+  require excerpt.size >= 1
+
+  (offset, scale) = offset_and_scale(excerpt, comparison)
+  values = excerpt.map(value => (value - offset) * scale)
+  range = (values.max() else panic("it has values")) - (values.min() else panic("it has values"))
+  Pattern { values, range, blur: blur_of(mean_of(excerpt), scale) }
 }
+
+// A little more than four roundings can move a number, as a share of its size.
+const rounding = 5e-16
+
+// How far a root mean square can move because its squares are too small for a float.
+const underflow = 1e-161
+
+// How far a distance can move because values at this level are stored inexactly.
+fn blur_of(level: F64, scale: F64) -> F64 { (rounding * level.abs() + underflow) * scale }
 
 fn offset_and_scale(stretch: [F64], comparison: Comparison) -> (F64, F64) {
   require stretch.size >= 1
@@ -88,23 +99,33 @@ pub fn Windows.new(series: [F64], length: Size, comparison: Comparison) -> Windo
   Windows { length, values, offsets, scales }
 }
 
-// Returns the first of the windows that are closest to a pattern, which is already normalized.
-pub simd fn Windows.closest(self, pattern: [F64]) -> Match {
-  require pattern.size == @length
+// Returns the first of the windows that are closest to a pattern.
+pub simd fn Windows.closest(self, pattern: Pattern) -> Match {
+  require pattern.values.size == @length
 
-  claim @is_closest(result, pattern)
+  claim @is_closest(result, pattern.values)
 
   var best_start: Size = 0, best_sum = F64.infinity()
   for first in 0..@offsets.size by lanes {
-    sums = @block_sums(first, pattern, best_sum) else continue
+    sums = @block_sums(first, pattern.values, best_sum) else continue
     for lane in 0..lanes {
-      invariant @is_best_before(first + lane, best_start, best_sum, pattern)
+      invariant @is_best_before(first + lane, best_start, best_sum, pattern.values)
 
       if sums[lane] < best_sum { (best_start, best_sum) = (first + lane, sums[lane]) }
     }
   }
 
-  Match { start: best_start, distance: (best_sum / F64(@length)).sqrt() }
+  value = (best_sum / F64(@length)).sqrt()
+  slack = @slack_at(best_start, pattern, value)
+  Match { start: best_start, distance: Estimate { value, slack } }
+}
+
+// How far rounding can have moved a window's distance from a pattern. The stored values' errors
+// grow with their level, and those of the sums with the length. A raw window has no offset, but its
+// level is within the distance of the pattern's.
+fn Windows.slack_at(self, start: Size, pattern: Pattern, distance: Distance) -> Distance {
+  blur = max(pattern.blur, blur_of(@offsets[start], @scales[start]))
+  blur + rounding * F64(@length) * (pattern.range + distance)
 }
 
 // Returns the sum of squared differences for each window of a block, or none once they have all

@@ -1,44 +1,52 @@
 import random
+import /tests/plain
+
+type Place { start: Size, distance: Distance }
+
+fn place_of(excerpt: [F64], series: [F64], comparison: Comparison) -> Place {
+  found = best_match(excerpt, series, comparison)
+  Place { start: found.start, distance: found.distance.value }
+}
 
 test "each comparison ignores only what it says" {
   excerpt = [0.0, 1.0, 0.0]
   series = [8.0, 12.0, 8.0, 5.0, 6.0, 5.0, 0.0, 1.0, 0.0]
-  expect best_match(excerpt, series, :raw) == Match { start: 6, distance: 0.0 }
+  expect place_of(excerpt, series, :raw) == Place { start: 6, distance: 0.0 }
 
-  raised = best_match(excerpt, series[..6], :centered)
+  raised = place_of(excerpt, series[..6], :centered)
   expect raised.start == 3 and raised.distance < 1e-12
-  expect best_match(excerpt, series[..6], :raw) == Match { start: 3, distance: 5.0 }
+  expect place_of(excerpt, series[..6], :raw) == Place { start: 3, distance: 5.0 }
 
-  expect best_match(excerpt, series[..3], :shape).distance < 1e-12
-  expect best_match(excerpt, series[..3], :centered).distance.is_near(2.0.sqrt(), 1e-12)
+  expect place_of(excerpt, series[..3], :shape).distance < 1e-12
+  expect place_of(excerpt, series[..3], :centered).distance.is_near(2.0.sqrt(), 1e-12)
 }
 
 test "the first of several equal places wins, within a block and across blocks" {
   series = List.filled_by(100, at => F64(at % 5))
-  expect best_match([3.0, 4.0, 0.0], series, each(Comparison.all))
-    == Match { start: 3, distance: 0.0 }
+  expect place_of([3.0, 4.0, 0.0], series, each(Comparison.all))
+    == Place { start: 3, distance: 0.0 }
 }
 
 test "the last window is found, and padding never is" {
   size = each(2..40)
   var series = List.filled(size, 9.0)
   series[size - 1] = 1.0
-  expect best_match([0.0, 0.0], series, :raw).start == size - 2
+  expect place_of([0.0, 0.0], series, :raw).start == size - 2
 }
 
 test "flat stretches have the same shape, despite rounding" {
-  expect best_match([0.1, 0.1, 0.1], [0.3, 0.1 + 0.2, 0.3], :shape).distance == 0.0
-  expect best_match([0.0, 0.0], [1.0, 3.0], :shape).distance == 1.0
+  expect place_of([0.1, 0.1, 0.1], [0.3, 0.1 + 0.2, 0.3], :shape).distance == 0.0
+  expect place_of([0.0, 0.0], [1.0, 3.0], :shape).distance == 1.0
 }
 
 test "a small signal on a high level keeps its shape" {
   series = [0.0, 0.0, 1.0, 3.0, 0.0, 0.0].map(value => 1e12 + value)
-  expect best_match([0.0, 1.0, 3.0, 0.0], series, :shape) == Match { start: 1, distance: 0.0 }
+  expect place_of([0.0, 1.0, 3.0, 0.0], series, :shape) == Place { start: 1, distance: 0.0 }
 }
 
 test "the largest and smallest values have a finite distance" {
   size = each(max_magnitude, 1e-160, 5e-324)
-  expect best_match([size, -size], [-size, size], each(Comparison.all)).distance.is_finite()
+  expect place_of([size, -size], [-size, size], each(Comparison.all)).distance.is_finite()
 }
 
 test is_measurable {
@@ -57,17 +65,44 @@ test "abandoning gives exactly the match that measuring every window does" (
   var rng = random.new(seed)
   excerpt = List.filled_by(1 + Int(length) % 40, _ => F64(rng.below(4)) / 10.0)
   series = List.filled_by(excerpt.size + extra, _ => F64(rng.below(4)) / 10.0)
-  pattern = normalized(excerpt, comparison)
+  pattern = Pattern(excerpt, comparison).values
   sums = List.filled_by(Int(extra) + 1, start => {
     var sum = 0.0
-    for at, value in normalized(series[start..start + excerpt.size], comparison) {
+    for at, value in Pattern(series[start..start + excerpt.size], comparison).values {
       sum += (value - pattern[at]) * (value - pattern[at])
     }
 
     sum
   })
 
-  found = best_match(excerpt, series, comparison)
+  found = place_of(excerpt, series, comparison)
   expect sums.find_min_by(sum => sum) == found.start
   expect found.distance == (sums[found.start] / F64(excerpt.size)).sqrt()
+}
+
+test "the distance on paper is within the slack, at any level, unit and length" (
+  seed: u32,
+  comparison: Comparison,
+) {
+  var rng = random.new(seed)
+
+  // With a power of two as the length, the model's sums of whole numbers are exact.
+  length = 1 << rng.below(12)
+  excerpt = List.filled_by(length, _ => if rng.chance(0.3) { rng.below(9) } else { 0 })
+  change = [0.0, 0.01, 1.0][rng.below(3)]
+  window = excerpt.map(value => if rng.chance(change) { rng.below(9) } else { value })
+
+  levels = [0, 211, -10_201, 1_000_000_000_001]
+  level = levels[rng.below(4)]
+  window_level = if comparison is :raw { level } else { levels[rng.below(4)] }
+  exponent = [-1, -21, -159, 120][rng.below(4)]
+  found = best_match(
+    excerpt.map(value => F64.from_decimal(level + value, exponent)),
+    window.map(value => F64.from_decimal(window_level + value, exponent)),
+    comparison,
+  )
+
+  unit = if comparison is :shape { 1.0 } else { F64.from_decimal(1, exponent) }
+  on_paper = plain.distances(excerpt.map(n => F64(n)), window.map(n => F64(n)), comparison)[0]
+  expect found.distance.low() <= on_paper * unit <= found.distance.high()
 }

@@ -8,7 +8,7 @@ pub spec fn Windows.is_closest(self, found: Match, pattern: [F64]) -> Bool {
   sum = @sum_at(found.start, pattern, pattern.size)
   least = if sum < F64.infinity() { sum } else { F64.infinity() }
   @is_best_before(@offsets.size, found.start, least, pattern)
-    and identical(found.distance, (least / F64(@length)).sqrt())
+    and identical(found.distance.value, (least / F64(@length)).sqrt())
 }
 
 // The sum of squared differences between a window and the pattern, over their first `count` values.

@@ -29,9 +29,9 @@ pub fn is_hopeless(
   limit = max_disorder + entropy.rounding_error()
 
   // The cut above all the readings mirrors the one below them, so it needn't be tried.
-  sorted = measured.sorted_by(reading => reading.distance)
+  sorted = measured.sorted_by(reading => reading.distance.low())
   for at, reading in sorted {
-    if at == 0 or sorted[at - 1].distance < reading.distance {
+    if at == 0 or sorted[at - 1].distance.is_below(reading.distance) {
       least = cut.disorder + cut.least_growth(at, sorted.size - at, groups, entropy)
       if least <= limit { return false }
     }

@@ -1,8 +1,12 @@
 import random
 import ./entropy { Entropy }
+import ./estimate { Estimate }
 
 fn in_order(classes: [Size]) -> List<Reading> {
-  List.filled_by(classes.size, at => Reading { distance: F64(at), class: classes[at] })
+  List.filled_by(classes.size, at => Reading {
+    distance: Estimate { value: F64(at) },
+    class: classes[at],
+  })
 }
 
 test "three readings can show that a candidate won't match a perfect split" {
@@ -30,7 +34,8 @@ test "a candidate is never called hopeless for a score that it goes on to reach"
   overlap = 1 + rng.below(5)
   readings = List.filled_by(2 + rng.below(30), _ => {
     class = rng.below(class_count)
-    Reading { distance: F64(class + rng.below(overlap)), class }
+    slack = if rng.chance(0.2) { 1.5 * rng.float() } else { 0.0 }
+    Reading { distance: Estimate { value: F64(class + rng.below(overlap)), slack }, class }
   })
 
   splitter = Splitter { class_count, min_examples: 1, entropy: Entropy(readings.size) }

@@ -1,7 +1,7 @@
 // Tries excerpts of the examples, to find the one that splits them best.
 
 import parallel
-import ./matching { Comparison, Windows }
+import ./matching { Comparison, Pattern, Windows }
 import ./pruning { is_hopeless }
 import ./recording { Example }
 import ./splitting { Reading, Split, Splitter }
@@ -80,7 +80,7 @@ type Round { length: Size, stride: Int, targets: List<Target>, totals: [Int], ma
 fn Search.best_in_source(self, source: Size, values: [F64], round: Round) -> Leader? {
   var leader: Leader? = none
   for start in 0..=values.size - round.length by round.stride {
-    pattern = matching.normalized(values[start..start + round.length], @comparison)
+    pattern = Pattern(values[start..start + round.length], @comparison)
     max_disorder = leader?.split.disorder else round.max_disorder
     split = @split_within(max_disorder, pattern, round) else continue
     candidate = Candidate { source, start, length: round.length }
@@ -91,7 +91,7 @@ fn Search.best_in_source(self, source: Size, values: [F64], round: Round) -> Lea
 }
 
 // Returns a pattern's best split, or none if that has more than `max_disorder`.
-fn Search.split_within(self, max_disorder: Int, pattern: [F64], round: Round) -> Split? {
+fn Search.split_within(self, max_disorder: Int, pattern: Pattern, round: Round) -> Split? {
   var readings = List<Reading>(), next_look = 3
   for target in round.targets {
     // A look takes longer as the readings grow, so the looks get further apart.

@@ -3,14 +3,14 @@
 part splitting_proofs
 
 import ./entropy { Entropy }
-import ./matching { Distance }
+import ./estimate { Distance, Estimate }
 
 // How far one example is from the shapelet. Its class is a number that stands for its label.
-pub data Reading { distance: Distance, class: Size }
+pub data Reading { distance: Estimate, class: Size }
 
-// The examples at or below the threshold are near, and the others are far. The margin is the gap
-// between the farthest near one and the nearest far one.
-pub data Split { threshold: Distance, disorder: Int, margin: F64 }
+// The examples that aren't above the threshold are near, and the others are far. The margin is the
+// gap between the farthest near one and the nearest far one.
+pub data Split { threshold: Estimate, disorder: Int, margin: F64 }
 
 // The more informative split wins, and if they tie, the one with more room for error.
 pub fn Split.beats(self, other: Split) -> Bool {
@@ -20,13 +20,13 @@ pub fn Split.beats(self, other: Split) -> Bool {
 // What all the splits of one training set have in common.
 pub data Splitter { class_count: Size, min_examples: Size where it >= 1, entropy: Entropy }
 
-// Returns the best split that leaves enough examples on both sides, or none if no threshold does.
-// Of several that tie, it returns the lowest.
+// Returns the best split that leaves enough examples on both sides and parts no equal distances, or
+// none if no threshold does. Of several that tie, it returns the lowest.
 pub fn Splitter.best_split(self, readings: [Reading]) -> Split? {
   claim @is_best(result, readings)
 
   var sorted = copy readings
-  sorted.sort_with((a, b) => a.distance < b.distance)
+  sorted.sort_with((a, b) => a.distance.low() < b.distance.low())
   best = @best_of_sorted(sorted)
   proof best_cut_is_best_split(self, readings, sorted, best)
   best
@@ -39,6 +39,9 @@ fn Splitter.best_of_sorted(self, sorted: [Reading]) -> Split? {
 
   var near = List.filled(@class_count, 0), far = @class_counts(sorted)
   var best: Split? = none
+
+  // The farthest that any near example could be on paper. Slacks differ, so it needn't be the last.
+  var reach: Distance = 0.0
   for cut in 1..sorted.size {
     invariant near == @counts_of(sorted[..cut - 1]) and far == @counts_of(sorted[cut - 1..])
     invariant @is_best_cut(best, sorted, cut)
@@ -46,16 +49,17 @@ fn Splitter.best_of_sorted(self, sorted: [Reading]) -> Split? {
     (below, above) = (sorted[cut - 1], sorted[cut])
     near[below.class] += 1
     far[below.class] -= 1
-    if min(cut, sorted.size - cut) < @min_examples or below.distance == above.distance { continue }
+    reach = max(reach, below.distance.high())
+    if min(cut, sorted.size - cut) < @min_examples or reach >= above.distance.low() { continue }
 
     split = Split {
-      threshold: threshold_between(below.distance, above.distance),
+      threshold: threshold_between(below.distance, above.distance, reach),
       disorder: @entropy.disorder(near) + @entropy.disorder(far),
-      margin: above.distance - below.distance,
+      margin: above.distance.value - below.distance.value,
     }
 
-    proof threshold_makes_a_cut(sorted, split.threshold)
-    prove near_side(sorted, split.threshold).size == cut
+    proof threshold_makes_a_cut(sorted, split.threshold.high())
+    prove near_side(sorted, split.threshold.high()).size == cut
     prove near == @counts_of(sorted[..cut]) and far == @counts_of(sorted[cut..])
     prove split.disorder == @disorder_of_cut(sorted, cut)
     if best is some(leader) and not split.beats(leader) { continue }
@@ -74,8 +78,12 @@ pub fn Splitter.class_counts(self, readings: [Reading]) -> List<Int> {
   counts
 }
 
-fn threshold_between(low: Distance, high: Distance) -> Distance {
-  // The middle of two neighboring floats may round to the higher, which has to stay far.
-  middle = (low + high) / 2.0
-  if low <= middle < high { middle } else { low }
+fn threshold_between(below: Estimate, above: Estimate, reach: Distance) -> Estimate {
+  middle = Estimate {
+    value: (below.value + above.value) / 2.0,
+    slack: (below.slack + above.slack) / 2.0,
+  }
+
+  // The middle of a very narrow gap may count as equal to the far side, which has to stay far.
+  if reach <= middle.high() < above.low() { middle } else { Estimate { value: reach } }
 }

@@ -1,19 +1,22 @@
 import /tests/plain
 
-fn split_of(points: [(F64, Int)], min_examples: Size) -> Split? {
+fn split_of(points: [(F64, Int)], min_examples: Size, slack: F64 = 0.0) -> Split? {
   splitter = Splitter { class_count: 3, min_examples, entropy: Entropy(points.size) }
-  splitter.best_split(points.map(((distance, class)) => Reading { distance, class }))
+  splitter.best_split(points.map(((value, class)) => Reading {
+    distance: Estimate { value, slack },
+    class,
+  }))
 }
 
 test "the threshold is in the middle of the gap, whatever the order" {
   expect split_of([(6.0, 1), (1.0, 0), (7.0, 1), (2.0, 0)], 1)
-    == Split { threshold: 4.0, disorder: 0, margin: 4.0 }
+    == Split { threshold: Estimate { value: 4.0 }, disorder: 0, margin: 4.0 }
 }
 
 test "a perfect split is passed over if it leaves too few on one side" {
   points = [(1.0, 0), (2.0, 1), (3.0, 1), (4.0, 1), (5.0, 1)]
-  expect split_of(points, 1)?.threshold == 1.5
-  expect split_of(points, 2)?.threshold == 2.5
+  expect split_of(points, 1)?.threshold.value == 1.5
+  expect split_of(points, 2)?.threshold.value == 2.5
   expect split_of(points, 3) is none
 }
 
@@ -22,14 +25,33 @@ test "equal distances can't be split" {
   expect split_of([], 1) is none
 }
 
+test "nor can distances within each other's slack, even through a third" {
+  points = [(1.0, 0), (2.0, 0), (3.0, 1)]
+  expect split_of(points, 1, slack: 0.5) is none
+  expect split_of(points, 1, slack: 0.125)?.threshold == Estimate { value: 2.5, slack: 0.125 }
+}
+
+test "a threshold moves down if the middle would count as equal to the far side" {
+  expect split_of([(1.0, 0), (2.0, 1)], 1, slack: 0.375)?.threshold == Estimate { value: 1.375 }
+}
+
+test "a vague distance isn't parted from an equal one that isn't its neighbor" {
+  readings = [(1.0, 2.0, 0), (2.0, 0.0, 0), (3.0, 0.0, 1)].map(((value, slack, class)) => {
+    Reading { distance: Estimate { value, slack }, class }
+  })
+
+  splitter = Splitter { class_count: 2, min_examples: 1, entropy: Entropy(3) }
+  expect splitter.best_split(readings) is none
+}
+
 test "a tie goes to the wider margin, and then to the lower threshold" {
-  expect split_of([(1.0, 0), (2.0, 1), (4.0, 0)], 1)?.threshold == 3.0
-  expect split_of([(1.0, 0), (2.0, 1), (3.0, 0)], 1)?.threshold == 1.5
+  expect split_of([(1.0, 0), (2.0, 1), (4.0, 0)], 1)?.threshold.value == 3.0
+  expect split_of([(1.0, 0), (2.0, 1), (3.0, 0)], 1)?.threshold.value == 1.5
 }
 
 test "neighboring floats end up on different sides" {
   low = 1.0 + F64.epsilon()
-  expect split_of([(low, 0), (low.nextafter(2.0), 1)], 1)?.threshold == low
+  expect split_of([(low, 0), (low.nextafter(2.0), 1)], 1)?.threshold.value == low
 }
 
 test "no allowed threshold gains more" (drawn: List<(u8, u8)>, minimum: u8) {
@@ -40,7 +62,7 @@ test "no allowed threshold gains more" (drawn: List<(u8, u8)>, minimum: u8) {
   found = split_of(points, min_examples)
   expect (found is none) == (best_gain is none)
   if found is some(split) and best_gain is some(gain) {
-    expect plain.is_allowed(examples, split.threshold, min_examples)
-    expect plain.gain(examples, split.threshold).is_near(gain, 1e-9)
+    expect plain.is_allowed(examples, split.threshold.value, min_examples)
+    expect plain.gain(examples, split.threshold.value).is_near(gain, 1e-9)
   }
 }

@@ -7,7 +7,8 @@ part of splitting
 // is allowed.
 pub spec fn Splitter.is_best(self, best: Split?, readings: [Reading]) -> Bool {
   (if best is some(split) {
-    @allows(readings, split.threshold) and split.disorder == @disorder_at(readings, split.threshold)
+    @allows(readings, split.threshold.high())
+      and split.disorder == @disorder_at(readings, split.threshold.high())
   })
     and every threshold: F64 {
       if @allows(readings, threshold) {
@@ -19,6 +20,14 @@ pub spec fn Splitter.is_best(self, best: Split?, readings: [Reading]) -> Bool {
 pub spec fn Splitter.allows(self, readings: [Reading], threshold: F64) -> Bool {
   near_side(readings, threshold).size >= @min_examples
     and far_side(readings, threshold).size >= @min_examples
+    and is_clear(readings, threshold)
+}
+
+// No reading's slack leaves it on both sides of the threshold.
+spec fn is_clear(readings: [Reading], threshold: F64) -> Bool {
+  every reading in readings {
+    if reading.distance.low() <= threshold { reading.distance.high() <= threshold }
+  }
 }
 
 pub spec fn Splitter.disorder_at(self, readings: [Reading], threshold: F64) -> Int {
@@ -26,11 +35,11 @@ pub spec fn Splitter.disorder_at(self, readings: [Reading], threshold: F64) -> I
 }
 
 spec fn near_side(readings: [Reading], threshold: F64) -> [Reading] {
-  readings.filter(reading => reading.distance <= threshold)
+  readings.filter(reading => reading.distance.low() <= threshold)
 }
 
 spec fn far_side(readings: [Reading], threshold: F64) -> [Reading] {
-  readings.filter(reading => not (reading.distance <= threshold))
+  readings.filter(reading => not (reading.distance.low() <= threshold))
 }
 
 spec fn Splitter.disorder_in(self, side: [Reading]) -> Int {
@@ -43,15 +52,15 @@ pub spec fn Splitter.counts_of(self, readings: [Reading]) -> [Int] {
 
 spec fn is_in_order(sorted: [Reading]) -> Bool {
   every j in 0..sorted.size {
-    every i in 0..j { sorted[i].distance <= sorted[j].distance }
+    every i in 0..j { sorted[i].distance.low() <= sorted[j].distance.low() }
   }
 }
 
 // Like `is_best`, but among the cuts before `end`.
 spec fn Splitter.is_best_cut(self, best: Split?, sorted: [Reading], end: Int) -> Bool {
   (if best is some(split) {
-    cut = near_side(sorted, split.threshold).size
-    @allows_cut(sorted, cut) and split.disorder == @disorder_of_cut(sorted, cut)
+    cut = near_side(sorted, split.threshold.high()).size
+    @allows(sorted, split.threshold.high()) and split.disorder == @disorder_of_cut(sorted, cut)
   })
     and every cut in 1..end {
       if @allows_cut(sorted, cut) {
@@ -62,7 +71,7 @@ spec fn Splitter.is_best_cut(self, best: Split?, sorted: [Reading], end: Int) ->
 
 spec fn Splitter.allows_cut(self, sorted: [Reading], cut: Int) -> Bool {
   @min_examples <= cut <= sorted.size - @min_examples
-    and sorted[cut - 1].distance < sorted[cut].distance
+    and every at in 0..cut { sorted[at].distance.is_below(sorted[cut].distance) }
 }
 
 spec fn Splitter.disorder_of_cut(self, sorted: [Reading], cut: Int) -> Int {
@@ -76,7 +85,7 @@ proof fn threshold_makes_a_cut(sorted: [Reading], threshold: F64) {
 
   spec cut = near_side(sorted, threshold).size
 
-  claim every at in 0..sorted.size { (sorted[at].distance <= threshold) == (at < cut) }
+  claim every at in 0..sorted.size { (sorted[at].distance.low() <= threshold) == (at < cut) }
   claim near_side(sorted, threshold) == sorted[..cut]
   claim far_side(sorted, threshold) == sorted[cut..]
 
@@ -103,7 +112,8 @@ proof fn threshold_matches_its_cut(
 
   spec cut = near_side(sorted, threshold).size
 
-  claim splitter.allows(readings, threshold) == splitter.allows_cut(sorted, cut)
+  claim splitter.allows(readings, threshold) == splitter.allows(sorted, threshold)
+  claim if splitter.allows(readings, threshold) { splitter.allows_cut(sorted, cut) }
   claim splitter.disorder_at(readings, threshold) == splitter.disorder_of_cut(sorted, cut)
 
   order_is_ignored(splitter, readings, sorted, threshold)
@@ -121,7 +131,7 @@ proof fn best_cut_is_best_split(
   claim splitter.is_best(best, readings)
 
   if best is some(split) {
-    threshold_matches_its_cut(splitter, readings, sorted, split.threshold)
+    threshold_matches_its_cut(splitter, readings, sorted, split.threshold.high())
   }
 
   prove every threshold: F64 {

@@ -1,6 +1,7 @@
 // The decision tree, whose questions each ask how closely a shapelet fits.
 
-import ./matching { Comparison, Distance, Match, is_measurable }
+import ./estimate { Distance, Estimate }
+import ./matching { Comparison, Match, is_measurable }
 
 // The values of the training recording named `source`, from `start` on.
 pub data Shapelet {
@@ -11,8 +12,9 @@ pub data Shapelet {
   comparison: Comparison,
 }
 
-// The gain is how much the answer told of a training recording's label, in bits.
-pub data Question { shapelet: Shapelet, threshold: Distance, gain: F64 }
+// The gain is how much the answer told of a training recording's label, in bits. The slack is how
+// far rounding can have moved the threshold, and is 0 in a classifier that was saved without one.
+pub data Question { shapelet: Shapelet, threshold: Distance, gain: F64, slack: Distance = 0.0 }
 
 pub type Node = leaf(Leaf) | fork(Fork)
 pub data Fork { question: Question, near: Node, far: Node }
@@ -26,4 +28,7 @@ internal fn Shapelet.best_match(self, series: [F64]) -> Match? {
   matching.best_match(@values, series, @comparison)
 }
 
-internal fn Question.is_near(self, distance: Distance) -> Bool { distance <= @threshold }
+// A distance that counts as equal to the threshold is near.
+internal fn Question.is_near(self, distance: Estimate) -> Bool {
+  distance.low() <= @threshold + @slack
+}

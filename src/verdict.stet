@@ -1,7 +1,8 @@
 // Follows the tree for a new recording, and keeps the evidence for each turn.
 
 import ./describing
-import ./matching { Distance, Match, is_measurable, max_magnitude }
+import ./estimate { Distance }
+import ./matching { Match, is_measurable, max_magnitude }
 import ./tree { Fork, Leaf, Question }
 
 pub data Verdict {
@@ -20,7 +21,7 @@ pub Verdict is Shown {
 }
 
 // The question's shapelet fits best at `start..end` of the new recording. It's near if the distance
-// there is at most the question's threshold.
+// there is below the question's threshold, or counts as equal to it.
 pub data Step { question: Question, start: Size, end: Size, distance: Distance, is_near: Bool }
 
 pub type ClassifyError = bad_value(at: Size) | too_short(needed: Size)
@@ -59,7 +60,8 @@ fn follow(fork: Fork, values: [F64]) -> Verdict fails ClassifyError {
 fn ask(question: Question, values: [F64]) -> Step fails ClassifyError {
   length = question.shapelet.values.size
   Match { start, distance } = question.shapelet.best_match(values) else fail :too_short(length)
-  Step { question, start, end: start + length, distance, is_near: question.is_near(distance) }
+  is_near = question.is_near(distance)
+  Step { question, start, end: start + length, distance: distance.value, is_near }
 }
 
 // The steps are the true answers to the questions on a path from the fork to a leaf with the label.
@@ -75,8 +77,10 @@ spec fn leads_to(label: Str, steps: [Step], fork: Fork, values: [F64]) -> Bool {
 }
 
 spec fn is_true_answer(step: Step, question: Question, values: [F64]) -> Bool {
+  Match { start, distance } = question.shapelet.best_match(values) else return false
   identical(step.question, question)
-    and question.shapelet.best_match(values) == Match { start: step.start, distance: step.distance }
+    and step.start == start
+    and step.distance == distance.value
     and step.end - step.start == question.shapelet.values.size
-    and step.is_near == (step.distance <= question.threshold)
+    and step.is_near == (step.distance - distance.slack <= question.threshold + question.slack)
 }
