@@ -60,6 +60,18 @@ test "new recordings that are right on the threshold are all near" {
   expect classifier.classify([each(20.8999999999, 21.3000000001)]).label == "faulty"
 }
 
+test "of two excerpts with equal gaps, the earlier wins" {
+  series: List<List<F64>> = [
+    [21.2, 21.3, 21.0, 21.2],
+    [21.0, 21.0, 21.1, 21.0],
+    [21.1, 21.3, 21.3, 21.2],
+    [21.3, 21.3, 21.3, 21.2],
+  ]
+
+  expect "{trained(series, :raw)}"
+    == one_question("c[0..4] fits within 0.129", "faulty (2 of 2)", "good (2 of 2)")
+}
+
 test "real differences count in tiny units" {
   expect "{trained(steps([1e-20, 2e-20, 5e-20, 6e-20]), :raw)}"
     == one_question("a[0..4] fits within 1.25e-20", "good (2 of 2)", "faulty (2 of 2)")
