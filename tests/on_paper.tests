@@ -3,7 +3,7 @@
 // level, and has to reach the same answers.
 
 import random
-import shapelets { Classifier, Comparison, Options, Recording, Shapelet, Verdict }
+import shapelets { Classifier, Comparison, Node, Options, Recording, Shapelet, Verdict }
 import ./plain
 import ./samples
 
@@ -77,5 +77,41 @@ test "every step of a verdict is true on paper" (seed: u32, comparison: Comparis
   for unseen in samples.recordings(edit rng, 20, 3, :coarse) {
     reported = trial.sensor.report(edit rng, unseen)
     trial.expect_true_steps(classifier.classify(reported.values), unseen)
+  }
+}
+
+// The papers are the recordings that reach the node.
+fn Trial.expect_best_questions(self, node: Node, papers: [Recording], depth: Int) {
+  best = if depth < @options.max_questions {
+    plain.best_choice(papers, @options, hair)
+  } else {
+    none
+  }
+
+  expect (node is :leaf(_)) == (best is none)
+  :fork(fork) = node else return
+  choice = best else return
+
+  shapelet = fork.question.shapelet
+  expect (shapelet.source, shapelet.start, shapelet.values.size)
+    == (choice.source, choice.start, choice.length)
+  expect @on_paper(fork.question.threshold).is_near(choice.threshold, hair)
+
+  var near = List<Recording>(), far = List<Recording>()
+  for at, measured in plain.measure(@excerpt(shapelet), papers, @options.comparison) {
+    if measured.distance < choice.threshold { near.push(papers[at]) } else { far.push(papers[at]) }
+  }
+
+  @expect_best_questions(fork.near, near, depth + 1)
+  @expect_best_questions(fork.far, far, depth + 1)
+}
+
+test "every question is the first of the best on paper" (seed: u32, comparison: Comparison) {
+  var rng = random.new(seed)
+  trial = Trial(edit rng, comparison)
+  if trial.train() is some(classifier) {
+    trial.expect_best_questions(:fork(classifier.root), trial.papers, 0)
+  } else {
+    expect plain.best_choice(trial.papers, trial.options, hair) is none
   }
 }

@@ -1,5 +1,6 @@
 // A slow and obvious model, written from SPEC.md. It calls none of the package's code.
 
+import /src/input { Options }
 import /src/matching { Comparison }
 import /src/recording { Recording }
 
@@ -52,6 +53,41 @@ pub fn measure(excerpt: [F64], recordings: [Recording], comparison: Comparison) 
     least = distances(excerpt, recording.values, comparison).min() else panic("the excerpt fits")
     Labeled { distance: least.round_to(9), label: recording.label }
   })
+}
+
+pub data Choice { source: Text, start: Size, length: Size, threshold: F64, gain: F64, gap: F64 }
+
+// The question with the highest gain and then the widest gap, or none if no question gains
+// anything. Of those that are within a hair of it, this is the first by length, recording, start
+// and threshold.
+pub fn best_choice(recordings: [Recording], options: Options, hair: F64) -> Choice? {
+  var choices = all_choices(recordings, options).filter(choice => choice.gain > hair)
+  highest = try choices.map(choice => choice.gain).max()
+  choices.retain(choice => choice.gain > highest - hair)
+  widest = try choices.map(choice => choice.gap).max()
+  choices.first_where(choice => choice.gap > widest - hair)
+}
+
+fn all_choices(recordings: [Recording], options: Options) -> List<Choice> {
+  var choices = List<Choice>()
+  for length in options.lengths {
+    for Recording { name: source, values, .. } in recordings {
+      for start in 0..=values.size - length by options.stride {
+        examples = measure(values[start..start + length], recordings, options.comparison)
+        sorted = examples.map(example => example.distance).sorted()
+        for at in 1..sorted.size {
+          gap = sorted[at] - sorted[at - 1]
+          threshold = sorted[at] - gap / 2.0
+          if gap == 0.0 or not is_allowed(examples, threshold, options.min_examples) { continue }
+          choices.push(
+            Choice { source, start, length, threshold, gain: gain(examples, threshold), gap },
+          )
+        }
+      }
+    }
+  }
+
+  choices
 }
 
 fn normalized(values: [F64], comparison: Comparison) -> List<F64> {
