@@ -33,29 +33,32 @@ pub fn Search.winner(self, examples: [Example]) -> Candidate? {
 
   // A quick pass over a few of the candidates sets a bar, so that the rest are abandoned sooner.
   // The full pass tries those few again, and so the order of ties is unchanged.
-  scout = @leader(examples, totals, @stride * candidates_per_scout, disorder - 1)
-  @leader(examples, totals, @stride, scout?.split.disorder else (disorder - 1))?.candidate
+  scouts = @leaders(examples, totals, @stride * candidates_per_scout, disorder - 1)
+  bar = scouts.first()?.split.disorder else (disorder - 1)
+  @leaders(examples, totals, @stride, bar).first()?.candidate
 }
 
-// Returns the best of the candidates at this stride, leaving out any with more than `bar` disorder.
-fn Search.leader(self, examples: [Example], totals: [Int], stride: Int, bar: Int) -> Leader? {
+// Returns the unbeaten candidates at this stride, leaving out any with more than `bar` disorder.
+fn Search.leaders(self, examples: [Example], totals: [Int], stride: Int, bar: Int) -> List<Leader> {
   mixed = with_classes_mixed(examples, totals)
-  var leader: Leader? = none
+  var leaders = List<Leader>()
   for length in @lengths {
     targets = parallel.map(mixed, example => Target {
       windows: Windows(example.recording.values, length, @comparison),
       class: example.class,
     })
 
-    round = Round { length, stride, targets, totals, max_disorder: leader?.split.disorder else bar }
+    max_disorder = leaders.first()?.split.disorder else bar
+    round = Round { length, stride, targets, totals, max_disorder }
     finalists = parallel.filled_by(examples.size, source => {
       @best_in_source(source, examples[source].recording.values, round)
     })
 
-    for finalist in finalists { challenge(edit leader, finalist else continue) }
+    for group in finalists { leaders.extend(group) }
+    keep_unbeaten(edit leaders)
   }
 
-  leader
+  leaders
 }
 
 // Spreads each class evenly through the list. A poor candidate only shows itself once it has been
@@ -77,17 +80,18 @@ type Target { windows: Windows, class: Size }
 // What the candidates of one length share. One whose split has more than `max_disorder` has lost.
 type Round { length: Size, stride: Int, targets: List<Target>, totals: [Int], max_disorder: Int }
 
-fn Search.best_in_source(self, source: Size, values: [F64], round: Round) -> Leader? {
-  var leader: Leader? = none
+fn Search.best_in_source(self, source: Size, values: [F64], round: Round) -> List<Leader> {
+  var leaders = List<Leader>()
   for start in 0..=values.size - round.length by round.stride {
     pattern = Pattern(values[start..start + round.length], @comparison)
-    max_disorder = leader?.split.disorder else round.max_disorder
+    max_disorder = leaders.last()?.split.disorder else round.max_disorder
     split = @split_within(max_disorder, pattern, round) else continue
     candidate = Candidate { source, start, length: round.length }
-    challenge(edit leader, Leader { candidate, split })
+    leaders.push(Leader { candidate, split })
   }
 
-  leader
+  keep_unbeaten(edit leaders)
+  leaders
 }
 
 // Returns a pattern's best split, or none if that has more than `max_disorder`.
@@ -108,7 +112,11 @@ fn Search.split_within(self, max_disorder: Int, pattern: Pattern, round: Round) 
   if split.disorder <= max_disorder { split } else { none }
 }
 
-fn challenge(edit leader: Leader?, challenger: Leader) {
-  if leader is some(current) and not challenger.split.beats(current.split) { return }
-  leader = challenger
+// Two margins that each count as equal to a third may differ from each other. So all that tie are
+// kept to the end, or the winner would depend on how the candidates were grouped.
+fn keep_unbeaten(edit leaders: List<Leader>) {
+  // This one beats all that any other does.
+  top = leaders.min_by(leader => (leader.split.disorder, -leader.split.margin.low()))?.split
+    else return
+  leaders.retain(leader => not top.beats(leader.split))
 }

@@ -25,6 +25,16 @@ test "a full tie goes to the shortest and earliest candidate" {
   expect winner_among(series, [1, 2]) == Candidate { source: 0, start: 0, length: 1 }
 }
 
+test "among margins that tie in a chain, the first that no other beats wins" {
+  // The margins are 10, 11.5 and 13, each with a slack of 1. The middle one ties with both others.
+  level = 1e15
+  series: List<(Text, List<F64>)> = [
+    ("good", [level + 10.0]),
+    ("bad", [level, level - 1.5, level - 3.0]),
+  ]
+  expect winner_among(series, [1]) == Candidate { source: 1, start: 1, length: 1 }
+}
+
 test "nothing wins if nothing is gained" {
   expect winner_among([("good", [0.0]), ("good", [1.0])], [1]) is none
   expect winner_among([("good", [0.0]), ("bad", [0.0]), ("good", [1.0]), ("bad", [1.0])], [1])
@@ -35,9 +45,15 @@ test "the winner is the one that an exhaustive search finds" (
   seed: u32,
   comparison: Comparison,
   grain: Grain,
+  is_at_the_limit: Bool,
 ) {
   var rng = random.new(seed)
-  recordings = samples.recordings(edit rng, 2 + rng.below(20), 2 + rng.below(5), grain)
+  var recordings = samples.recordings(edit rng, 2 + rng.below(20), 2 + rng.below(5), grain)
+  if is_at_the_limit {
+    // On this level, the slacks are about as large as the differences between distances.
+    for edit each in recordings { each.values = each.values.map(value => value + 1e14) }
+  }
+
   labels = recording.labels_of(recordings)
   examples = recording.examples_of(recordings)
   splitter = Splitter {

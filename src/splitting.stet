@@ -10,11 +10,11 @@ pub data Reading { distance: Estimate, class: Size }
 
 // The examples that aren't above the threshold are near, and the others are far. The margin is the
 // gap between the farthest near one and the nearest far one.
-pub data Split { threshold: Estimate, disorder: Int, margin: F64 }
+pub data Split { threshold: Estimate, disorder: Int, margin: Estimate }
 
 // The more informative split wins, and if they tie, the one with more room for error.
 pub fn Split.beats(self, other: Split) -> Bool {
-  @disorder < other.disorder or (@disorder == other.disorder and @margin > other.margin)
+  @disorder < other.disorder or (@disorder == other.disorder and other.margin.is_below(@margin))
 }
 
 // What all the splits of one training set have in common.
@@ -55,7 +55,10 @@ fn Splitter.best_of_sorted(self, sorted: [Reading]) -> Split? {
     split = Split {
       threshold: threshold_between(below.distance, above.distance, reach),
       disorder: @entropy.disorder(near) + @entropy.disorder(far),
-      margin: above.distance.value - below.distance.value,
+      margin: Estimate {
+        value: above.distance.value - below.distance.value,
+        slack: above.distance.slack + below.distance.slack,
+      },
     }
 
     proof threshold_makes_a_cut(sorted, split.threshold.high())

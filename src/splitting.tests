@@ -10,7 +10,7 @@ fn split_of(points: [(F64, Int)], min_examples: Size, slack: F64 = 0.0) -> Split
 
 test "the threshold is in the middle of the gap, whatever the order" {
   expect split_of([(6.0, 1), (1.0, 0), (7.0, 1), (2.0, 0)], 1)
-    == Split { threshold: Estimate { value: 4.0 }, disorder: 0, margin: 4.0 }
+    == Split { threshold: Estimate { value: 4.0 }, disorder: 0, margin: Estimate { value: 4.0 } }
 }
 
 test "a perfect split is passed over if it leaves too few on one side" {
@@ -47,6 +47,12 @@ test "a vague distance isn't parted from an equal one that isn't its neighbor" {
 test "a tie goes to the wider margin, and then to the lower threshold" {
   expect split_of([(1.0, 0), (2.0, 1), (4.0, 0)], 1)?.threshold.value == 3.0
   expect split_of([(1.0, 0), (2.0, 1), (3.0, 0)], 1)?.threshold.value == 1.5
+}
+
+test "margins that are within their slacks tie" {
+  points = [(1.0, 0), (2.0, 1), (3.25, 0)]
+  expect split_of(points, 1, slack: 0.0625)?.threshold.value == 1.5
+  expect split_of(points, 1, slack: 0.03125)?.threshold.value == 2.625
 }
 
 test "neighboring floats end up on different sides" {

@@ -28,5 +28,5 @@ pub fn winner(search: Search, examples: [Example]) -> Candidate? {
     }
   }
 
-  (try scored.min_by(((_, split)) => (split.disorder, -split.margin))).0
+  (try scored.first_where(((_, split)) => not scored.any(((_, rival)) => rival.beats(split)))).0
 }

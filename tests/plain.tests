@@ -79,9 +79,14 @@ fn all_choices(recordings: [Recording], options: Options) -> List<Choice> {
           gap = sorted[at] - sorted[at - 1]
           threshold = sorted[at] - gap / 2.0
           if gap == 0.0 or not is_allowed(examples, threshold, options.min_examples) { continue }
-          choices.push(
-            Choice { source, start, length, threshold, gain: gain(examples, threshold), gap },
-          )
+          choices.push(Choice {
+            source,
+            start,
+            length,
+            threshold,
+            gain: gain(examples, threshold),
+            gap,
+          })
         }
       }
     }
