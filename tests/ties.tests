@@ -60,6 +60,16 @@ test "new recordings that are right on the threshold are all near" {
   expect classifier.classify([each(20.8999999999, 21.3000000001)]).label == "faulty"
 }
 
+test "of two places that fit equally well, the first is reported" {
+  classifier = trained(steps([1.0, 2.0]) + [[0.0, 1.0, 0.0, 0.0], [0.0, 2.0, 0.0, 0.0]])
+  expect "{classifier}"
+    == one_question("a[0..4] fits within 0.816", "good (2 of 2)", "faulty (2 of 2)")
+
+  verdict = classifier.classify([0.0, 0.0, 0.0, 3.0, 0.0, 0.0, 0.0, 1.0])
+  expect verdict.label == "good"
+  expect verdict.steps.map(step => (step.start, step.end)) == [(0, 4)]
+}
+
 test "of two excerpts with equal gaps, the earlier wins" {
   series: List<List<F64>> = [
     [21.2, 21.3, 21.0, 21.2],
