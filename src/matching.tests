@@ -106,3 +106,26 @@ test "the distance on paper is within the slack, at any level, unit and length" 
   on_paper = plain.distances(excerpt.map(n => F64(n)), window.map(n => F64(n)), comparison)[0]
   expect found.distance.low() <= on_paper * unit <= found.distance.high()
 }
+
+test "the place is the first that's closest on paper, wherever the level jumps" (
+  seed: u32,
+  comparison: Comparison,
+) {
+  var rng = random.new(seed)
+  excerpt = List.filled_by(1 + rng.below(40), _ => 211 + rng.below(3))
+
+  // Copies of one stretch, each raised and enlarged if the comparison ignores that.
+  stretch = excerpt.map(value => value + if rng.chance(0.2) { 1 } else { 0 })
+  var series = List<Int>()
+  for _ in 0..1 + rng.below(5) {
+    level = if comparison is :raw { 0 } else { [0, -211, 10_000][rng.below(3)] }
+    size = if comparison is :shape { 1 + rng.below(7) } else { 1 }
+    series.append(List.filled_by(rng.below(20), _ => 211 + rng.below(3)))
+    series.append(stretch.map(value => level + size * value))
+  }
+
+  on_paper = plain.distances(excerpt.map(n => F64(n)), series.map(n => F64(n)), comparison)
+  least = on_paper.min() else panic("the excerpt fits")
+  found = best_match(excerpt.map(n => F64(n) / 10.0), series.map(n => F64(n) / 10.0), comparison)
+  expect found.start == on_paper.find_where(distance => distance < least + 1e-10)
+}

@@ -58,6 +58,7 @@ fn Trial.expect_true_steps(self, verdict: Verdict, paper: Recording) {
     distances = plain.distances(@excerpt(step.question.shapelet), paper.values, @options.comparison)
     least = distances.min() else panic("the excerpt fits")
     expect @on_paper(step.distance).is_near(least, hair)
+    expect step.start == distances.find_where(distance => distance < least + hair)
     expect step.is_near == (least <= @on_paper(step.question.threshold) + hair)
   }
 }
