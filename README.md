@@ -69,7 +69,7 @@ slack = 5e-16 × (level + length × (range + distance))
 
 The level is the size of the shapelet's mean or, unless the comparison is `:raw`, of the matching stretch's if that's larger. The length and range are the shapelet's. When only shape counts, a level or a range is measured in its own stretch's standard deviations. A gap between two distances has the sum of their slacks, and a threshold in it has their mean.
 
-No threshold parts equal distances, and a distance that equals a threshold is near. Of two splits with the same gain, the one with the wider gap wins, and equal gaps tie.
+No threshold parts equal distances, and a distance that equals a threshold is near. A verdict gives the least distance, and the first place whose distance equals it. Of two splits with the same gain, the one with the wider gap wins, and equal gaps tie.
 
 **The limit** is about 15 digits of the values, in any unit down to 1e-160. A real difference within the slacks is lost, such as 0.000001 on a level of 1,000,000,000, and one of just a few slacks may count in one comparison and not in another. The slack covers reading a value from a decimal, and a rounding or so more. If your values carry more error than that, as they do after subtracting a large offset, round them to the sensor's places first.
 

@@ -19,11 +19,15 @@ pub const max_magnitude = 1e140
 // This is false for NaN and the infinities too.
 pub fn is_measurable(value: F64) -> Bool { value.abs() <= max_magnitude }
 
-// Returns where the excerpt fits best, or the first such place if several tie.
+// Returns the excerpt's least distance from the series, and the first place whose distance counts
+// as equal to that.
 pub fn best_match(excerpt: [F64], series: [F64], comparison: Comparison) -> Match {
   require 1 <= excerpt.size <= series.size
 
-  Windows(series, excerpt.size, comparison).closest(Pattern(excerpt, comparison))
+  windows = Windows(series, excerpt.size, comparison)
+  pattern = Pattern(excerpt, comparison)
+  closest = windows.closest(pattern)
+  Match { ..closest, start: windows.first_tie(closest, pattern) }
 }
 
 // An excerpt without what the comparison ignores, and what its distances' slack depends on.
@@ -99,7 +103,7 @@ pub fn Windows.new(series: [F64], length: Size, comparison: Comparison) -> Windo
   Windows { length, values, offsets, scales }
 }
 
-// Returns the first of the windows that are closest to a pattern.
+// Returns the window that's closest to a pattern as the floats have it. An earlier one may tie.
 pub simd fn Windows.closest(self, pattern: Pattern) -> Match {
   require pattern.values.size == @length
 
@@ -107,7 +111,7 @@ pub simd fn Windows.closest(self, pattern: Pattern) -> Match {
 
   var best_start: Size = 0, best_sum = F64.infinity()
   for first in 0..@offsets.size by lanes {
-    sums = @block_sums(first, pattern.values, best_sum) else continue
+    sums = @block_sums(first, pattern.values, [best_sum; lanes]) else continue
     for lane in 0..lanes {
       invariant @is_best_before(first + lane, best_start, best_sum, pattern.values)
 
@@ -120,6 +124,31 @@ pub simd fn Windows.closest(self, pattern: Pattern) -> Match {
   Match { start: best_start, distance: Estimate { value, slack } }
 }
 
+// Returns the start of the first window whose distance counts as equal to the closest one's.
+simd fn Windows.first_tie(self, closest: Match, pattern: Pattern) -> Size {
+  require pattern.values.size == @length
+
+  for first in 0..closest.start by lanes {
+    var limits = [0.0; lanes]
+    for lane in 0..lanes {
+      limits[lane] = @tie_limit(first + lane, closest.distance, pattern)
+    }
+
+    sums = @block_sums(first, pattern.values, limits) else continue
+    for lane in 0..min(lanes, closest.start - first) {
+      if sums[lane] < limits[lane] { return first + lane }
+    }
+  }
+
+  closest.start
+}
+
+// A window ties with the least distance if its sum of squared differences is below this.
+fn Windows.tie_limit(self, start: Size, least: Estimate, pattern: Pattern) -> F64 {
+  farthest = least.high() + @slack_at(start, pattern, least.value)
+  farthest * farthest * F64(@length)
+}
+
 // How far rounding can have moved a window's distance from a pattern. The stored values' errors
 // grow with their level, and those of the sums with the length. A raw window has no offset, but its
 // level is within the distance of the pattern's.
@@ -129,11 +158,16 @@ fn Windows.slack_at(self, start: Size, pattern: Pattern, distance: Distance) -> 
 }
 
 // Returns the sum of squared differences for each window of a block, or none once they have all
-// reached the limit. A sum never shrinks, even by rounding, so none of them could end below it.
-inline fn Windows.block_sums(self, first: Size, pattern: [F64], limit: F64) -> [F64; lanes]? {
+// reached their limits. A sum never shrinks, even by rounding, so none could end below its limit.
+inline fn Windows.block_sums(
+  self,
+  first: Size,
+  pattern: [F64],
+  limits: [F64; lanes],
+) -> [F64; lanes]? {
   claim every lane in 0..lanes {
     full = @sum_at(first + lane, pattern, pattern.size)
-    if result is some(found) { identical(found[lane], full) } else { not (full < limit) }
+    if result is some(found) { identical(found[lane], full) } else { not (full < limits[lane]) }
   }
 
   offsets = @offsets[first..first + lanes]
@@ -152,10 +186,10 @@ inline fn Windows.block_sums(self, first: Size, pattern: [F64], limit: F64) -> [
 
     var below_limit: u64 = 0
     for lane in 0..lanes {
-      below_limit |= if sums[lane] < limit { 1 } else { 0 }
+      below_limit |= if sums[lane] < limits[lane] { 1 } else { 0 }
     }
 
-    proof sums_never_shrink(self, first, pattern, min(from + values_per_look, pattern.size), limit)
+    proof sums_never_shrink(self, first, pattern, min(from + values_per_look, pattern.size), limits)
     if below_limit == 0 { return none }
   }
 

@@ -27,6 +27,18 @@ test "the first of several equal places wins, within a block and across blocks" 
     == Place { start: 3, distance: 0.0 }
 }
 
+test "a later place wins if it's really closer, however slightly" {
+  expect place_of([0.0, 1e-20], [0.0, 1.000001e-20, 0.0, 1e-20], :raw).start == 2
+  expect place_of([1e9, 1e9], [1e9 + 0.0001, 1e9, 1e9], :raw).start == 1
+  expect place_of([0.0, 0.0, 1.0], [0.0, 1e-12, 1.0, 0.0, 0.0, 1.0], :shape).start == 3
+}
+
+test "a wild value elsewhere in a recording doesn't blur the match" {
+  series = [0.0, 1e-9, 1.0, 0.0, 0.0, 1.0, -1e30]
+  found = best_match([0.0, 0.0, 1.0], series, each(Comparison.all))
+  expect found.start == 3 and found.distance.high() < 1e-14
+}
+
 test "the last window is found, and padding never is" {
   size = each(2..40)
   var series = List.filled(size, 9.0)
@@ -76,8 +88,9 @@ test "abandoning gives exactly the match that measuring every window does" (
   })
 
   found = place_of(excerpt, series, comparison)
-  expect sums.find_min_by(sum => sum) == found.start
-  expect found.distance == (sums[found.start] / F64(excerpt.size)).sqrt()
+  least = sums.min() else panic("the excerpt fits")
+  expect found.start == sums.find_where(sum => sum < least + 1e-10)
+  expect found.distance == (least / F64(excerpt.size)).sqrt()
 }
 
 test "the distance on paper is within the slack, at any level, unit and length" (

@@ -36,15 +36,21 @@ spec fn Windows.is_best_before(self, end: Int, start: Int, sum: F64, pattern: [F
     and (every other in 0..start { not (@sum_at(other, pattern, pattern.size) <= sum) })
 }
 
-proof fn sums_never_shrink(windows: Windows, first: Int, pattern: [F64], done: Int, limit: F64) {
+proof fn sums_never_shrink(
+  windows: Windows,
+  first: Int,
+  pattern: [F64],
+  done: Int,
+  limits: [F64; lanes],
+) {
   require 0 <= done <= pattern.size
   claim every lane in 0..lanes {
-    if windows.sum_at(first + lane, pattern, pattern.size) < limit {
-      windows.sum_at(first + lane, pattern, done) < limit
+    if windows.sum_at(first + lane, pattern, pattern.size) < limits[lane] {
+      windows.sum_at(first + lane, pattern, done) < limits[lane]
     }
   }
 
   decreases pattern.size - done
 
-  if done < pattern.size { sums_never_shrink(windows, first, pattern, done + 1, limit) }
+  if done < pattern.size { sums_never_shrink(windows, first, pattern, done + 1, limits) }
 }
