@@ -54,7 +54,7 @@ spec fn near_side(examples: [Example], question: Question) -> [Example] {
 
 spec fn far_side(examples: [Example], question: Question) -> [Example] {
   examples.filter(
-    example => reading_of(example, question.shapelet).distance.low() > limit_of(question)
+    example => not (reading_of(example, question.shapelet).distance.low() <= limit_of(question))
   )
 }
 
@@ -93,6 +93,6 @@ proof fn sides_have_enough(question: Question, examples: [Example], splitter: Sp
   )
   prove readings.count(reading => not (reading.distance.low() <= limit_of(question)))
     == examples.count(
-      example => reading_of(example, question.shapelet).distance.low() > limit_of(question)
+      example => not (reading_of(example, question.shapelet).distance.low() <= limit_of(question))
     )
 }

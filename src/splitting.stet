@@ -45,11 +45,14 @@ fn Splitter.best_of_sorted(self, sorted: [Reading]) -> Split? {
   for cut in 1..sorted.size {
     invariant near == @counts_of(sorted[..cut - 1]) and far == @counts_of(sorted[cut - 1..])
     invariant @is_best_cut(best, sorted, cut)
+    invariant is_reach_of(reach, sorted, cut - 1)
 
     (below, above) = (sorted[cut - 1], sorted[cut])
     near[below.class] += 1
     far[below.class] -= 1
     reach = max(reach, below.distance.high())
+    prove is_reach_of(reach, sorted, cut)
+    prove if @allows_cut(sorted, cut) { reach < above.distance.low() }
     if min(cut, sorted.size - cut) < @min_examples or reach >= above.distance.low() { continue }
 
     split = Split {
@@ -63,6 +66,7 @@ fn Splitter.best_of_sorted(self, sorted: [Reading]) -> Split? {
 
     proof threshold_makes_a_cut(sorted, split.threshold.high())
     prove near_side(sorted, split.threshold.high()).size == cut
+    prove @allows(sorted, split.threshold.high())
     prove near == @counts_of(sorted[..cut]) and far == @counts_of(sorted[cut..])
     prove split.disorder == @disorder_of_cut(sorted, cut)
     if best is some(leader) and not split.beats(leader) { continue }
@@ -82,6 +86,8 @@ pub fn Splitter.class_counts(self, readings: [Reading]) -> List<Int> {
 }
 
 fn threshold_between(below: Estimate, above: Estimate, reach: Distance) -> Estimate {
+  claim if reach < above.low() { reach <= result.high() < above.low() }
+
   middle = Estimate {
     value: (below.value + above.value) / 2.0,
     slack: (below.slack + above.slack) / 2.0,

@@ -56,6 +56,18 @@ spec fn is_in_order(sorted: [Reading]) -> Bool {
   }
 }
 
+// The reach is the highest that any of the first readings could be.
+spec fn is_reach_of(reach: F64, sorted: [Reading], count: Int) -> Bool {
+  require 0 <= count <= sorted.size
+
+  (every at in 0..count { sorted[at].distance.high() <= reach })
+    and if count == 0 {
+      reach == 0.0
+    } else {
+      any at in 0..count { sorted[at].distance.high() == reach }
+    }
+}
+
 // Like `is_best`, but among the cuts before `end`.
 spec fn Splitter.is_best_cut(self, best: Split?, sorted: [Reading], end: Int) -> Bool {
   (if best is some(split) {
@@ -98,6 +110,7 @@ proof fn order_is_ignored(splitter: Splitter, a: [Reading], b: [Reading], thresh
   claim splitter.allows(a, threshold) == splitter.allows(b, threshold)
   claim splitter.disorder_at(a, threshold) == splitter.disorder_at(b, threshold)
 
+  prove is_clear(a, threshold) == is_clear(b, threshold)
   prove splitter.counts_of(near_side(a, threshold)) == splitter.counts_of(near_side(b, threshold))
   prove splitter.counts_of(far_side(a, threshold)) == splitter.counts_of(far_side(b, threshold))
 }
