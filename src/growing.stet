@@ -16,6 +16,8 @@ pub fn grow(recordings: [Recording], options: Options) -> Fork fails TrainError 
     has_best_splits(result, recording.examples_of(recordings), splitter_for(recordings, options))
   }
 
+  claim if succeeds { is_true_to(result, recording.examples_of(recordings)) }
+
   input.check(recordings, options)
 
   shortest = recordings.map(each => each.values.size).min() else panic("there are recordings")
@@ -51,11 +53,14 @@ fn grow_fork(examples: [Example], search: Search, questions_left: Size) -> Fork?
     is_cut_from(fork, examples) and has_best_splits(fork, examples, search.splitter)
   }
 
+  claim if result is some(fork) { is_true_to(fork, examples) }
+
   if questions_left == 0 { return none }
   shapelet = cut_out(try search.winner(examples), examples, search)
   question = question_about(shapelet, examples, search.splitter)
   (near, far) = divide(examples, question)
   proof sides_have_enough(question, examples, search.splitter)
+  proof sides_differ(question, examples, search.splitter)
   Fork {
     question,
     near: grow_node(near, search, questions_left - 1),
@@ -67,6 +72,11 @@ fn grow_node(examples: [Example], search: Search, questions_left: Size) -> Node 
   decreases (questions_left, 1)
   claim if result is :fork(fork) {
     is_cut_from(fork, examples) and has_best_splits(fork, examples, search.splitter)
+  }
+
+  claim match result {
+    :leaf(leaf) => leaf.total == examples.size
+    :fork(fork) => is_true_to(fork, examples)
   }
 
   fork = grow_fork(examples, search, questions_left) else return :leaf(leaf_of(examples))

@@ -20,6 +20,32 @@ pub spec fn has_best_splits(fork: Fork, examples: [Example], splitter: Splitter)
     and (if fork.far is :fork(inner) { has_best_splits(inner, far, splitter) })
 }
 
+// No question parts two examples whose distances count as equal, and each leaf counts just the
+// examples whose answers lead to it.
+pub spec fn is_true_to(fork: Fork, examples: [Example]) -> Bool {
+  near = near_side(examples, fork.question)
+  far = far_side(examples, fork.question)
+  parts_no_equals(fork.question, examples)
+    and match fork.near {
+      :leaf(leaf) => leaf.total == near.size
+      :fork(inner) => is_true_to(inner, near)
+    }
+    and match fork.far {
+      :leaf(leaf) => leaf.total == far.size
+      :fork(inner) => is_true_to(inner, far)
+    }
+}
+
+spec fn parts_no_equals(question: Question, examples: [Example]) -> Bool {
+  every one in examples {
+    every other in examples {
+      a = reading_of(one, question.shapelet).distance
+      b = reading_of(other, question.shapelet).distance
+      if question.is_near(a) and not question.is_near(b) { a.value + a.slack < b.value - b.slack }
+    }
+  }
+}
+
 spec fn is_slice_of(shapelet: Shapelet, source: Recording) -> Bool {
   end = shapelet.start + shapelet.values.size
   shapelet.source == source.name
@@ -79,6 +105,16 @@ proof fn examples_are_recordings(fork: Fork, examples: [Example], recordings: [R
 
   if fork.far is :fork(inner) {
     examples_are_recordings(inner, far_side(examples, fork.question), recordings)
+  }
+}
+
+proof fn sides_differ(question: Question, examples: [Example], splitter: Splitter) {
+  require has_best_threshold(question, examples, splitter)
+  claim parts_no_equals(question, examples)
+
+  spec readings = examples.map(example => reading_of(example, question.shapelet))
+  prove every at, example in examples {
+    identical(readings[at], reading_of(example, question.shapelet))
   }
 }
 

@@ -128,7 +128,11 @@ pub simd fn Windows.closest(self, pattern: Pattern) -> Match {
 simd fn Windows.first_tie(self, closest: Match, pattern: Pattern) -> Size {
   require pattern.values.size == @length
 
+  claim @is_first_tie(result, closest, pattern)
+
   for first in 0..closest.start by lanes {
+    invariant @has_no_tie_before(min(first, closest.start), closest, pattern)
+
     var limits = [0.0; lanes]
     for lane in 0..lanes {
       limits[lane] = @tie_limit(first + lane, closest.distance, pattern)
@@ -136,6 +140,8 @@ simd fn Windows.first_tie(self, closest: Match, pattern: Pattern) -> Size {
 
     sums = @block_sums(first, pattern.values, limits) else continue
     for lane in 0..min(lanes, closest.start - first) {
+      invariant @has_no_tie_before(first + lane, closest, pattern)
+
       if sums[lane] < limits[lane] { return first + lane }
     }
   }

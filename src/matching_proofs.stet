@@ -1,5 +1,5 @@
-// Why giving up on a block never changes which window is closest. A comparison is written as
-// `not (a < b)` where it has to hold for a NaN too.
+// Why giving up on a block never changes which window is closest, or the first to tie with it. A
+// comparison is written as `not (a < b)` where it has to hold for a NaN too.
 
 part of matching
 
@@ -9,6 +9,21 @@ pub spec fn Windows.is_closest(self, found: Match, pattern: [F64]) -> Bool {
   least = if sum < F64.infinity() { sum } else { F64.infinity() }
   @is_best_before(@offsets.size, found.start, least, pattern)
     and identical(found.distance.value, (least / F64(@length)).sqrt())
+}
+
+// It's the first tie that adding up every window in full would find.
+spec fn Windows.is_first_tie(self, start: Int, closest: Match, pattern: Pattern) -> Bool {
+  (start == closest.start or (start < closest.start and @is_tie(start, closest, pattern)))
+    and @has_no_tie_before(start, closest, pattern)
+}
+
+spec fn Windows.has_no_tie_before(self, end: Int, closest: Match, pattern: Pattern) -> Bool {
+  every start in 0..end { not @is_tie(start, closest, pattern) }
+}
+
+spec fn Windows.is_tie(self, start: Int, closest: Match, pattern: Pattern) -> Bool {
+  0 <= start < min(@offsets.size, @scales.size)
+    and @sum_at(start, pattern.values, @length) < @tie_limit(start, closest.distance, pattern)
 }
 
 // The sum of squared differences between a window and the pattern, over their first `count` values.
