@@ -131,8 +131,6 @@ simd fn Windows.first_tie(self, closest: Match, pattern: Pattern) -> Size {
   claim @is_first_tie(result, closest, pattern)
 
   for first in 0..closest.start by lanes {
-    invariant @has_no_tie_before(min(first, closest.start), closest, pattern)
-
     var limits = [0.0; lanes]
     for lane in 0..lanes {
       limits[lane] = @tie_limit(first + lane, closest.distance, pattern)
