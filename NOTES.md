@@ -22,4 +22,3 @@ None.
 - A leaf takes its most common label, or the first in byte order if several tie.
 - A branch ends when no allowed split gains anything. A question that gains something is kept, even if both of its sides get the same label.
 - A new recording is refused as too short only if a question on its own path doesn't fit in it.
-- Differences below about 1e-160 are too small to square, and count as none.

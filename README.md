@@ -71,7 +71,7 @@ The level is the size of the shapelet's mean or, unless the comparison is `:raw`
 
 No threshold parts equal distances, and a distance that equals a threshold is near. A verdict gives the least distance, and the first place whose distance equals it. Of two splits with the same gain, the one with the wider gap wins, and equal gaps tie.
 
-**The limit** is about 15 digits of the values, in any unit down to 1e-160. A real difference within the slacks is lost, such as 0.000001 on a level of 1,000,000,000, and one of just a few slacks may count in one comparison and not in another. The slack covers reading a value from a decimal, and a rounding or so more. If your values carry more error than that, as they do after subtracting a large offset, round them to the sensor's places first.
+**The limit** is about 15 digits of the values. A real difference within the slacks is lost, so on a level of 1,000,000,000, distances that differ by 0.00001 are told apart, and those that differ by 0.0000005 aren't. A difference of just a few slacks may count in one comparison and not in another. Differences below about 1e-160 are too small to square, and count as none on any level. The slack covers reading a value from a decimal, and a rounding or so more. If your values carry more error than that, as they do after subtracting a large offset, round them to the sensor's places first.
 
 ## Speed
 Training uses all cores. It gives up on a place once that can't be the closest, and on a candidate once it can't win, which saves the most when there are few labels and a clear difference. The time grows with the square of the number of recordings, and faster than that with their length. For long ones, name the `lengths` that you expect a fault to have, and raise `stride` to a fraction of those.
@@ -89,14 +89,17 @@ These times are from bench/main.stet, on four cores and very noisy data. A verdi
 These are proved, for every call that returns:
 - Every shapelet that `train` chooses is an actual slice of the training recording that it names.
 - Every question leaves at least `min_examples` of the training recordings that reach it on both sides.
-- No other threshold that does so has a better score for that shapelet.
-- Giving up on places early finds the same place and distance as adding up every place in full. Listing and normalizing the places is only tested.
+- No question parts two of the training recordings that reach it if their distances are within their slacks.
+- No other threshold that keeps those two rules, and lies outside every distance's slack, has a better score for that shapelet.
+- A leaf's `total` is the number of training recordings whose answers lead to it.
+- Giving up on places early finds the same least distance, and the same first place that ties with it, as adding up every place in full. Listing and normalizing the places, and what counts as a tie between them, are only tested.
 - A verdict's steps are the questions on the path to its label, each with the match that was found and the side of the threshold that it fell on.
 - A recording with a NaN or an infinity never gets a verdict.
 
 These are only tested:
 - Giving up on candidates early doesn't change the winner. That's compared with an exhaustive search, ties included.
 - The score is information gain over the labels, and the distance is the one described above. Both are compared with a plain model. The score's logarithms are rounded to 32 binary places.
-- A leaf's label and counts, the limit on questions, the other refusals, that sound input is accepted, printing and JSON.
+- The slack covers the rounding, so that what's equal on paper counts as equal. Distances, sides, places and winners are compared with the plain model on whole numbers, for the same recordings in other units and on other levels.
+- A leaf's label and `agreeing`, the limit on questions, the other refusals, that sound input is accepted, printing and JSON.
 
 Indexes, integer arithmetic and the options' ranges are checked at run time, so an option below 1 panics. A loaded classifier's shapelets and thresholds are checked to be usable numbers, but not that they came from training.

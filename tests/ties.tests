@@ -92,6 +92,15 @@ test "real differences count on a high level" {
     == one_question("a[0..4] fits within 1.25", "good (2 of 2)", "faulty (2 of 2)")
 }
 
+test "the limit is where the README says" {
+  level = 1e9
+  expect trained([[level], [level], [level + 0.00001], [level + 0.00001]], :raw) succeeds
+  expect trained(
+    [[level], [level], [level + 0.0000005], [level + 0.0000005]],
+    :raw,
+  ) fails :nothing_separates
+}
+
 test "a slight difference in shape counts" {
   series = steps([1.0, 2.0]) + [[0.0, 0.0, 0.000001, 1.0], [0.0, 0.0, 0.000002, 2.0]]
   expect "{trained(series)}"
