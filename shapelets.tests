@@ -114,6 +114,21 @@ test "a classifier reads back from JSON exactly" (seed: u32, comparison: Compari
   expect json.decode<Classifier>(json.encode_deep(classifier)) == classifier
 }
 
+test "a classifier reads back at the limits of what training takes" (
+  seed: u32,
+  comparison: Comparison,
+) {
+  var rng = random.new(seed)
+  (level, unit) = [(0.0, 1e139), (0.0, 1e-160), (1e14, 1.0), (1e15, 1.0)][rng.below(4)]
+  recordings = samples.recordings(edit rng, 12, 3, :fine).map(each => {
+    Recording { ..each, values: each.values.map(value => level + unit * value) }
+  })
+
+  options = Options { lengths: [1, 3], min_examples: 1, comparison }
+  classifier = train(recordings, options) catch :too_few_labels | :nothing_separates { return }
+  expect json.decode<Classifier>(json.encode_deep(classifier)) == classifier
+}
+
 test "a classifier that was saved without a slack loads, and parts no equal distances" {
   saved = `{"root":{"question":{"shapelet":{"source":"a","start":0,"values":[0,0,0,1],`
     + `"comparison":"shape"},"threshold":7.343435057440258e-17,"gain":1},`
@@ -131,9 +146,20 @@ test "a damaged classifier is refused as it's read" {
     ("[0,9]", `[0,"NaN"]`),
     ("[0,9]", "[0,1e200]"),
     (`"threshold":1`, `"threshold":"NaN"`),
+    (`"threshold":1`, `"threshold":"Infinity"`),
     (`"slack":0`, `"slack":-1`),
+    (`"slack":0`, `"slack":"Infinity"`),
+    (`"slack":0`, `"slack":1.5`),
+    (`"threshold":1,"gain":1,"slack":0`, `"threshold":1e308,"gain":1,"slack":1e308`),
+    (`"gain":1`, `"gain":"NaN"`),
+    (`"gain":1`, `"gain":"Infinity"`),
+    (`"gain":1`, `"gain":-3`),
+    (`"agreeing":2,"total":3`, `"agreeing":7,"total":1`),
+    (`"agreeing":2,"total":3`, `"agreeing":0,"total":0`),
+    (`"agreeing":2,"total":3`, `"agreeing":0,"total":3`),
   )
 
   saved = json.encode_deep(spike_or_dip())
+  expect json.decode<Classifier>(saved) == spike_or_dip()
   expect json.decode<Classifier>(saved.replace(sound, damaged)) fails json.Error { .. }
 }

@@ -14,13 +14,22 @@ pub data Shapelet {
 
 // The gain is how much the answer told of a training recording's label, in bits. The slack is how
 // far rounding can have moved the threshold, and is 0 in a classifier that was saved without one.
-pub data Question { shapelet: Shapelet, threshold: Distance, gain: F64, slack: Distance = 0.0 }
+pub data Question {
+  shapelet: Shapelet,
+  threshold: Distance,
+  gain: F64 where it >= 0.0 and it.is_finite(), "must be a finite number of bits, 0 or more",
+  slack: Distance = 0.0,
+}
+  // Otherwise a distance far beyond the threshold would be called near.
+  where slack <= threshold and (threshold + slack).is_finite(),
+    "must have a finite threshold, and a slack that's no larger"
 
 pub type Node = leaf(Leaf) | fork(Fork)
 pub data Fork { question: Question, near: Node, far: Node }
 
 // Of the `total` training recordings that ended here, `agreeing` had this label.
 pub data Leaf { label: Text, agreeing: Size, total: Size }
+  where 1 <= agreeing <= total, "must have from 1 to `total` recordings agreeing"
 
 // Returns none if the series is too short to hold the whole shapelet.
 internal fn Shapelet.best_match(self, series: [F64]) -> Match? {
