@@ -1,5 +1,5 @@
 // Tests run on one thread. This compares the search with the exhaustive one on real threads, and on
-// more and longer recordings.
+// more and longer recordings. test/optimized.sh builds it as a user would, and runs it.
 
 import random
 import /src/entropy { Entropy }
