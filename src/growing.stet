@@ -3,7 +3,6 @@
 part growing_proofs
 
 import ./entropy { Entropy }
-import ./estimate { Estimate }
 import ./input { Options, TrainError }
 import ./recording { Example, Recording }
 import ./search { Candidate, Search }

@@ -62,10 +62,8 @@ spec fn has_best_threshold(question: Question, examples: [Example], splitter: Sp
   }
 }
 
-// The 0 only gives this a value for every input. Training never measures a recording that's too
-// short.
 spec fn reading_of(example: Example, shapelet: Shapelet) -> Reading {
-  distance = shapelet.best_match(example.recording.values)?.distance else Estimate { value: 0.0 }
+  distance = shapelet.paired_with(example.recording.values).distance()
   Reading { distance, class: example.class }
 }
 

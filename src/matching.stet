@@ -1,6 +1,6 @@
 // Finds the place in a series where an excerpt fits best.
 
-part matching_proofs
+part matching_model, matching_proofs
 
 import math
 import ./estimate { Distance, Estimate }
@@ -24,10 +24,17 @@ pub fn is_measurable(value: F64) -> Bool { value.abs() <= max_magnitude }
 pub fn best_match(excerpt: [F64], series: [F64], comparison: Comparison) -> Match {
   require 1 <= excerpt.size <= series.size
 
+  spec pairing = Pairing { excerpt, series, comparison }
+
+  claim pairing.is_best_match(result.start, result.distance)
+
   windows = Windows(series, excerpt.size, comparison)
   pattern = Pattern(excerpt, comparison)
   closest = windows.closest(pattern)
-  Match { ..closest, start: windows.first_tie(closest, pattern) }
+  start = windows.first_tie(closest, pattern)
+  proof closest_has_the_distance(pairing, windows, pattern, closest)
+  proof first_tie_is_best_match(pairing, windows, pattern, closest, start)
+  Match { ..closest, start }
 }
 
 // An excerpt without what the comparison ignores, and what its distances' slack depends on.
@@ -35,6 +42,8 @@ pub type Pattern { values: List<F64>, range: F64, blur: F64 }
 
 pub fn Pattern.new(excerpt: [F64], comparison: Comparison) -> Pattern {
   require excerpt.size >= 1
+
+  claim result.is_of(excerpt, comparison)
 
   (offset, scale) = offset_and_scale(excerpt, comparison)
   values = excerpt.map(value => (value - offset) * scale)
@@ -53,6 +62,8 @@ fn blur_of(level: F64, scale: F64) -> F64 { (rounding * level.abs() + underflow)
 
 fn offset_and_scale(stretch: [F64], comparison: Comparison) -> (F64, F64) {
   require stretch.size >= 1
+
+  claim never panics
 
   match comparison {
     :raw => (0.0, 1.0)
@@ -73,6 +84,8 @@ fn offset_and_scale(stretch: [F64], comparison: Comparison) -> (F64, F64) {
 fn mean_of(stretch: [F64]) -> F64 {
   require stretch.size >= 1
 
+  claim never panics
+
   first = stretch[0]
   first + math.sum_of(stretch, value => value - first) / F64(stretch.size)
 }
@@ -91,6 +104,8 @@ pub type Windows { length: Size, values: List<F64>, offsets: List<F64>, scales: 
 pub fn Windows.new(series: [F64], length: Size, comparison: Comparison) -> Windows {
   require 1 <= length <= series.size
 
+  claim result.is_of(series, length, comparison)
+
   count = series.size - length + 1
   padded_count = count.round_up(lanes)
   var offsets = List.filled(padded_count, F64.infinity()), scales = List.filled(padded_count, 1.0)
@@ -107,7 +122,7 @@ pub fn Windows.new(series: [F64], length: Size, comparison: Comparison) -> Windo
 pub simd fn Windows.closest(self, pattern: Pattern) -> Match {
   require pattern.values.size == @length
 
-  claim @is_closest(result, pattern.values)
+  claim @is_closest(result, pattern)
 
   var best_start: Size = 0, best_sum = F64.infinity()
   for first in 0..@offsets.size by lanes {
@@ -133,6 +148,10 @@ simd fn Windows.first_tie(self, closest: Match, pattern: Pattern) -> Size {
   for first in 0..closest.start by lanes {
     var limits = [0.0; lanes]
     for lane in 0..lanes {
+      invariant every done in 0..lane {
+        identical(limits[done], @limit_of(first + done, closest.distance, pattern))
+      }
+
       limits[lane] = @tie_limit(first + lane, closest.distance, pattern)
     }
 
@@ -149,6 +168,8 @@ simd fn Windows.first_tie(self, closest: Match, pattern: Pattern) -> Size {
 
 // A window ties with the least distance if its sum of squared differences is below this.
 fn Windows.tie_limit(self, start: Size, least: Estimate, pattern: Pattern) -> F64 {
+  claim identical(result, @limit_of(start, least, pattern))
+
   farthest = least.high() + @slack_at(start, pattern, least.value)
   farthest * farthest * F64(@length)
 }

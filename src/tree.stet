@@ -1,7 +1,7 @@
 // The decision tree, whose questions each ask how closely a shapelet fits.
 
 import ./estimate { Distance, Estimate }
-import ./matching { Comparison, Match, is_measurable }
+import ./matching { Comparison, Match, Pairing, is_measurable }
 
 // The values of the training recording named `source`, from `start` on.
 pub data Shapelet {
@@ -33,8 +33,17 @@ pub data Leaf { label: Text, agreeing: Size, total: Size }
 
 // Returns none if the series is too short to hold the whole shapelet.
 internal fn Shapelet.best_match(self, series: [F64]) -> Match? {
+  claim (result is none) == (series.size < @values.size)
+  claim if result is some(found) {
+    @paired_with(series).is_best_match(found.start, found.distance)
+  }
+
   if series.size < @values.size { return none }
   matching.best_match(@values, series, @comparison)
+}
+
+internal spec fn Shapelet.paired_with(self, series: [F64]) -> Pairing {
+  Pairing { excerpt: @values, series, comparison: @comparison }
 }
 
 // A distance that counts as equal to the threshold is near.

@@ -58,6 +58,8 @@ fn follow(fork: Fork, values: [F64]) -> Verdict fails ClassifyError {
 }
 
 fn ask(question: Question, values: [F64]) -> Step fails ClassifyError {
+  claim if succeeds { is_true_answer(result, question, values) }
+
   length = question.shapelet.values.size
   Match { start, distance } = question.shapelet.best_match(values) else fail :too_short(length)
   is_near = question.is_near(distance)
@@ -77,9 +79,10 @@ spec fn leads_to(label: Str, steps: [Step], fork: Fork, values: [F64]) -> Bool {
 }
 
 spec fn is_true_answer(step: Step, question: Question, values: [F64]) -> Bool {
-  Match { start, distance } = question.shapelet.best_match(values) else return false
+  pairing = question.shapelet.paired_with(values)
+  distance = pairing.distance()
   identical(step.question, question)
-    and step.start == start
+    and pairing.is_best_match(step.start, distance)
     and step.distance == distance.value
     and step.end - step.start == question.shapelet.values.size
     and step.is_near == (step.distance - distance.slack <= question.threshold + question.slack)
