@@ -10,6 +10,8 @@ import ./splitting { Reading, Splitter }
 import ./tree { Fork, Leaf, Node, Question, Shapelet }
 
 pub fn grow(recordings: [Recording], options: Options) -> Fork fails TrainError {
+  claim if succeeds { input.is_sound(recordings, options) }
+  claim if fails TrainError(reason) { reason.is_true_of(recordings, options) }
   claim if succeeds { has_true_shapelets(result, recordings) }
   claim if succeeds {
     has_best_splits(result, recording.examples_of(recordings), splitter_for(recordings, options))

@@ -1,6 +1,6 @@
 // What a caller gives to training, and the reasons why it may be refused.
 
-import ./matching { Comparison, is_measurable, max_magnitude }
+import ./matching { Comparison, can_be_measured, is_first_bad_value, is_measurable, max_magnitude }
 import ./recording { Recording }
 
 pub type Positive = Size where it >= 1
@@ -48,8 +48,17 @@ pub TrainError is Shown {
 }
 
 pub fn check(recordings: [Recording], options: Options) fails TrainError {
+  claim succeeds == is_sound(recordings, options)
+  claim if fails TrainError(reason) { reason.is_true_of(recordings, options) }
+
   var names = Set<Text>()
-  for recording in recordings {
+  for at, recording in recordings {
+    invariant every name: Text {
+      names.has(name) == any i in 0..at { recordings[i].name == name }
+    }
+
+    invariant has_distinct_names(recordings[..at])
+
     check_recording(recording, options.lengths)
 
     // A shapelet names its source, so a name has to mean just one recording.
@@ -87,4 +96,40 @@ internal fn Options.lengths_to_try(self, shortest: Positive) -> List<Size> {
   }
 
   lengths
+}
+
+// There's no reason to refuse this input, short of trying every excerpt.
+pub spec fn is_sound(recordings: [Recording], options: Options) -> Bool {
+  (every each in recordings {
+    each.values.size >= 1
+      and can_be_measured(each.values)
+      and every length in options.lengths { length <= each.values.size }
+  })
+    and has_distinct_names(recordings)
+    and (any each in recordings { each.label != recordings[0].label })
+    and recordings.size >= 2 * options.min_examples
+}
+
+spec fn has_distinct_names(recordings: [Recording]) -> Bool {
+  every j in 0..recordings.size {
+    every i in 0..j { recordings[i].name != recordings[j].name }
+  }
+}
+
+// The input has the fault that this names. Only a search can tell that nothing separates it.
+internal spec fn TrainError.is_true_of(self, recordings: [Recording], options: Options) -> Bool {
+  match self {
+    :empty_recording(name) => any each in recordings { each.name == name and each.values.size == 0 }
+    :bad_value(name, at) => any each in recordings {
+      each.name == name and is_first_bad_value(each.values, at)
+    }
+    :duplicate_name(name) => any j in 0..recordings.size {
+      recordings[j].name == name and any i in 0..j { recordings[i].name == name }
+    }
+    :too_short(name, needed) => (any length in options.lengths { length == needed })
+      and any each in recordings { each.name == name and each.values.size < needed }
+    :too_few_labels => every each in recordings { each.label == recordings[0].label }
+    :too_few_recordings(needed) => needed == options.min_examples and recordings.size < 2 * needed
+    :nothing_separates => is_sound(recordings, options)
+  }
 }

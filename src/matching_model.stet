@@ -3,6 +3,15 @@
 
 part of matching
 
+// The limit is written out, so that a change to the code's doesn't change the claims too.
+pub spec fn can_be_measured(values: [F64]) -> Bool {
+  every value in values { -1e140 <= value <= 1e140 }
+}
+
+pub spec fn is_first_bad_value(values: [F64], at: Int) -> Bool {
+  0 <= at < values.size and can_be_measured(values[..at]) and not can_be_measured([values[at]])
+}
+
 pub spec data Pairing { excerpt: [F64], series: [F64], comparison: Comparison }
 
 // The match has the least distance, and starts at the first place that ties with it.

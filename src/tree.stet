@@ -50,3 +50,19 @@ internal spec fn Shapelet.paired_with(self, series: [F64]) -> Pairing {
 internal fn Question.is_near(self, distance: Estimate) -> Bool {
   distance.low() <= @threshold + @slack
 }
+
+// The true answer to the question, for a series that its shapelet fits in.
+internal spec fn Question.calls_near(self, series: [F64]) -> Bool {
+  distance = @shapelet.paired_with(series).distance()
+  distance.value - distance.slack <= @threshold + @slack
+}
+
+// The length of the first shapelet on the series' own path that doesn't fit in it.
+internal spec fn Fork.unmet_length(self, series: [F64]) -> Int? {
+  if series.size < @question.shapelet.values.size { return @question.shapelet.values.size }
+  if @question.calls_near(series) {
+    if @near is :fork(inner) { inner.unmet_length(series) } else { none }
+  } else {
+    if @far is :fork(inner) { inner.unmet_length(series) } else { none }
+  }
+}

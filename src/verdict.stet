@@ -2,7 +2,7 @@
 
 import ./describing
 import ./estimate { Distance }
-import ./matching { Match, is_measurable, max_magnitude }
+import ./matching { Match, can_be_measured, is_first_bad_value, is_measurable, max_magnitude }
 import ./tree { Fork, Leaf, Question }
 
 pub data Verdict {
@@ -38,6 +38,8 @@ pub ClassifyError is Shown {
 pub fn classify(root: Fork, values: [F64]) -> Verdict fails ClassifyError {
   claim if succeeds { leads_to(result.label, result.steps, root, values) }
   claim if succeeds { values.all(value => value.is_finite()) }
+  claim succeeds == (can_be_measured(values) and root.unmet_length(values) is none)
+  claim if fails ClassifyError(reason) { reason.is_true_of(root, values) }
 
   if values.find_where(value => not is_measurable(value)) is some(at) { fail :bad_value(at) }
   follow(root, values)
@@ -45,6 +47,10 @@ pub fn classify(root: Fork, values: [F64]) -> Verdict fails ClassifyError {
 
 fn follow(fork: Fork, values: [F64]) -> Verdict fails ClassifyError {
   claim if succeeds { leads_to(result.label, result.steps, fork, values) }
+  claim succeeds == (fork.unmet_length(values) is none)
+  claim if fails ClassifyError(reason) {
+    reason is :too_short(needed) and fork.unmet_length(values) == needed
+  }
 
   step = ask(fork.question, values)
   next = if step.is_near { fork.near } else { fork.far }
@@ -59,6 +65,8 @@ fn follow(fork: Fork, values: [F64]) -> Verdict fails ClassifyError {
 
 fn ask(question: Question, values: [F64]) -> Step fails ClassifyError {
   claim if succeeds { is_true_answer(result, question, values) }
+  claim succeeds == (question.shapelet.values.size <= values.size)
+  claim if fails ClassifyError(reason) { reason == :too_short(question.shapelet.values.size) }
 
   length = question.shapelet.values.size
   Match { start, distance } = question.shapelet.best_match(values) else fail :too_short(length)
@@ -86,4 +94,11 @@ spec fn is_true_answer(step: Step, question: Question, values: [F64]) -> Bool {
     and step.distance == distance.value
     and step.end - step.start == question.shapelet.values.size
     and step.is_near == (step.distance - distance.slack <= question.threshold + question.slack)
+}
+
+internal spec fn ClassifyError.is_true_of(self, root: Fork, values: [F64]) -> Bool {
+  match self {
+    :bad_value(at) => is_first_bad_value(values, at)
+    :too_short(needed) => root.unmet_length(values) == needed
+  }
 }
