@@ -76,7 +76,7 @@ fn grow_node(examples: [Example], search: Search, questions_left: Size) -> Node 
   }
 
   claim match result {
-    :leaf(leaf) => leaf.total == examples.size
+    :leaf(leaf) => sums_up(leaf, examples)
     :fork(fork) => is_true_to(fork, examples)
   }
 
@@ -133,8 +133,17 @@ fn divide(examples: [Example], question: Question) -> (List<Example>, List<Examp
 
 // Chooses the most common label, or the first in order of several that tie.
 fn leaf_of(examples: [Example]) -> Leaf {
+  claim sums_up(result, examples)
+
   var counts = Map<Text, Int>()
-  for example in examples { counts.increment(example.recording.label) }
+  for at, example in examples {
+    invariant every label: Text {
+      (counts.get(label) else 0) == votes_for(label, examples[..at])
+    }
+
+    counts.increment(example.recording.label)
+  }
+
   entries = counts.entry_list()
   top = entries.min_by(entry => (-entry.value, entry.key[..])) else panic("no side is empty")
   Leaf { label: top.key, agreeing: top.value, total: examples.size }

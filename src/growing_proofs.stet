@@ -20,20 +20,35 @@ pub spec fn has_best_splits(fork: Fork, examples: [Example], splitter: Splitter)
     and (if fork.far is :fork(inner) { has_best_splits(inner, far, splitter) })
 }
 
-// No question parts two examples whose distances count as equal, and each leaf counts just the
+// No question parts two examples whose distances count as equal, and each leaf sums up just the
 // examples whose answers lead to it.
 pub spec fn is_true_to(fork: Fork, examples: [Example]) -> Bool {
   near = near_side(examples, fork.question)
   far = far_side(examples, fork.question)
   parts_no_equals(fork.question, examples)
     and match fork.near {
-      :leaf(leaf) => leaf.total == near.size
+      :leaf(leaf) => sums_up(leaf, near)
       :fork(inner) => is_true_to(inner, near)
     }
     and match fork.far {
-      :leaf(leaf) => leaf.total == far.size
+      :leaf(leaf) => sums_up(leaf, far)
       :fork(inner) => is_true_to(inner, far)
     }
+}
+
+// The leaf counts the examples, and has their most common label, or the first of several that tie.
+spec fn sums_up(leaf: Leaf, examples: [Example]) -> Bool {
+  opaque
+  leaf.total == examples.size
+    and leaf.agreeing == votes_for(leaf.label, examples)
+    and every rival: Text {
+      votes_for(rival, examples) < leaf.agreeing
+        or (votes_for(rival, examples) == leaf.agreeing and leaf.label <= rival)
+    }
+}
+
+spec fn votes_for(label: Str, examples: [Example]) -> Int {
+  examples.count(example => example.recording.label == label)
 }
 
 spec fn parts_no_equals(question: Question, examples: [Example]) -> Bool {

@@ -1,5 +1,7 @@
 // The decision tree, whose questions each ask how closely a shapelet fits.
 
+part tree_model
+
 import ./estimate { Distance, Estimate }
 import ./matching { Comparison, Match, Pairing, is_measurable }
 
@@ -42,27 +44,7 @@ internal fn Shapelet.best_match(self, series: [F64]) -> Match? {
   matching.best_match(@values, series, @comparison)
 }
 
-internal spec fn Shapelet.paired_with(self, series: [F64]) -> Pairing {
-  Pairing { excerpt: @values, series, comparison: @comparison }
-}
-
 // A distance that counts as equal to the threshold is near.
 internal fn Question.is_near(self, distance: Estimate) -> Bool {
   distance.low() <= @threshold + @slack
-}
-
-// The true answer to the question, for a series that its shapelet fits in.
-internal spec fn Question.calls_near(self, series: [F64]) -> Bool {
-  distance = @shapelet.paired_with(series).distance()
-  distance.value - distance.slack <= @threshold + @slack
-}
-
-// The length of the first shapelet on the series' own path that doesn't fit in it.
-internal spec fn Fork.unmet_length(self, series: [F64]) -> Int? {
-  if series.size < @question.shapelet.values.size { return @question.shapelet.values.size }
-  if @question.calls_near(series) {
-    if @near is :fork(inner) { inner.unmet_length(series) } else { none }
-  } else {
-    if @far is :fork(inner) { inner.unmet_length(series) } else { none }
-  }
 }

@@ -36,7 +36,7 @@ pub ClassifyError is Shown {
 }
 
 pub fn classify(root: Fork, values: [F64]) -> Verdict fails ClassifyError {
-  claim if succeeds { leads_to(result.label, result.steps, root, values) }
+  claim if succeeds { result.is_true_of(root, values) }
   claim if succeeds { values.all(value => value.is_finite()) }
   claim succeeds == (can_be_measured(values) and root.unmet_length(values) is none)
   claim if fails ClassifyError(reason) { reason.is_true_of(root, values) }
@@ -47,6 +47,11 @@ pub fn classify(root: Fork, values: [F64]) -> Verdict fails ClassifyError {
 
 fn follow(fork: Fork, values: [F64]) -> Verdict fails ClassifyError {
   claim if succeeds { leads_to(result.label, result.steps, fork, values) }
+  claim if succeeds {
+    result.steps.map(step => step.is_near) == fork.answers(values)
+  }
+
+  claim if succeeds { result.reports(fork.leaf_for(values)) }
   claim succeeds == (fork.unmet_length(values) is none)
   claim if fails ClassifyError(reason) {
     reason is :too_short(needed) and fork.unmet_length(values) == needed
@@ -72,6 +77,16 @@ fn ask(question: Question, values: [F64]) -> Step fails ClassifyError {
   Match { start, distance } = question.shapelet.best_match(values) else fail :too_short(length)
   is_near = question.is_near(distance)
   Step { question, start, end: start + length, distance: distance.value, is_near }
+}
+
+internal spec fn Verdict.is_true_of(self, root: Fork, values: [F64]) -> Bool {
+  leads_to(@label, @steps, root, values)
+    and @steps.map(step => step.is_near) == root.answers(values)
+    and @reports(root.leaf_for(values))
+}
+
+spec fn Verdict.reports(self, leaf: Leaf) -> Bool {
+  @label == leaf.label and @agreeing == leaf.agreeing and @total == leaf.total
 }
 
 // The steps are the true answers to the questions on a path from the fork to a leaf with the label.
