@@ -43,10 +43,29 @@ pub Classifier is Shown {
 // Learns what tells the recordings' labels apart. The same input always gives the same classifier.
 pub fn train(recordings: [Recording], options: Options = Options {}) -> Classifier
     fails TrainError {
+  spec examples = recording.examples_of(recordings)
+  spec splitter = growing.splitter_for(recordings, options)
+
+  claim if succeeds { input.is_sound(recordings, options) }
+  claim if fails TrainError(reason) { reason.is_true_of(recordings, options) }
+  claim if succeeds { growing.has_true_shapelets(result.root, recordings) }
+  claim if succeeds { growing.has_best_splits(result.root, examples, splitter) }
+  claim if succeeds { growing.is_true_to(result.root, examples) }
+  claim if succeeds { growing.has_true_counts(result.root, recordings) }
+  claim if succeeds {
+    every each in recordings { result.root.unmet_length(each.values) is none }
+  }
+
+  claim if succeeds { result.root.depth() <= options.max_questions }
+
   Classifier { root: growing.grow(recordings, options) }
 }
 
 // Labels a new recording, and says where and how closely it matched each shapelet along the way.
 pub fn Classifier.classify(self, values: [F64]) -> Verdict fails ClassifyError {
+  claim succeeds == (matching.can_be_measured(values) and @root.unmet_length(values) is none)
+  claim if fails ClassifyError(reason) { reason.is_true_of(@root, values) }
+  claim if succeeds { result.is_true_of(@root, values) }
+
   verdict.classify(@root, values)
 }

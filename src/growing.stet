@@ -18,6 +18,12 @@ pub fn grow(recordings: [Recording], options: Options) -> Fork fails TrainError 
   }
 
   claim if succeeds { is_true_to(result, recording.examples_of(recordings)) }
+  claim if succeeds { result.depth() <= options.max_questions }
+  claim if succeeds {
+    every each in recordings { result.unmet_length(each.values) is none }
+  }
+
+  claim if succeeds { has_true_counts(result, recordings) }
 
   input.check(recordings, options)
 
@@ -33,10 +39,15 @@ pub fn grow(recordings: [Recording], options: Options) -> Fork fails TrainError 
   examples = recording.examples_of(recordings)
   root = grow_fork(examples, search, options.max_questions) else fail :nothing_separates
   proof examples_are_recordings(root, examples, recordings)
+  proof counts_are_of_recordings(root, examples, recordings)
+  prove every at, each in recordings {
+    identical(examples[at].recording, each) and root.unmet_length(each.values) is none
+  }
+
   root
 }
 
-fn splitter_for(recordings: [Recording], options: Options) -> Splitter {
+pub fn splitter_for(recordings: [Recording], options: Options) -> Splitter {
   claim result.min_examples == options.min_examples
 
   Splitter {
@@ -55,6 +66,7 @@ fn grow_fork(examples: [Example], search: Search, questions_left: Size) -> Fork?
   }
 
   claim if result is some(fork) { is_true_to(fork, examples) }
+  claim if result is some(fork) { fork.depth() <= questions_left and fits_all(fork, examples) }
 
   if questions_left == 0 { return none }
   shapelet = cut_out(try search.winner(examples), examples, search)
@@ -79,6 +91,8 @@ fn grow_node(examples: [Example], search: Search, questions_left: Size) -> Node 
     :leaf(leaf) => sums_up(leaf, examples)
     :fork(fork) => is_true_to(fork, examples)
   }
+
+  claim if result is :fork(fork) { fork.depth() <= questions_left and fits_all(fork, examples) }
 
   fork = grow_fork(examples, search, questions_left) else return :leaf(leaf_of(examples))
   :fork(fork)
@@ -112,6 +126,7 @@ fn question_about(take shapelet: Shapelet, examples: [Example], splitter: Splitt
 
 fn measure(example: Example, shapelet: Shapelet) -> Reading {
   claim identical(result, reading_of(example, shapelet))
+  claim shapelet.values.size <= example.recording.values.size
 
   found = shapelet.best_match(example.recording.values) else panic("every length was checked")
   Reading { distance: found.distance, class: example.class }
@@ -121,6 +136,9 @@ fn measure(example: Example, shapelet: Shapelet) -> Reading {
 fn divide(examples: [Example], question: Question) -> (List<Example>, List<Example>) {
   claim identical(result.0, near_side(examples, question))
   claim identical(result.1, far_side(examples, question))
+  claim every example in examples {
+    question.shapelet.values.size <= example.recording.values.size
+  }
 
   var near = List<Example>(), far = List<Example>()
   for example in examples {
@@ -135,10 +153,11 @@ fn divide(examples: [Example], question: Question) -> (List<Example>, List<Examp
 fn leaf_of(examples: [Example]) -> Leaf {
   claim sums_up(result, examples)
 
+  spec labels = examples.map(example => example.recording.label)
   var counts = Map<Text, Int>()
   for at, example in examples {
     invariant every label: Text {
-      (counts.get(label) else 0) == votes_for(label, examples[..at])
+      (counts.get(label) else 0) == labels[..at].count(each => each == label)
     }
 
     counts.increment(example.recording.label)

@@ -36,19 +36,31 @@ pub spec fn is_true_to(fork: Fork, examples: [Example]) -> Bool {
     }
 }
 
-// The leaf counts the examples, and has their most common label, or the first of several that tie.
-spec fn sums_up(leaf: Leaf, examples: [Example]) -> Bool {
-  opaque
-  leaf.total == examples.size
-    and leaf.agreeing == votes_for(leaf.label, examples)
-    and every rival: Text {
-      votes_for(rival, examples) < leaf.agreeing
-        or (votes_for(rival, examples) == leaf.agreeing and leaf.label <= rival)
-    }
+// Whatever the series, its leaf counts the training recordings that give the same answers.
+pub spec fn has_true_counts(fork: Fork, recordings: [Recording]) -> Bool {
+  every series: List<F64> {
+    alike = recordings.filter(each => fork.answers(each.values) == fork.answers(series))
+    is_summary(fork.leaf_for(series), alike.map(each => each.label))
+  }
 }
 
-spec fn votes_for(label: Str, examples: [Example]) -> Int {
-  examples.count(example => example.recording.label == label)
+spec fn fits_all(fork: Fork, examples: [Example]) -> Bool {
+  every example in examples { fork.unmet_length(example.recording.values) is none }
+}
+
+spec fn sums_up(leaf: Leaf, examples: [Example]) -> Bool {
+  is_summary(leaf, examples.map(example => example.recording.label))
+}
+
+// The leaf counts the labels, and has the most common one, or the first of several that tie.
+pub spec fn is_summary(leaf: Leaf, labels: [Text]) -> Bool {
+  opaque
+  leaf.total == labels.size
+    and leaf.agreeing == labels.count(label => label == leaf.label)
+    and every rival: Text {
+      votes = labels.count(label => label == rival)
+      votes < leaf.agreeing or (votes == leaf.agreeing and leaf.label <= rival)
+    }
 }
 
 spec fn parts_no_equals(question: Question, examples: [Example]) -> Bool {
@@ -144,4 +156,86 @@ proof fn sides_have_enough(question: Question, examples: [Example], splitter: Sp
     == examples.count(
       example => not (reading_of(example, question.shapelet).distance.low() <= limit_of(question))
     )
+}
+
+spec fn answering_alike(fork: Fork, examples: [Example], series: [F64]) -> [Example] {
+  examples.filter(example => fork.answers(example.recording.values) == fork.answers(series))
+}
+
+// To answer alike is to go to the same side, and to answer alike from there on.
+proof fn alike_on_one_side(fork: Fork, examples: [Example], series: [F64]) {
+  spec is_near = fork.question.calls_near(series)
+  spec side = if is_near {
+    near_side(examples, fork.question)
+  } else {
+    far_side(examples, fork.question)
+  }
+
+  claim identical(
+    answering_alike(fork, examples, series),
+    match if is_near { fork.near } else { fork.far } {
+      :leaf(_) => side
+      :fork(inner) => answering_alike(inner, side, series)
+    },
+  )
+
+  decreases examples.size
+
+  if examples.size > 0 {
+    alike_on_one_side(fork, examples[..examples.size - 1], series)
+  }
+}
+
+proof fn leaf_counts_those_alike(fork: Fork, examples: [Example], series: [F64]) {
+  require is_true_to(fork, examples)
+  claim sums_up(fork.leaf_for(series), answering_alike(fork, examples, series))
+
+  alike_on_one_side(fork, examples, series)
+  if fork.near is :fork(inner) {
+    leaf_counts_those_alike(inner, near_side(examples, fork.question), series)
+  }
+
+  if fork.far is :fork(inner) {
+    leaf_counts_those_alike(inner, far_side(examples, fork.question), series)
+  }
+}
+
+proof fn alike_labels_agree(
+  fork: Fork,
+  examples: [Example],
+  recordings: [Recording],
+  series: [F64],
+) {
+  require examples.size == recordings.size
+  require every at, example in examples { identical(example.recording, recordings[at]) }
+
+  spec alike = recordings.filter(each => fork.answers(each.values) == fork.answers(series))
+
+  claim answering_alike(fork, examples, series).map(example => example.recording.label)
+    == alike.map(each => each.label)
+
+  decreases examples.size
+
+  if examples.size > 0 {
+    alike_labels_agree(
+      fork,
+      examples[..examples.size - 1],
+      recordings[..recordings.size - 1],
+      series,
+    )
+  }
+}
+
+proof fn counts_are_of_recordings(fork: Fork, examples: [Example], recordings: [Recording]) {
+  require is_true_to(fork, examples), examples.size == recordings.size
+  require every at, example in examples { identical(example.recording, recordings[at]) }
+  claim has_true_counts(fork, recordings)
+
+  prove every series: List<F64> {
+    alike = recordings.filter(each => fork.answers(each.values) == fork.answers(series))
+    is_summary(fork.leaf_for(series), alike.map(each => each.label))
+  } by {
+    leaf_counts_those_alike(fork, examples, series)
+    alike_labels_agree(fork, examples, recordings, series)
+  }
 }

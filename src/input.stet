@@ -117,7 +117,7 @@ spec fn has_distinct_names(recordings: [Recording]) -> Bool {
 }
 
 // The input has the fault that this names. Only a search can tell that nothing separates it.
-internal spec fn TrainError.is_true_of(self, recordings: [Recording], options: Options) -> Bool {
+pub spec fn TrainError.is_true_of(self, recordings: [Recording], options: Options) -> Bool {
   match self {
     :empty_recording(name) => any each in recordings { each.name == name and each.values.size == 0 }
     :bad_value(name, at) => any each in recordings {

@@ -14,10 +14,17 @@ pub fn labels_of(recordings: [Recording]) -> List<Text> {
 pub fn examples_of(recordings: [Recording]) -> List<Example> {
   claim result.size == recordings.size
   claim every at, example in result { identical(example.recording, recordings[at]) }
+  claim every one in result {
+    every other in result {
+      (one.class == other.class) == (one.recording.label == other.recording.label)
+    }
+  }
 
   labels = labels_of(recordings)
   var examples = List<Example>()
   for recording in recordings {
+    invariant every example in examples { labels.find(example.recording.label) == example.class }
+
     class = labels.find(recording.label) else panic("every label is listed")
     examples.push(Example { recording, class })
   }

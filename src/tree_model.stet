@@ -13,7 +13,7 @@ internal spec fn Question.calls_near(self, series: [F64]) -> Bool {
 }
 
 // The length of the first shapelet on the series' own path that doesn't fit in it.
-internal spec fn Fork.unmet_length(self, series: [F64]) -> Int? {
+pub spec fn Fork.unmet_length(self, series: [F64]) -> Int? {
   if series.size < @question.shapelet.values.size { return @question.shapelet.values.size }
   if @question.calls_near(series) {
     if @near is :fork(inner) { inner.unmet_length(series) } else { none }
@@ -23,8 +23,8 @@ internal spec fn Fork.unmet_length(self, series: [F64]) -> Int? {
 }
 
 // The series' answers to the questions on its path.
-internal spec fn Fork.answers(self, series: [F64]) -> [Bool] {
-  claim result.size >= 1 and result[0] == @question.calls_near(series)
+pub spec fn Fork.answers(self, series: [F64]) -> [Bool] {
+  claim 1 <= result.size <= @depth() and result[0] == @question.calls_near(series)
 
   if @question.calls_near(series) {
     [true] + if @near is :fork(inner) { inner.answers(series) } else { [] }
@@ -34,9 +34,19 @@ internal spec fn Fork.answers(self, series: [F64]) -> [Bool] {
 }
 
 // The leaf at the end of that path.
-internal spec fn Fork.leaf_for(self, series: [F64]) -> Leaf {
+pub spec fn Fork.leaf_for(self, series: [F64]) -> Leaf {
   match if @question.calls_near(series) { @near } else { @far } {
     :leaf(leaf) => leaf
     :fork(inner) => inner.leaf_for(series)
   }
+}
+
+// The most questions on any path.
+pub spec fn Fork.depth(self) -> Int {
+  claim result >= 1
+
+  1 + max(
+    if @near is :fork(inner) { inner.depth() } else { 0 },
+    if @far is :fork(inner) { inner.depth() } else { 0 },
+  )
 }

@@ -79,7 +79,7 @@ fn ask(question: Question, values: [F64]) -> Step fails ClassifyError {
   Step { question, start, end: start + length, distance: distance.value, is_near }
 }
 
-internal spec fn Verdict.is_true_of(self, root: Fork, values: [F64]) -> Bool {
+pub spec fn Verdict.is_true_of(self, root: Fork, values: [F64]) -> Bool {
   leads_to(@label, @steps, root, values)
     and @steps.map(step => step.is_near) == root.answers(values)
     and @reports(root.leaf_for(values))
@@ -111,7 +111,7 @@ spec fn is_true_answer(step: Step, question: Question, values: [F64]) -> Bool {
     and step.is_near == (step.distance - distance.slack <= question.threshold + question.slack)
 }
 
-internal spec fn ClassifyError.is_true_of(self, root: Fork, values: [F64]) -> Bool {
+pub spec fn ClassifyError.is_true_of(self, root: Fork, values: [F64]) -> Bool {
   match self {
     :bad_value(at) => is_first_bad_value(values, at)
     :too_short(needed) => root.unmet_length(values) == needed

@@ -1,0 +1,39 @@
+// Rules that join training to classifying.
+
+import ./shapelets { Options, Recording }
+import ./src/growing
+
+// Classifies a training recording, and returns whether that gave a verdict.
+pub fn gets_a_verdict(recordings: [Recording], options: Options, at: Size) -> Bool {
+  claim if succeeds { result }
+
+  classifier = shapelets.train(recordings, options)
+  _ = classifier.classify(recordings[at].values) catch _ { return false }
+  true
+}
+
+// A verdict is about the training recordings that give the same answers, so each of those reaches
+// the leaf that counted it.
+pub proof fn verdicts_count_those_alike(
+  recordings: [Recording],
+  options: Options,
+  values: List<F64>,
+) {
+  claim if shapelets.train(recordings, options) returns classifier
+      and classifier.classify(values) returns verdict {
+    answers = verdict.steps.map(step => step.is_near)
+    alike = recordings.filter(each => classifier.root.answers(each.values) == answers)
+    verdict.total == alike.size
+      and verdict.agreeing == alike.count(each => each.label == verdict.label)
+      and verdict.steps.size <= options.max_questions
+  } by {
+    if shapelets.train(recordings, options) returns trained {
+      spec same =
+        recordings.filter(each => trained.root.answers(each.values) == trained.root.answers(values))
+      prove growing.is_summary(trained.root.leaf_for(values), same.map(each => each.label))
+      prove trained.root.leaf_for(values).total == same.size
+      prove trained.root.leaf_for(values).agreeing
+        == same.count(each => each.label == trained.root.leaf_for(values).label)
+    }
+  }
+}
