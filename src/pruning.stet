@@ -23,10 +23,10 @@ pub fn is_hopeless(
   entropy = splitter.entropy
   far = splitter.class_counts(measured)
   groups = largest_remaining(totals, far)
-  var cut = Cut { near: List.filled(totals.size, 0), disorder: entropy.disorder(far), far }
+  var cut = Cut { near: List.filled(totals.size, 0), disorder: entropy.smooth_disorder(far), far }
 
-  // The two facts hold for exact logarithms, so a close call isn't trusted.
-  limit = max_disorder + entropy.rounding_error()
+  // The two facts hold for the smooth disorder, so a close call isn't trusted.
+  limit = max_disorder + entropy.rounding_error(totals.size)
 
   // The cut above all the readings mirrors the one below them, so it needn't be tried.
   sorted = measured.sorted_by(reading => reading.distance.low())
