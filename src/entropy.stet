@@ -12,7 +12,7 @@ const units_per_bit = 1 << 32
 // scores splits. The second is rounded so that the curve keeps its shape, which giving up early
 // relies on. They're at most `drift` apart.
 pub type Entropy { n_log_n: List<Int>, smooth: List<Int>, drift: Int }
-  claim @n_log_n.size <= @smooth.size and is_smooth(@smooth)
+  claim @n_log_n.size <= @smooth.size and @smooth.first() == 0 and is_smooth(@smooth)
   claim every n in 0..@n_log_n.size { -@drift <= @n_log_n[n] - @smooth[n] <= @drift }
 
 // Prepares to score groups of up to this many examples.
@@ -35,7 +35,7 @@ pub fn Entropy.new(max_examples: Size) -> Entropy {
 
 // Builds the curve from its bends, which are its second differences.
 fn smooth_n_log_n(min_size: Size) -> List<Int> {
-  claim result.size >= min_size and is_smooth(result)
+  claim result.size >= min_size and result.first() == 0 and is_smooth(result)
 
   var curve: List<Int> = [0, 0, 2 * units_per_bit], bend = 2 * units_per_bit
   while curve.size < min_size {

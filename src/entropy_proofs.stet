@@ -195,3 +195,8 @@ pub proof fn one_side_is_best(
     }
   }
 }
+
+pub proof fn nothing_has_no_disorder(entropy: Entropy, counts: [Int]) {
+  require every count in counts { count == 0 }
+  claim counts.sum() == 0 and entropy.smooth_disorder_of(counts) == 0
+}

@@ -6,8 +6,13 @@
 //   class all go to the same side.
 // - Leaving an example out never raises the disorder.
 
-import ./entropy { Entropy }
-import ./splitting { Reading, Splitter }
+part pruning_proofs
+
+import ./entropy {
+  Entropy, growth_is_exact, is_within, leaving_out_never_raises, nothing_has_no_disorder,
+  one_side_is_best, sums_are_within, disorders_are_close,
+}
+import ./splitting { Reading, Splitter, far_side, is_in_order, near_side, threshold_makes_a_cut }
 
 // The ways to place classes double with each one, so the smallest of any more are left out.
 const max_placed_classes = 4
@@ -20,29 +25,38 @@ pub fn is_hopeless(
   totals: [Int],
   max_disorder: Int,
 ) -> Bool {
+  claim if result { rules_out(splitter, measured, totals, max_disorder) }
+
   entropy = splitter.entropy
   far = splitter.class_counts(measured)
   groups = largest_remaining(totals, far)
-  var cut = Cut { near: List.filled(totals.size, 0), disorder: entropy.smooth_disorder(far), far }
+  var cut = Cut { near: List.filled(far.size, 0), disorder: entropy.smooth_disorder(far), far }
 
   // The two facts hold for the smooth disorder, so a close call isn't trusted.
   limit = max_disorder + entropy.rounding_error(totals.size)
 
   // The cut above all the readings mirrors the one below them, so it needn't be tried.
-  sorted = measured.sorted_by(reading => reading.distance.low())
+  sorted = splitting.in_order(measured)
+  proof nothing_has_no_disorder(entropy, cut.near)
+  prove splitter.counts_of(sorted) == splitter.counts_of(measured)
   for at, reading in sorted {
+    invariant cut.is_at(at, sorted, splitter)
+    invariant has_no_hope_before(at, sorted, groups, splitter, limit)
+
     if at == 0 or sorted[at - 1].distance.is_below(reading.distance) {
       least = cut.disorder + cut.least_growth(at, sorted.size - at, groups, entropy)
       if least <= limit { return false }
     }
 
     class = reading.class
+    proof moving_one_over(cut, at, sorted, splitter)
     cut.disorder += entropy.growth(at, cut.near[class], 1)
     cut.near[class] += 1
     cut.far[class] -= 1
     cut.disorder -= entropy.growth(sorted.size - at - 1, cut.far[class], 1)
   }
 
+  proof no_cut_means_no_split(splitter, measured, sorted, totals, groups, max_disorder)
   not measured.is_empty()
 }
 
@@ -50,6 +64,8 @@ pub fn is_hopeless(
 type Group { class: Size, count: Int }
 
 fn largest_remaining(totals: [Int], measured: [Int]) -> List<Group> {
+  claim are_remaining(result, totals, measured)
+
   var groups =
     List.filled_by(totals.size, class => Group { class, count: totals[class] - measured[class] })
   groups.retain(group => group.count > 0)
@@ -66,6 +82,7 @@ type Cut { near: List<Int>, far: List<Int>, disorder: Int }
 // allow(deep-input): there are at most max_placed_classes groups.
 fn Cut.least_growth(self, near_size: Int, far_size: Int, groups: [Group], entropy: Entropy) -> Int {
   decreases groups.size
+  claim result == least_growth_of(entropy, @near, @far, near_size, far_size, groups)
 
   [Group { class, count }, ..] = groups else return 0
   if_near = entropy.growth(near_size, @near[class], count)

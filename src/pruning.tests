@@ -2,7 +2,7 @@ import random
 import ./entropy { Entropy }
 import ./estimate { Estimate }
 
-fn in_order(classes: [Size]) -> List<Reading> {
+fn ranked(classes: [Size]) -> List<Reading> {
   List.filled_by(classes.size, at => Reading {
     distance: Estimate { value: F64(at) },
     class: classes[at],
@@ -11,21 +11,21 @@ fn in_order(classes: [Size]) -> List<Reading> {
 
 test "three readings can show that a candidate won't match a perfect split" {
   splitter = Splitter { class_count: 2, min_examples: 1, entropy: Entropy(100) }
-  expect is_hopeless(splitter, in_order([0, 1, 0]), [50, 50], 0)
-  expect not is_hopeless(splitter, in_order([1, 0, 0]), [50, 50], 0)
+  expect is_hopeless(splitter, ranked([0, 1, 0]), [50, 50], 0)
+  expect not is_hopeless(splitter, ranked([1, 0, 0]), [50, 50], 0)
   expect not is_hopeless(splitter, [], [50, 50], 0)
 }
 
 test "a candidate that could still tie is kept, since it may have a wider margin" {
   splitter = Splitter { class_count: 2, min_examples: 1, entropy: Entropy(100) }
   one_misplaced = splitter.entropy.disorder([1, 50])
-  expect not is_hopeless(splitter, in_order([0, 1, 0]), [50, 50], one_misplaced)
-  expect is_hopeless(splitter, in_order([0, 1, 0, 1, 0]), [50, 50], one_misplaced)
+  expect not is_hopeless(splitter, ranked([0, 1, 0]), [50, 50], one_misplaced)
+  expect is_hopeless(splitter, ranked([0, 1, 0, 1, 0]), [50, 50], one_misplaced)
 }
 
 test "the best cut may lie beyond everything that's been measured" {
   splitter = Splitter { class_count: 2, min_examples: 1, entropy: Entropy(6) }
-  expect not is_hopeless(splitter, in_order([0, 0, 0]), [3, 3], 0)
+  expect not is_hopeless(splitter, ranked([0, 0, 0]), [3, 3], 0)
 }
 
 test "a candidate is never called hopeless for a score that it goes on to reach" (seed: u32) {

@@ -25,11 +25,18 @@ pub data Splitter { class_count: Size, min_examples: Size where it >= 1, entropy
 pub fn Splitter.best_split(self, readings: [Reading]) -> Split? {
   claim @is_best(result, readings)
 
-  var sorted = copy readings
-  sorted.sort_with((a, b) => a.distance.low() < b.distance.low())
+  sorted = in_order(readings)
   best = @best_of_sorted(sorted)
   proof best_cut_is_best_split(self, readings, sorted, best)
   best
+}
+
+pub fn in_order(readings: [Reading]) -> List<Reading> {
+  claim is_permutation(readings, result) and is_in_order(result)
+
+  var sorted = copy readings
+  sorted.sort_with((a, b) => a.distance.low() < b.distance.low())
+  sorted
 }
 
 // A cut is a position in the sorted readings, and those before it are near.
@@ -78,6 +85,7 @@ fn Splitter.best_of_sorted(self, sorted: [Reading]) -> Split? {
 
 pub fn Splitter.class_counts(self, readings: [Reading]) -> List<Int> {
   claim result == @counts_of(readings)
+  claim result.sum() == readings.size
 
   var counts = List.filled(@class_count, 0)
   for reading in readings { counts[reading.class] += 1 }

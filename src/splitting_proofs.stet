@@ -24,7 +24,7 @@ pub spec fn Splitter.allows(self, readings: [Reading], threshold: F64) -> Bool {
 }
 
 // No reading's slack leaves it on both sides of the threshold.
-spec fn is_clear(readings: [Reading], threshold: F64) -> Bool {
+pub spec fn is_clear(readings: [Reading], threshold: F64) -> Bool {
   every reading in readings {
     if reading.distance.low() <= threshold { reading.distance.high() <= threshold }
   }
@@ -34,11 +34,11 @@ pub spec fn Splitter.disorder_at(self, readings: [Reading], threshold: F64) -> I
   @disorder_in(near_side(readings, threshold)) + @disorder_in(far_side(readings, threshold))
 }
 
-spec fn near_side(readings: [Reading], threshold: F64) -> [Reading] {
+pub spec fn near_side(readings: [Reading], threshold: F64) -> [Reading] {
   readings.filter(reading => reading.distance.low() <= threshold)
 }
 
-spec fn far_side(readings: [Reading], threshold: F64) -> [Reading] {
+pub spec fn far_side(readings: [Reading], threshold: F64) -> [Reading] {
   readings.filter(reading => not (reading.distance.low() <= threshold))
 }
 
@@ -50,7 +50,7 @@ pub spec fn Splitter.counts_of(self, readings: [Reading]) -> [Int] {
   range_list(0, @class_count).map(class => readings.count(reading => reading.class == class))
 }
 
-spec fn is_in_order(sorted: [Reading]) -> Bool {
+pub spec fn is_in_order(sorted: [Reading]) -> Bool {
   every j in 0..sorted.size {
     every i in 0..j { sorted[i].distance.low() <= sorted[j].distance.low() }
   }
@@ -92,7 +92,7 @@ spec fn Splitter.disorder_of_cut(self, sorted: [Reading], cut: Int) -> Int {
   @disorder_in(sorted[..cut]) + @disorder_in(sorted[cut..])
 }
 
-proof fn threshold_makes_a_cut(sorted: [Reading], threshold: F64) {
+pub proof fn threshold_makes_a_cut(sorted: [Reading], threshold: F64) {
   require is_in_order(sorted)
 
   spec cut = near_side(sorted, threshold).size
@@ -104,15 +104,14 @@ proof fn threshold_makes_a_cut(sorted: [Reading], threshold: F64) {
   if sorted.size > 0 { threshold_makes_a_cut(sorted[..sorted.size - 1], threshold) }
 }
 
-proof fn order_is_ignored(splitter: Splitter, a: [Reading], b: [Reading], threshold: F64) {
+pub proof fn order_is_ignored(splitter: Splitter, a: [Reading], b: [Reading], threshold: F64) {
   require is_permutation(a, b)
 
+  claim is_clear(a, threshold) == is_clear(b, threshold)
+  claim splitter.counts_of(near_side(a, threshold)) == splitter.counts_of(near_side(b, threshold))
+  claim splitter.counts_of(far_side(a, threshold)) == splitter.counts_of(far_side(b, threshold))
   claim splitter.allows(a, threshold) == splitter.allows(b, threshold)
   claim splitter.disorder_at(a, threshold) == splitter.disorder_at(b, threshold)
-
-  prove is_clear(a, threshold) == is_clear(b, threshold)
-  prove splitter.counts_of(near_side(a, threshold)) == splitter.counts_of(near_side(b, threshold))
-  prove splitter.counts_of(far_side(a, threshold)) == splitter.counts_of(far_side(b, threshold))
 }
 
 proof fn threshold_matches_its_cut(
