@@ -1,7 +1,10 @@
 // Tries excerpts of the examples, to find the one that splits them best.
 
+part search_model, search_proofs
+
 import parallel
-import ./matching { Comparison, Pattern, Windows }
+import ./estimate { Estimate }
+import ./matching { Comparison, Match, Pairing, Pattern, Windows }
 import ./pruning { is_hopeless }
 import ./recording { Example }
 import ./splitting { Reading, Split, Splitter }
@@ -40,20 +43,13 @@ pub fn Search.winner(self, examples: [Example]) -> Candidate? {
 
 // Returns the unbeaten candidates at this stride, leaving out any with more than `bar` disorder.
 fn Search.leaders(self, examples: [Example], totals: [Int], stride: Int, bar: Int) -> List<Leader> {
-  mixed = with_classes_mixed(examples, totals)
+  order = with_classes_mixed(examples, totals)
   var leaders = List<Leader>()
   for length in @lengths {
-    targets = parallel.map(mixed, example => Target {
-      windows: Windows(example.recording.values, length, @comparison),
-      class: example.class,
-    })
-
+    targets = @targets(examples, length)
     max_disorder = leaders.first()?.split.disorder else bar
-    round = Round { length, stride, targets, totals, max_disorder }
-    finalists = parallel.filled_by(examples.size, source => {
-      @best_in_source(source, examples[source].recording.values, round)
-    })
-
+    round = Round { length, stride, examples, targets, order, totals, max_disorder }
+    finalists = parallel.filled_by(examples.size, source => @best_in_source(source, round))
     for group in finalists { leaders.extend(group) }
     keep_unbeaten(edit leaders)
   }
@@ -61,32 +57,47 @@ fn Search.leaders(self, examples: [Example], totals: [Int], stride: Int, bar: In
   leaders
 }
 
-// Spreads each class evenly through the list. A poor candidate only shows itself once it has been
-// measured against several classes.
-fn with_classes_mixed(examples: [Example], totals: [Int]) -> List<Example> {
-  var counts = List.filled(totals.size, 0), ranked = List<(F64, Example)>()
+// Returns the examples' positions, with each class spread evenly through them. A poor candidate
+// only shows itself once it has been measured against several classes.
+fn with_classes_mixed(examples: [Example], totals: [Int]) -> List<Int> {
+  claim is_permutation(result, range_list(0, examples.size))
+
+  var counts = List.filled(totals.size, 0), shares = List<F64>()
   for example in examples {
-    ranked.push((F64(counts[example.class]) / F64(totals[example.class]), example))
+    shares.push(F64(counts[example.class]) / F64(totals[example.class]))
     counts[example.class] += 1
   }
 
-  ranked.sort_by(((share, _)) => share)
-  ranked.map(((_, example)) => example)
+  var order: List<Int> = List.filled_by(examples.size, position => position)
+  prove order == range_list(0, examples.size)
+  order.sort_by(position => shares[position])
+  order
 }
 
-// An example, ready for candidates to be measured against it.
-type Target { windows: Windows, class: Size }
+// Makes each example ready for the candidates of one length to be measured against it.
+fn Search.targets(self, examples: [Example], length: Size) -> List<Windows> {
+  claim @are_targets(result, examples, length)
+
+  parallel.map(examples, example => Windows(example.recording.values, length, @comparison))
+}
 
 // What the candidates of one length share. One whose split has more than `max_disorder` has lost.
-type Round { length: Size, stride: Int, targets: List<Target>, totals: [Int], max_disorder: Int }
+type Round {
+  length: Size,
+  stride: Int,
+  examples: [Example],
+  targets: List<Windows>,
+  order: [Int],
+  totals: [Int],
+  max_disorder: Int,
+}
 
-fn Search.best_in_source(self, source: Size, values: [F64], round: Round) -> List<Leader> {
+fn Search.best_in_source(self, source: Size, round: Round) -> List<Leader> {
   var leaders = List<Leader>()
-  for start in 0..=values.size - round.length by round.stride {
-    pattern = Pattern(values[start..start + round.length], @comparison)
-    max_disorder = leaders.last()?.split.disorder else round.max_disorder
-    split = @split_within(max_disorder, pattern, round) else continue
+  for start in 0..=round.examples[source].recording.values.size - round.length by round.stride {
     candidate = Candidate { source, start, length: round.length }
+    max_disorder = leaders.last()?.split.disorder else round.max_disorder
+    split = @split_within(max_disorder, candidate, round) else continue
     leaders.push(Leader { candidate, split })
   }
 
@@ -94,21 +105,62 @@ fn Search.best_in_source(self, source: Size, values: [F64], round: Round) -> Lis
   leaders
 }
 
-// Returns a pattern's best split, or none if that has more than `max_disorder`.
-fn Search.split_within(self, max_disorder: Int, pattern: Pattern, round: Round) -> Split? {
+// Returns a candidate's best split, or none if that has more than `max_disorder`.
+fn Search.split_within(self, max_disorder: Int, candidate: Candidate, round: Round) -> Split? {
+  spec contest = Contest { search: self, examples: round.examples }
+  spec is_ready = @is_ready(round) and candidate.length == round.length
+
+  claim if is_ready {
+    identical(result, contest.split_up_to(max_disorder, candidate))
+  }
+
+  Candidate { source, start, length } = candidate
+  excerpt = round.examples[source].recording.values[start..start + length]
+  pattern = Pattern(excerpt, @comparison)
+  spec all = contest.readings_of(candidate)
+  prove identical(excerpt, contest.excerpt_of(candidate))
   var readings = List<Reading>(), next_look = 3
-  for target in round.targets {
+  for at, position in round.order {
+    invariant readings.size == at
+    invariant if is_ready { is_reordering(readings, all, round.order[..at]) }
+
     // A look takes longer as the readings grow, so the looks get further apart.
     if readings.size == next_look {
-      if is_hopeless(@splitter, readings, round.totals, max_disorder) { return none }
+      if is_hopeless(@splitter, readings, round.totals, max_disorder) {
+        proof if is_ready {
+          abandoned_candidate_loses(self, round, candidate, readings, max_disorder)
+        }
+
+        return none
+      }
+
       next_look += next_look / 2
     }
 
-    distance = target.windows.closest(pattern).distance
-    readings.push(Reading { distance, class: target.class })
+    closest = round.targets[position].closest(pattern)
+    proof if is_ready {
+      reading_is_true(self, round, candidate, position, pattern, closest)
+    }
+
+    readings.push(Reading { distance: closest.distance, class: round.examples[position].class })
   }
 
-  split = try @splitter.best_split(readings)
+  // The order of readings that tie can move a margin, so they go back into the examples' order.
+  var by_example = copy readings
+  for at, position in round.order {
+    invariant by_example.size == readings.size
+    invariant if is_ready {
+      every done in round.order[..at] {
+        0 <= done < all.size and identical(by_example[done], all[done])
+      }
+    }
+
+    by_example[position] = readings[at]
+  }
+
+  proof if is_ready { order_has_every_position(round.order, all.size) }
+  prove if is_ready { identical(by_example, all) }
+  split = try @splitter.best_split(by_example)
   if split.disorder <= max_disorder { split } else { none }
 }
 
