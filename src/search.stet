@@ -13,7 +13,10 @@ const candidates_per_scout = 16
 
 // The candidates are the excerpts of these lengths that start at a multiple of the stride.
 pub data Search {
-  lengths: List<Size>,
+  lengths: List<Size>
+    where every j in 0..it.size {
+      every i in 0..j { it[i] < it[j] }
+    },
   stride: Size where it >= 1,
   comparison: Comparison,
   splitter: Splitter,
@@ -27,31 +30,81 @@ type Leader { candidate: Candidate, split: Split }
 // Returns the candidate with the best split, or none if no allowed split gains anything. Of several
 // that tie, it returns the first by length, then by source, and then by start.
 pub fn Search.winner(self, examples: [Example]) -> Candidate? {
+  spec contest = Contest { search: self, examples }
+
+  claim if result is some(winner) { contest.is_winner(winner) } else { contest.has_no_winner() }
+
+  if examples.all(example => example.class == examples[0].class) { return none }
   totals = List.filled_by(@splitter.class_count, class => {
     examples.count(example => example.class == class)
   })
 
+  prove totals == contest.totals()
   disorder = @splitter.entropy.disorder(totals)
-  if disorder == 0 { return none }
 
   // A quick pass over a few of the candidates sets a bar, so that the rest are abandoned sooner.
   // The full pass tries those few again, and so the order of ties is unchanged.
   scouts = @leaders(examples, totals, @stride * candidates_per_scout, disorder - 1)
   bar = scouts.first()?.split.disorder else (disorder - 1)
-  @leaders(examples, totals, @stride, bar).first()?.candidate
+  proof if scouts.size > 0 { scout_is_a_candidate(contest, scouts, disorder - 1) }
+  leaders = @leaders(examples, totals, @stride, bar)
+  proof first_leader_wins(contest, leaders, bar)
+  leaders.first()?.candidate
 }
 
 // Returns the unbeaten candidates at this stride, leaving out any with more than `bar` disorder.
 fn Search.leaders(self, examples: [Example], totals: [Int], stride: Int, bar: Int) -> List<Leader> {
+  spec contest = Contest { search: self, examples }
+  spec pass = Pass { contest, stride, bar }
+
+  proved require totals == contest.totals() and totals.sum() <= @splitter.entropy.capacity()
+  proved require stride >= 1
+  claim pass.is_shortlist(result, first_place(), @place_before(@lengths.size))
+    and is_unbeaten(result)
+
   order = with_classes_mixed(examples, totals)
   var leaders = List<Leader>()
-  for length in @lengths {
+  proof nothing_is_listed(pass, first_place())
+  for at, length in @lengths {
+    invariant pass.is_shortlist(leaders, first_place(), @place_before(at)) and is_unbeaten(leaders)
+
     targets = @targets(examples, length)
     max_disorder = leaders.first()?.split.disorder else bar
     round = Round { length, stride, examples, targets, order, totals, max_disorder }
+    prove @is_ready(round)
     finalists = parallel.filled_by(examples.size, source => @best_in_source(source, round))
-    for group in finalists { leaders.extend(group) }
+    proof skip_to(pass, leaders, first_place(), @place_before(at), Place {
+      length,
+      source: 0,
+      start: 0,
+    })
+
+    for source, group in finalists {
+      invariant pass.is_shortlist(leaders, first_place(), Place { length, source, start: 0 })
+      invariant pass.can_lower_bar(max_disorder, leaders)
+
+      proof shortlists_join(
+        pass,
+        leaders,
+        group,
+        max_disorder,
+        first_place(),
+        Place { length, source, start: 0 },
+        Place { length, source: source + 1, start: 0 },
+      )
+      leaders.extend(group)
+    }
+
+    proof skip_to(
+      pass,
+      leaders,
+      first_place(),
+      Place { length, source: examples.size, start: 0 },
+      @place_before(at + 1),
+    )
+    spec before = leaders
     keep_unbeaten(edit leaders)
+    proof beaten_can_go(pass, before, leaders, first_place(), @place_before(at + 1))
   }
 
   leaders
@@ -93,15 +146,36 @@ type Round {
 }
 
 fn Search.best_in_source(self, source: Size, round: Round) -> List<Leader> {
-  var leaders = List<Leader>()
-  for start in 0..=round.examples[source].recording.values.size - round.length by round.stride {
+  spec contest = Contest { search: self, examples: round.examples }
+  spec pass = Pass { contest, stride: round.stride, bar: round.max_disorder }
+  spec from = Place { length: round.length, source, start: 0 }
+
+  proved require @is_ready(round) and round.stride >= 1 and @lengths.has(round.length)
+  claim pass.is_shortlist(result, from, Place { ..from, source: source + 1 })
+
+  last_start = round.examples[source].recording.values.size - round.length
+  var leaders = List<Leader>(), start = 0
+  proof nothing_is_listed(pass, from)
+  while start <= last_start {
+    invariant start >= 0 and start % round.stride == 0
+    invariant pass.is_shortlist(leaders, from, Place { ..from, start })
+    decreases last_start - start
+
     candidate = Candidate { source, start, length: round.length }
     max_disorder = leaders.last()?.split.disorder else round.max_disorder
-    split = @split_within(max_disorder, candidate, round) else continue
-    leaders.push(Leader { candidate, split })
+    spec before = leaders
+    if @split_within(max_disorder, candidate, round) is some(split) {
+      leaders.push(Leader { candidate, split })
+    }
+
+    proof one_more_is_tried(pass, before, leaders, max_disorder, from, candidate)
+    start += round.stride
   }
 
+  proof skip_to(pass, leaders, from, Place { ..from, start }, Place { ..from, source: source + 1 })
+  spec tried = leaders
   keep_unbeaten(edit leaders)
+  proof beaten_can_go(pass, tried, leaders, from, Place { ..from, source: source + 1 })
   leaders
 }
 
@@ -167,6 +241,8 @@ fn Search.split_within(self, max_disorder: Int, candidate: Candidate, round: Rou
 // Two margins that each count as equal to a third may differ from each other. So all that tie are
 // kept to the end, or the winner would depend on how the candidates were grouped.
 fn keep_unbeaten(edit leaders: List<Leader>) {
+  claim is_unbeaten(leaders) and only_drops_beaten(old leaders, leaders)
+
   // This one beats all that any other does.
   top = leaders.min_by(leader => (leader.split.disorder, -leader.split.margin.low()))?.split
     else return

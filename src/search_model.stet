@@ -4,6 +4,67 @@ part of search
 
 pub spec data Contest { search: Search, examples: [Example] }
 
+// Its split gains something and is unbeaten, and every earlier candidate's split is beaten.
+pub spec fn Contest.is_winner(self, winner: Candidate) -> Bool {
+  opaque
+  split = @split_of(winner) else return false
+  @is_candidate(winner, @search.stride)
+    and split.disorder < @disorder()
+    and not @is_beaten(split)
+    and every other: Candidate {
+      if @is_candidate(other, @search.stride) and other.place().is_before(winner.place()) {
+        if @split_of(other) is some(earlier) { @is_beaten(earlier) }
+      }
+    }
+}
+
+// The examples are all of one class, or no candidate has an allowed split that gains anything.
+pub spec fn Contest.has_no_winner(self) -> Bool {
+  opaque
+  (every example in @examples { example.class == @examples[0].class })
+    or every candidate: Candidate {
+      if @is_candidate(candidate, @search.stride) and @split_of(candidate) is some(split) {
+        split.disorder >= @disorder()
+      }
+    }
+}
+
+spec fn Contest.is_candidate(self, candidate: Candidate, stride: Int) -> Bool {
+  @search.lengths.has(candidate.length)
+    and @has_room_for(candidate)
+    and stride >= 1
+    and candidate.start % stride == 0
+}
+
+spec fn Contest.is_beaten(self, split: Split) -> Bool {
+  any rival: Candidate {
+    @is_candidate(rival, @search.stride)
+      and @split_of(rival) is some(better)
+      and outdoes(better, split)
+  }
+}
+
+// It has less disorder, or the same and a margin that's wider by more than their slacks.
+spec fn outdoes(a: Split, b: Split) -> Bool {
+  a.disorder < b.disorder
+    or (a.disorder == b.disorder
+      and b.margin.value + b.margin.slack < a.margin.value - a.margin.slack)
+}
+
+// A position in the order that settles ties.
+spec data Place { length: Int, source: Int, start: Int }
+
+spec fn Candidate.place(self) -> Place { Place { length: @length, source: @source, start: @start } }
+
+spec fn Place.is_before(self, other: Place) -> Bool {
+  if @length != other.length { return @length < other.length }
+  if @source != other.source { return @source < other.source }
+  @start < other.start
+}
+
+// The disorder of the examples before any split.
+pub spec fn Contest.disorder(self) -> Int { @search.splitter.entropy.disorder_of(@totals()) }
+
 // The candidate's best split, as `best_split` gives it.
 pub spec fn Contest.split_of(self, candidate: Candidate) -> Split? {
   opaque

@@ -111,3 +111,243 @@ proof fn abandoned_candidate_loses(
     splitting.order_is_ignored(splitter, mixed, all, split.threshold.high())
   }
 }
+
+// One sweep over the candidates at a stride, in which any with more than `bar` disorder has lost.
+spec data Pass { contest: Contest, stride: Int, bar: Int }
+
+spec fn first_place() -> Place { Place { length: 0, source: 0, start: 0 } }
+
+// Where the sweep has got to, once it has tried this many lengths.
+spec fn Search.place_before(self, count: Int) -> Place {
+  Place { ..first_place(), length: (@lengths.get(count - 1) else -1) + 1 }
+}
+
+spec fn Place.is_between(self, from: Place, to: Place) -> Bool {
+  not @is_before(from) and @is_before(to)
+}
+
+// The leaders are true candidates between the two places, in order. Any other that's there has
+// either lost to the bar, or is beaten by a leader.
+spec fn Pass.is_shortlist(self, leaders: [Leader], from: Place, to: Place) -> Bool {
+  opaque
+  not to.is_before(from)
+    and (every leader in leaders {
+      @is_true(leader) and leader.candidate.place().is_between(from, to)
+    })
+    and is_in_order(leaders)
+    and every candidate: Candidate {
+      if @contest.is_candidate(candidate, @stride) and candidate.place().is_between(from, to) {
+        @accounts_for(leaders, candidate)
+      }
+    }
+}
+
+spec fn Pass.is_true(self, leader: Leader) -> Bool {
+  @contest.is_candidate(leader.candidate, @stride)
+    and @contest.split_of(leader.candidate) is some(split)
+    and identical(split, leader.split)
+    and split.disorder <= @bar
+}
+
+spec fn Pass.accounts_for(self, leaders: [Leader], candidate: Candidate) -> Bool {
+  if @contest.split_of(candidate) is some(split) and split.disorder <= @bar {
+    any leader in leaders {
+      leader.candidate == candidate or outdoes(leader.split, split)
+    }
+  }
+}
+
+// Whatever has more disorder than this has lost, to the bar or to a leader.
+spec fn Pass.can_lower_bar(self, lower: Int, leaders: [Leader]) -> Bool {
+  lower == @bar or any leader in leaders { leader.split.disorder == lower }
+}
+
+spec fn is_in_order(leaders: [Leader]) -> Bool {
+  every j in 0..leaders.size {
+    every i in 0..j {
+      leaders[i].candidate.place().is_before(leaders[j].candidate.place())
+    }
+  }
+}
+
+spec fn is_unbeaten(leaders: [Leader]) -> Bool {
+  every one in leaders {
+    every other in leaders { not outdoes(one.split, other.split) }
+  }
+}
+
+spec fn only_drops_beaten(before: [Leader], after: [Leader]) -> Bool {
+  (every kept in after {
+    any leader in before { identical(leader, kept) }
+  })
+    and (if is_in_order(before) { is_in_order(after) })
+    and every leader in before {
+      any kept in after { identical(kept, leader) or outdoes(kept.split, leader.split) }
+    }
+}
+
+proof fn nothing_is_listed(pass: Pass, place: Place) { claim pass.is_shortlist([], place, place) }
+
+proof fn skip_to(pass: Pass, leaders: [Leader], from: Place, to: Place, next: Place) {
+  require pass.is_shortlist(leaders, from, to), not next.is_before(to)
+  require every candidate: Candidate {
+    if pass.contest.is_candidate(candidate, pass.stride) {
+      not candidate.place().is_between(to, next)
+    }
+  }
+
+  claim pass.is_shortlist(leaders, from, next)
+}
+
+proof fn shortlists_join(
+  pass: Pass,
+  first: [Leader],
+  second: [Leader],
+  lower: Int,
+  from: Place,
+  middle: Place,
+  to: Place,
+) {
+  spec later = Pass { ..pass, bar: lower }
+
+  require pass.is_shortlist(first, from, middle), pass.can_lower_bar(lower, first)
+  require later.is_shortlist(second, middle, to)
+
+  claim pass.is_shortlist(first + second, from, to)
+  claim pass.can_lower_bar(lower, first + second)
+
+  unfold pass.is_shortlist(first, from, middle)
+  unfold later.is_shortlist(second, middle, to)
+  prove lower <= pass.bar
+  prove every leader in first + second {
+    pass.is_true(leader) and leader.candidate.place().is_between(from, to)
+  }
+
+  prove is_in_order(first + second)
+  prove every candidate: Candidate {
+    if pass.contest.is_candidate(candidate, pass.stride)
+        and candidate.place().is_between(from, to) {
+      pass.accounts_for(first + second, candidate)
+    }
+  } by {
+    prove pass.accounts_for(first, candidate) or pass.accounts_for(second, candidate)
+  }
+}
+
+proof fn one_more_is_tried(
+  pass: Pass,
+  before: [Leader],
+  after: [Leader],
+  lower: Int,
+  from: Place,
+  candidate: Candidate,
+) {
+  spec here = candidate.place()
+  spec next = Place { ..here, start: here.start + pass.stride }
+  spec added = match pass.contest.split_up_to(lower, candidate) {
+    some(split) => [Leader { candidate, split }][..]
+    none => []
+  }
+
+  require pass.is_shortlist(before, from, here), pass.can_lower_bar(lower, before)
+  require pass.contest.is_candidate(candidate, pass.stride), identical(after, before + added)
+
+  claim pass.is_shortlist(after, from, next) and next.start % pass.stride == 0
+
+  prove every other: Candidate {
+    if pass.contest.is_candidate(other, pass.stride) and other.place().is_between(here, next) {
+      other == candidate
+    }
+  } by {
+    multiples_are_a_stride_apart(candidate.start, other.start, pass.stride)
+  }
+
+  prove Pass { ..pass, bar: lower }.is_shortlist(added, here, next)
+  shortlists_join(pass, before, added, lower, from, here, next)
+}
+
+proof fn multiples_are_a_stride_apart(a: Int, b: Int, stride: Int) {
+  require stride >= 1, 0 <= a <= b < a + stride, a % stride == 0, b % stride == 0
+  claim a == b
+}
+
+proof fn beaten_can_go(pass: Pass, before: [Leader], after: [Leader], from: Place, to: Place) {
+  require pass.is_shortlist(before, from, to), only_drops_beaten(before, after)
+  claim pass.is_shortlist(after, from, to)
+
+  unfold pass.is_shortlist(before, from, to)
+  prove every candidate: Candidate {
+    if pass.accounts_for(before, candidate) { pass.accounts_for(after, candidate) }
+  }
+}
+
+// Some candidate has a split within this bar, or else the bar only asks for a gain.
+spec fn Contest.is_fair_bar(self, bar: Int) -> Bool {
+  bar < @disorder()
+    and (bar == @disorder() - 1 or any candidate: Candidate {
+      @is_candidate(candidate, @search.stride)
+        and @split_of(candidate) is some(split)
+        and split.disorder <= bar
+    })
+}
+
+proof fn scout_is_a_candidate(contest: Contest, scouts: [Leader], bar: Int) {
+  spec search = contest.search
+  spec pass = Pass { contest, stride: search.stride * candidates_per_scout, bar }
+
+  require pass.is_shortlist(scouts, first_place(), search.place_before(search.lengths.size))
+  require scouts.size > 0, bar < contest.disorder()
+
+  claim contest.is_fair_bar(scouts[0].split.disorder)
+
+  prove pass.is_true(scouts[0])
+  multiple_of_a_multiple(scouts[0].candidate.start, search.stride)
+  prove contest.is_candidate(scouts[0].candidate, search.stride)
+}
+
+proof fn multiple_of_a_multiple(start: Int, stride: Int) {
+  require start >= 0, stride >= 1, start % (stride * candidates_per_scout) == 0
+  claim start % stride == 0
+
+  prove start == stride * (candidates_per_scout * (start / (stride * candidates_per_scout)))
+}
+
+proof fn first_leader_wins(contest: Contest, leaders: [Leader], bar: Int) {
+  spec search = contest.search
+  spec pass = Pass { contest, stride: search.stride, bar }
+  spec end = search.place_before(search.lengths.size)
+
+  require pass.is_shortlist(leaders, first_place(), end),
+    is_unbeaten(leaders),
+    contest.is_fair_bar(bar)
+
+  claim if leaders.size > 0 {
+    contest.is_winner(leaders[0].candidate)
+  } else {
+    contest.has_no_winner()
+  }
+
+  unfold pass.is_shortlist(leaders, first_place(), end)
+  prove every candidate: Candidate {
+    if contest.is_candidate(candidate, search.stride) {
+      candidate.place().is_between(first_place(), end)
+    }
+  }
+
+  prove every candidate: Candidate {
+    if contest.is_candidate(candidate, search.stride) { pass.accounts_for(leaders, candidate) }
+  }
+
+  if leaders.size > 0 {
+    spec winner = leaders[0]
+    prove pass.is_true(winner)
+    prove not contest.is_beaten(winner.split)
+    prove every other: Candidate {
+      if contest.is_candidate(other, search.stride)
+          and other.place().is_before(winner.candidate.place())
+          and contest.split_of(other) is some(earlier) {
+        any leader in leaders { outdoes(leader.split, earlier) }
+      }
+    }
+  }
+}
