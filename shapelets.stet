@@ -10,6 +10,7 @@ import ./src/growing
 import ./src/input
 import ./src/matching
 import ./src/recording
+import ./src/search
 import ./src/tree
 import ./src/verdict
 
@@ -43,14 +44,24 @@ pub Classifier is Shown {
 // Learns what tells the recordings' labels apart. The same input always gives the same classifier.
 pub fn train(recordings: [Recording], options: Options = Options {}) -> Classifier
     fails TrainError {
-  spec examples = recording.examples_of(recordings)
-  spec splitter = growing.splitter_for(recordings, options)
+  spec contest = search.Contest {
+    search: growing.search_for(recordings, options),
+    examples: recording.examples_of(recordings),
+  }
 
   claim if succeeds { input.is_sound(recordings, options) }
   claim if fails TrainError(reason) { reason.is_true_of(recordings, options) }
+  claim if fails :nothing_separates { contest.has_no_winner() }
   claim if succeeds { growing.has_true_shapelets(result.root, recordings) }
-  claim if succeeds { growing.has_best_splits(result.root, examples, splitter) }
-  claim if succeeds { growing.is_true_to(result.root, examples) }
+  claim if succeeds {
+    growing.asks_winners(result.root, contest, options.max_questions)
+  }
+
+  claim if succeeds {
+    growing.has_best_splits(result.root, contest.examples, contest.search.splitter)
+  }
+
+  claim if succeeds { growing.is_true_to(result.root, contest.examples) }
   claim if succeeds { growing.has_true_counts(result.root, recordings) }
   claim if succeeds {
     every each in recordings { result.root.unmet_length(each.values) is none }

@@ -5,35 +5,35 @@ part growing_proofs
 import ./entropy { Entropy }
 import ./input { Options, TrainError }
 import ./recording { Example, Recording }
-import ./search { Candidate, Search }
-import ./splitting { Reading, Splitter }
+import ./search { Candidate, Contest, Search }
+import ./splitting { Reading, Split, Splitter }
 import ./tree { Fork, Leaf, Node, Question, Shapelet }
 
 pub fn grow(recordings: [Recording], options: Options) -> Fork fails TrainError {
-  claim if succeeds { input.is_sound(recordings, options) }
-  claim if fails TrainError(reason) { reason.is_true_of(recordings, options) }
-  claim if succeeds { has_true_shapelets(result, recordings) }
-  claim if succeeds {
-    has_best_splits(result, recording.examples_of(recordings), splitter_for(recordings, options))
+  spec contest = Contest {
+    search: search_for(recordings, options),
+    examples: recording.examples_of(recordings),
   }
 
-  claim if succeeds { is_true_to(result, recording.examples_of(recordings)) }
-  claim if succeeds { result.depth() <= options.max_questions }
+  claim if succeeds { input.is_sound(recordings, options) }
+  claim if fails TrainError(reason) { reason.is_true_of(recordings, options) }
+  claim if fails :nothing_separates { contest.has_no_winner() }
+  claim if succeeds { has_true_shapelets(result, recordings) }
+  claim if succeeds { asks_winners(result, contest, options.max_questions) }
+  claim if succeeds {
+    has_best_splits(result, contest.examples, contest.search.splitter)
+  }
+
+  claim if succeeds { is_true_to(result, contest.examples) }
+  claim if succeeds { has_true_counts(result, recordings) }
   claim if succeeds {
     every each in recordings { result.unmet_length(each.values) is none }
   }
 
-  claim if succeeds { has_true_counts(result, recordings) }
+  claim if succeeds { result.depth() <= options.max_questions }
 
   input.check(recordings, options)
-
-  shortest = recordings.map(each => each.values.size).min() else panic("there are recordings")
-  search = Search {
-    lengths: options.lengths_to_try(shortest),
-    stride: options.stride,
-    comparison: options.comparison,
-    splitter: splitter_for(recordings, options),
-  }
+  search = search_for(recordings, options)
 
   // A tree with no question would give verdicts with nothing behind them.
   examples = recording.examples_of(recordings)
@@ -47,13 +47,21 @@ pub fn grow(recordings: [Recording], options: Options) -> Fork fails TrainError 
   root
 }
 
-pub fn splitter_for(recordings: [Recording], options: Options) -> Splitter {
-  claim result.min_examples == options.min_examples
+pub fn search_for(recordings: [Recording], options: Options) -> Search {
+  claim result.splitter.min_examples == options.min_examples
+  claim result.stride == options.stride and result.comparison == options.comparison
+  claim options.is_asking_for(result.lengths)
 
-  Splitter {
-    class_count: recording.labels_of(recordings).size,
-    min_examples: options.min_examples,
-    entropy: Entropy(recordings.size),
+  shortest = recordings.map(each => each.values.size).min() else panic("there are recordings")
+  Search {
+    lengths: options.lengths_to_try(shortest),
+    stride: options.stride,
+    comparison: options.comparison,
+    splitter: Splitter {
+      class_count: recording.labels_of(recordings).size,
+      min_examples: options.min_examples,
+      entropy: Entropy(recordings.size),
+    },
   }
 }
 
@@ -67,10 +75,15 @@ fn grow_fork(examples: [Example], search: Search, questions_left: Size) -> Fork?
 
   claim if result is some(fork) { is_true_to(fork, examples) }
   claim if result is some(fork) { fork.depth() <= questions_left and fits_all(fork, examples) }
+  claim match result {
+    some(fork) => asks_winners(fork, Contest { search, examples }, questions_left)
+    none => questions_left == 0 or Contest { search, examples }.has_no_winner()
+  }
 
   if questions_left == 0 { return none }
-  shapelet = cut_out(try search.winner(examples), examples, search)
-  question = question_about(shapelet, examples, search.splitter)
+  winner = try search.winner(examples)
+  question = question_about(cut_out(winner, examples, search), examples, search.splitter)
+  proof winner_is_asked(question, winner, Contest { search, examples })
   (near, far) = divide(examples, question)
   proof sides_have_enough(question, examples, search.splitter)
   proof sides_differ(question, examples, search.splitter)
@@ -93,6 +106,10 @@ fn grow_node(examples: [Example], search: Search, questions_left: Size) -> Node 
   }
 
   claim if result is :fork(fork) { fork.depth() <= questions_left and fits_all(fork, examples) }
+  claim match result {
+    :fork(fork) => asks_winners(fork, Contest { search, examples }, questions_left)
+    :leaf(_) => questions_left == 0 or Contest { search, examples }.has_no_winner()
+  }
 
   fork = grow_fork(examples, search, questions_left) else return :leaf(leaf_of(examples))
   :fork(fork)
@@ -100,6 +117,7 @@ fn grow_node(examples: [Example], search: Search, questions_left: Size) -> Node 
 
 fn cut_out(candidate: Candidate, examples: [Example], search: Search) -> Shapelet {
   claim any example in examples { is_slice_of(result, example.recording) }
+  claim is_excerpt(result, candidate, Contest { search, examples })
 
   Candidate { source, start, length } = candidate
   Recording { name, values, .. } = examples[source].recording
@@ -115,6 +133,10 @@ fn cut_out(candidate: Candidate, examples: [Example], search: Search) -> Shapele
 fn question_about(take shapelet: Shapelet, examples: [Example], splitter: Splitter) -> Question {
   claim identical(result.shapelet, old shapelet)
   claim has_best_threshold(result, examples, splitter)
+  claim has_split(
+    result,
+    splitter.best_split(examples.map(example => reading_of(example, result.shapelet))),
+  )
 
   readings = examples.map(example => measure(example, shapelet))
   prove identical(readings, examples.map(example => reading_of(example, shapelet)))

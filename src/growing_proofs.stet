@@ -9,6 +9,45 @@ pub spec fn has_true_shapelets(fork: Fork, recordings: [Recording]) -> Bool {
     and (if fork.far is :fork(inner) { has_true_shapelets(inner, recordings) })
 }
 
+// Every question is about the winner among the examples that reach it, and has the split with
+// which that won. A branch only ends when its questions run out, or nothing is left to win.
+pub spec fn asks_winners(fork: Fork, contest: Contest, questions_left: Int) -> Bool {
+  near = Contest { ..contest, examples: near_side(contest.examples, fork.question) }
+  far = Contest { ..contest, examples: far_side(contest.examples, fork.question) }
+  asks_winner(fork.question, contest)
+    and match fork.near {
+      :leaf(_) => questions_left == 1 or near.has_no_winner()
+      :fork(inner) => asks_winners(inner, near, questions_left - 1)
+    }
+    and match fork.far {
+      :leaf(_) => questions_left == 1 or far.has_no_winner()
+      :fork(inner) => asks_winners(inner, far, questions_left - 1)
+    }
+}
+
+spec fn asks_winner(question: Question, contest: Contest) -> Bool {
+  opaque
+  any winner: Candidate {
+    contest.is_winner(winner)
+      and is_excerpt(question.shapelet, winner, contest)
+      and has_split(question, contest.split_of(winner))
+  }
+}
+
+spec fn is_excerpt(shapelet: Shapelet, candidate: Candidate, contest: Contest) -> Bool {
+  candidate.source < contest.examples.size
+    and shapelet.source == contest.examples[candidate.source].recording.name
+    and shapelet.start == candidate.start
+    and identical(shapelet.values, contest.excerpt_of(candidate))
+    and shapelet.comparison == contest.search.comparison
+}
+
+spec fn has_split(question: Question, best: Split?) -> Bool {
+  best is some(split)
+    and question.threshold == split.threshold.value
+    and question.slack == split.threshold.slack
+}
+
 // Every question leaves enough of the examples that reach it on both sides, and has the best
 // threshold that does.
 pub spec fn has_best_splits(fork: Fork, examples: [Example], splitter: Splitter) -> Bool {
@@ -238,4 +277,17 @@ proof fn counts_are_of_recordings(fork: Fork, examples: [Example], recordings: [
     leaf_counts_those_alike(fork, examples, series)
     alike_labels_agree(fork, examples, recordings, series)
   }
+}
+
+proof fn winner_is_asked(question: Question, winner: Candidate, contest: Contest) {
+  spec readings = contest.examples.map(example => reading_of(example, question.shapelet))
+
+  require contest.examples.size <= Size.max_items()
+  require contest.is_winner(winner), is_excerpt(question.shapelet, winner, contest)
+  require has_split(question, contest.search.splitter.best_split(readings))
+
+  claim asks_winner(question, contest)
+
+  prove identical(readings, contest.readings_of(winner))
+  prove has_split(question, contest.split_of(winner))
 }

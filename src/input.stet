@@ -82,6 +82,8 @@ const shortest_default_length = 4
 
 // Returns the lengths to try, shortest first, given the size of the shortest recording.
 internal fn Options.lengths_to_try(self, shortest: Positive) -> List<Size> {
+  claim @is_asking_for(result)
+
   if not @lengths.is_empty() {
     return Set.of(@lengths.map(length => Size(length))).keys().sorted()
   }
@@ -132,4 +134,12 @@ pub spec fn TrainError.is_true_of(self, recordings: [Recording], options: Option
     :too_few_recordings(needed) => needed == options.min_examples and recordings.size < 2 * needed
     :nothing_separates => is_sound(recordings, options)
   }
+}
+
+// If any lengths were named, these are just those.
+internal spec fn Options.is_asking_for(self, lengths: [Size]) -> Bool {
+  @lengths.size == 0
+    or ((every named in @lengths { lengths.has(named) }) and every length in lengths {
+      any named in @lengths { named == length }
+    })
 }
