@@ -42,6 +42,9 @@ test "a recording that can't be measured gets no label" {
   )
 }
 
+expect "{ClassifyError.bad_value(2)}" == "value 2 isn't a number within ±1e+140"
+expect "{ClassifyError.too_short(3)}" == "the recording is too short for a shapelet of 3 values"
+
 test "a classifier and its verdicts can be printed" {
   expect "{spike_or_dip()}" == """
     if a[0..2] fits within 2.00
@@ -106,6 +109,41 @@ test "verdicts agree with the plain model, and with what training counted" (
   }
 }
 
+// The proofs are about calls that return, and take a distance as the floats give it.
+test "extreme values give finite evidence, and never a panic" (seed: u32, comparison: Comparison) {
+  var rng = random.new(seed)
+  extremes = [0.0, 5e-324, 3e-162, 1e-160, 1e-17, 1.0, 1.0 + F64.epsilon(), 1e15, 1e15 + 1.0, 1e140]
+  chosen = List.filled_by(2 + rng.below(3), _ => extremes[rng.below(extremes.size)])
+  recordings = List.filled_by(2 + rng.below(10), number => Recording {
+    name: "run {number}",
+    label: "kind {number % 3}",
+    values: List.filled_by(3 + rng.below(20), _ => {
+      chosen[rng.below(chosen.size)] * if rng.chance(0.2) { -1.0 } else { 1.0 }
+    }),
+  })
+
+  options = Options { lengths: [1 + rng.below(3)], min_examples: 1, comparison }
+  classifier = train(recordings, options) catch :nothing_separates { return }
+  expect json.decode<Classifier>(json.encode_deep(classifier)) == classifier
+
+  unseen = List.filled_by(20, _ => extremes[rng.below(extremes.size)])
+  for values in recordings.map(each => each.values) + [unseen] {
+    expect classifier.classify(values).steps.all(step => step.distance.is_finite())
+  }
+}
+
+test "the largest options are taken" {
+  recordings = List.filled_by(4, at => {
+    Recording { name: "run {at}", label: "kind {at / 2}", values: [F64(at), F64(at)] }
+  })
+
+  most = 1 << 56
+  options = Options { stride: most, max_questions: most, comparison: :raw }
+  expect train(recordings, options).classify([3.0, 3.0]).label == "kind 1"
+  expect train(recordings, Options { lengths: [most] }) fails :too_short("run 0", _)
+  expect train(recordings, Options { min_examples: most }) fails :too_few_recordings(_)
+}
+
 fn answers(found: Verdict) -> List<Bool> { found.steps.map(step => step.is_near) }
 
 test "a classifier reads back from JSON exactly" (seed: u32, comparison: Comparison) {
@@ -127,6 +165,21 @@ test "a classifier reads back at the limits of what training takes" (
   options = Options { lengths: [1, 3], min_examples: 1, comparison }
   classifier = train(recordings, options) catch :too_few_labels | :nothing_separates { return }
   expect json.decode<Classifier>(json.encode_deep(classifier)) == classifier
+}
+
+// Asks the same question over and over.
+fn with_path_of(question_count: Size) -> Classifier {
+  var root = Fork { ..spike_or_dip().root, far: spike_or_dip().root.near }
+  for _ in 1..question_count {
+    root = Fork { question: root.question, near: root.near, far: :fork(root) }
+  }
+
+  Classifier { root }
+}
+
+test "a classifier that's too deep to load can't be saved" {
+  expect json.decode<Classifier>(json.encode_deep(with_path_of(128))) == with_path_of(128)
+  expect json.encode_deep(with_path_of(129)) fails _
 }
 
 test "a classifier that was saved without a slack loads, and parts no equal distances" {

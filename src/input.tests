@@ -38,4 +38,15 @@ test "the default lengths double, up to half of the shortest recording" {
 }
 
 expect Options { lengths: [9, 3, 9] }.lengths_to_try(10) == [3, 9]
-expect "{TrainError.bad_value("d", 1)}" == `value 1 of "d" isn't a number within ±1e+140`
+
+fn message(reason: TrainError) -> Text { "{reason}" }
+
+test message {
+  :empty_recording("d")  => `recording "d" has no values`
+  :bad_value("d", 1)     => `value 1 of "d" isn't a number within ±1e+140`
+  :duplicate_name("d")   => `more than one recording is named "d"`
+  :too_short("d", 3)     => `recording "d" is too short for excerpts of 3 values`
+  :too_few_labels        => "training needs recordings with at least two different labels"
+  :too_few_recordings(2) => "there are too few recordings to leave 2 (min_examples) on both sides"
+  :nothing_separates     => "none of the excerpts that were tried helps to tell the labels apart"
+}

@@ -55,6 +55,13 @@ test "margins that are within their slacks tie" {
   expect split_of(points, 1, slack: 0.03125)?.threshold.value == 2.625
 }
 
+test "among margins that tie in a chain, a later threshold has to beat the best so far" {
+  // Every cut gains nothing. The margins are 10, 11.5 and 13, each with a slack of 1.
+  points = [(0.0, 0), (10.0, 0), (21.5, 0), (34.5, 0)]
+  expect split_of(points[..3], 1, slack: 0.5)?.margin.value == 10.0
+  expect split_of(points, 1, slack: 0.5)?.margin.value == 13.0
+}
+
 test "neighboring floats end up on different sides" {
   low = 1.0 + F64.epsilon()
   expect split_of([(low, 0), (low.nextafter(2.0), 1)], 1)?.threshold.value == low
