@@ -81,13 +81,7 @@ proof fn growth_slows(entropy: Entropy, size: Int, alike: Int) {
 
   decreases size
 
-  if size > alike {
-    growth_slows(entropy, size - 1, alike)
-    prove bend_of(entropy.smooth, size) >= 0
-    prove if size >= 2 {
-      bend_of(entropy.smooth, size) <= bend_of(entropy.smooth, size - 1)
-    }
-  }
+  if size > alike { growth_slows(entropy, size - 1, alike) }
 }
 
 proof fn growth_is_positive(entropy: Entropy, size: Int, alike: Int, added: Int) {
@@ -112,26 +106,12 @@ pub proof fn leaving_out_never_raises(entropy: Entropy, fewer: [Int], counts: [I
   claim entropy.smooth_disorder_of(fewer) <= entropy.smooth_disorder_of(counts)
   decreases end
 
-  if end == 0 {
-    prove fewer == counts
-  } else {
+  if end > 0 {
     spec class = end - 1
     spec added = counts[class] - fewer[class]
     spec grown = fewer.with_item_at(class, fewer[class] + added)
-    growth_is_exact(entropy, fewer, class, added)
-    sums_are_within(grown, counts)
     growth_is_positive(entropy, fewer.sum(), fewer[class], added)
     leaving_out_never_raises(entropy, grown, counts, class)
-  }
-}
-
-pub proof fn sums_are_within(fewer: [Int], counts: [Int]) {
-  require is_within(fewer, counts)
-  claim 0 <= fewer.sum() <= counts.sum()
-  decreases counts.size
-
-  if counts.size > 0 {
-    sums_are_within(fewer[..counts.size - 1], counts[..counts.size - 1])
   }
 }
 
@@ -181,8 +161,6 @@ pub proof fn one_side_is_best(
     or entropy.growth_of(near.sum(), near[class], -on_near)
         + entropy.growth_of(far.sum(), far[class], on_near)
       <= 0
-
-  prove near[class] <= near.sum() and far[class] <= far.sum()
 
   if on_near > 0 and on_far > 0 {
     growth_slows(entropy, near.sum(), near[class])

@@ -40,9 +40,6 @@ pub fn grow(recordings: [Recording], options: Options) -> Fork fails TrainError 
   root = grow_fork(examples, search, options.max_questions) else fail :nothing_separates
   proof examples_are_recordings(root, examples, recordings)
   proof counts_are_of_recordings(root, examples, recordings)
-  prove every at, each in recordings {
-    identical(examples[at].recording, each) and root.unmet_length(each.values) is none
-  }
 
   root
 }

@@ -289,5 +289,4 @@ proof fn winner_is_asked(question: Question, winner: Candidate, contest: Contest
   claim asks_winner(question, contest)
 
   prove identical(readings, contest.readings_of(winner))
-  prove has_split(question, contest.split_of(winner))
 }

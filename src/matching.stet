@@ -148,10 +148,6 @@ simd fn Windows.first_tie(self, closest: Match, pattern: Pattern) -> Size {
   for first in 0..closest.start by lanes {
     var limits = [0.0; lanes]
     for lane in 0..lanes {
-      invariant every done in 0..lane {
-        identical(limits[done], @limit_of(first + done, closest.distance, pattern))
-      }
-
       limits[lane] = @tie_limit(first + lane, closest.distance, pattern)
     }
 

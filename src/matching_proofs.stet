@@ -170,17 +170,6 @@ proof fn every_sum_agrees(pairing: Pairing, windows: Windows, pattern: Pattern) 
   }
 }
 
-proof fn slacks_agree(
-  pairing: Pairing,
-  windows: Windows,
-  pattern: Pattern,
-  start: Int,
-  distance: F64,
-) {
-  require pairing.is_prepared_as(windows, pattern), 0 <= start < pairing.place_count()
-  claim identical(windows.slack_of(start, pattern, distance), pairing.slack_at(start, distance))
-}
-
 pub proof fn closest_has_the_distance(
   pairing: Pairing,
   windows: Windows,
@@ -193,12 +182,6 @@ pub proof fn closest_has_the_distance(
 
   every_sum_agrees(pairing, windows, pattern)
   least_sum_is_least(pairing, pairing.place_count())
-  spec sum = windows.sum_at(closest.start, pattern.values, windows.length)
-  spec least = if sum < F64.infinity() { sum } else { F64.infinity() }
-  prove closest.start < pairing.place_count()
-  prove closest.start == pairing.closest_place(pairing.place_count())
-  prove identical(least, pairing.least_sum(pairing.place_count()))
-  slacks_agree(pairing, windows, pattern, closest.start, closest.distance.value)
 }
 
 proof fn first_tie_is_best_match(
@@ -219,11 +202,5 @@ proof fn first_tie_is_best_match(
       windows.limit_of(place, closest.distance, pattern),
       pairing.tie_limit(place, closest.distance),
     )
-  } by {
-    slacks_agree(pairing, windows, pattern, place, closest.distance.value)
-  }
-
-  prove every place in 0..pairing.place_count() {
-    windows.is_tie(place, closest, pattern) == pairing.ties_at(place, closest.distance)
   }
 }

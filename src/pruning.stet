@@ -10,7 +10,7 @@ part pruning_proofs
 
 import ./entropy {
   Entropy, growth_is_exact, is_within, leaving_out_never_raises, nothing_has_no_disorder,
-  one_side_is_best, sums_are_within, disorders_are_close,
+  one_side_is_best, disorders_are_close,
 }
 import ./splitting { Reading, Splitter, far_side, is_in_order, near_side, threshold_makes_a_cut }
 
@@ -38,9 +38,10 @@ pub fn is_hopeless(
   // The cut above all the readings mirrors the one below them, so it needn't be tried.
   sorted = splitting.in_order(measured)
   proof nothing_has_no_disorder(entropy, cut.near)
-  prove splitter.counts_of(sorted) == splitter.counts_of(measured)
   for at, reading in sorted {
     invariant cut.is_at(at, sorted, splitter)
+
+    // Every cut so far is over the limit, even if the rest fall in the best way.
     invariant has_no_hope_before(at, sorted, groups, splitter, limit)
 
     if at == 0 or sorted[at - 1].distance.is_below(reading.distance) {

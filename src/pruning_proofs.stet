@@ -132,7 +132,6 @@ proof fn moving_one_over(cut: Cut, at: Int, sorted: [Reading], splitter: Splitte
     prove near == cut.near.with_item_at(class, cut.near[class] + 1)
     prove far == cut.far.with_item_at(class, cut.far[class] - 1)
     growth_is_exact(entropy, cut.near, class, 1)
-    growth_is_exact(entropy, cut.far, class, -1)
   }
 }
 
@@ -171,8 +170,6 @@ proof fn placing_whole_groups_is_best(
       + least_growth_of(entropy, start.near, start.far, placed.near.sum(), placed.far.sum(), groups)
   decreases groups.size
 
-  sums_are_within(placed.near, final.near)
-  sums_are_within(placed.far, final.far)
   if groups.first() is some(Group { class, count }) {
     spec on_near = final.near[class] - placed.near[class]
     spec on_far = final.far[class] - placed.far[class]
@@ -300,8 +297,6 @@ proof fn floor_is_a_floor(
   sides_add_up(splitter, all, threshold)
   sums_add_up(final, totals)
   prove is_within(start.near, final.near) and is_within(start.far, final.far)
-  sums_are_within(start.near, final.near)
-  sums_are_within(start.far, final.far)
   placing_whole_groups_is_best(entropy, groups, start, start, final)
   disorders_are_close(entropy, final.near)
   disorders_are_close(entropy, final.far)
@@ -369,7 +364,6 @@ proof fn no_cut_means_no_split(
 
   claim if measured.size > 0 { rules_out(splitter, measured, totals, max_disorder) }
 
-  permutation_size(measured, sorted)
   prove every all: List<Reading> {
     if measured.size > 0 and completes(splitter, all, measured, totals) {
       falls_short(splitter, all, max_disorder)

@@ -39,14 +39,12 @@ pub fn Search.winner(self, examples: [Example]) -> Candidate? {
     examples.count(example => example.class == class)
   })
 
-  prove totals == contest.totals()
   disorder = @splitter.entropy.disorder(totals)
 
   // A quick pass over a few of the candidates sets a bar, so that the rest are abandoned sooner.
   // The full pass tries those few again, and so the order of ties is unchanged.
   scouts = @leaders(examples, totals, @stride * candidates_per_scout, disorder - 1)
   bar = scouts.first()?.split.disorder else (disorder - 1)
-  proof if scouts.size > 0 { scout_is_a_candidate(contest, scouts, disorder - 1) }
   leaders = @leaders(examples, totals, @stride, bar)
   proof first_leader_wins(contest, leaders, bar)
   leaders.first()?.candidate
@@ -64,44 +62,22 @@ fn Search.leaders(self, examples: [Example], totals: [Int], stride: Int, bar: In
 
   order = with_classes_mixed(examples, totals)
   var leaders = List<Leader>()
-  proof nothing_is_listed(pass, first_place())
   for at, length in @lengths {
+    // Each shorter candidate is a leader, is beaten by one, or has lost to the bar.
     invariant pass.is_shortlist(leaders, first_place(), @place_before(at)) and is_unbeaten(leaders)
 
     targets = @targets(examples, length)
     max_disorder = leaders.first()?.split.disorder else bar
     round = Round { length, stride, examples, targets, order, totals, max_disorder }
-    prove @is_ready(round)
     finalists = parallel.filled_by(examples.size, source => @best_in_source(source, round))
-    proof skip_to(pass, leaders, first_place(), @place_before(at), Place {
-      length,
-      source: 0,
-      start: 0,
-    })
-
+    proof skip_to(pass, leaders, first_place(), @place_before(at), round.place_of(0))
     for source, group in finalists {
-      invariant pass.is_shortlist(leaders, first_place(), Place { length, source, start: 0 })
-      invariant pass.can_lower_bar(max_disorder, leaders)
-
-      proof shortlists_join(
-        pass,
-        leaders,
-        group,
-        max_disorder,
-        first_place(),
-        Place { length, source, start: 0 },
-        Place { length, source: source + 1, start: 0 },
-      )
+      spec from = round.place_of(source)
+      spec to = round.place_of(source + 1)
+      proof shortlists_join(pass, leaders, group, max_disorder, first_place(), from, to)
       leaders.extend(group)
     }
 
-    proof skip_to(
-      pass,
-      leaders,
-      first_place(),
-      Place { length, source: examples.size, start: 0 },
-      @place_before(at + 1),
-    )
     spec before = leaders
     keep_unbeaten(edit leaders)
     proof beaten_can_go(pass, before, leaders, first_place(), @place_before(at + 1))
@@ -122,7 +98,6 @@ fn with_classes_mixed(examples: [Example], totals: [Int]) -> List<Int> {
   }
 
   var order: List<Int> = List.filled_by(examples.size, position => position)
-  prove order == range_list(0, examples.size)
   order.sort_by(position => shares[position])
   order
 }
@@ -148,14 +123,13 @@ type Round {
 fn Search.best_in_source(self, source: Size, round: Round) -> List<Leader> {
   spec contest = Contest { search: self, examples: round.examples }
   spec pass = Pass { contest, stride: round.stride, bar: round.max_disorder }
-  spec from = Place { length: round.length, source, start: 0 }
+  spec from = round.place_of(source)
 
   proved require @is_ready(round) and round.stride >= 1 and @lengths.has(round.length)
-  claim pass.is_shortlist(result, from, Place { ..from, source: source + 1 })
+  claim pass.is_shortlist(result, from, round.place_of(source + 1))
 
   last_start = round.examples[source].recording.values.size - round.length
   var leaders = List<Leader>(), start = 0
-  proof nothing_is_listed(pass, from)
   while start <= last_start {
     invariant start >= 0 and start % round.stride == 0
     invariant pass.is_shortlist(leaders, from, Place { ..from, start })
@@ -163,19 +137,16 @@ fn Search.best_in_source(self, source: Size, round: Round) -> List<Leader> {
 
     candidate = Candidate { source, start, length: round.length }
     max_disorder = leaders.last()?.split.disorder else round.max_disorder
-    spec before = leaders
     if @split_within(max_disorder, candidate, round) is some(split) {
       leaders.push(Leader { candidate, split })
     }
 
-    proof one_more_is_tried(pass, before, leaders, max_disorder, from, candidate)
     start += round.stride
   }
 
-  proof skip_to(pass, leaders, from, Place { ..from, start }, Place { ..from, source: source + 1 })
   spec tried = leaders
   keep_unbeaten(edit leaders)
-  proof beaten_can_go(pass, tried, leaders, from, Place { ..from, source: source + 1 })
+  proof beaten_can_go(pass, tried, leaders, from, round.place_of(source + 1))
   leaders
 }
 
@@ -192,7 +163,6 @@ fn Search.split_within(self, max_disorder: Int, candidate: Candidate, round: Rou
   excerpt = round.examples[source].recording.values[start..start + length]
   pattern = Pattern(excerpt, @comparison)
   spec all = contest.readings_of(candidate)
-  prove identical(excerpt, contest.excerpt_of(candidate))
   var readings = List<Reading>(), next_look = 3
   for at, position in round.order {
     invariant readings.size == at
@@ -222,7 +192,6 @@ fn Search.split_within(self, max_disorder: Int, candidate: Candidate, round: Rou
   // The order of readings that tie can move a margin, so they go back into the examples' order.
   var by_example = copy readings
   for at, position in round.order {
-    invariant by_example.size == readings.size
     invariant if is_ready {
       every done in round.order[..at] {
         0 <= done < all.size and identical(by_example[done], all[done])

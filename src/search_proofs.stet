@@ -30,9 +30,7 @@ proof fn order_has_every_position(order: [Int], size: Int) {
   require is_permutation(order, range_list(0, size)), size >= 0
   claim order.size == size
   claim every position in order { 0 <= position < size }
-  claim every position in 0..size { order.has(position) } by {
-    prove range_list(0, size)[position] == position
-  }
+  claim every position in 0..size { order.has(position) }
 }
 
 proof fn reading_is_true(
@@ -73,8 +71,6 @@ proof fn reordering_is_a_permutation(all: [Reading], order: [Int]) {
   require is_permutation(order, range_list(0, all.size))
   claim is_permutation(reordered(all, order), all)
 
-  permutation_map(order, range_list(0, all.size), position => all.get(position)
-    else Reading { distance: Estimate { value: 0.0 }, class: 0 })
   prove identical(reordered(all, range_list(0, all.size)), all)
 }
 
@@ -102,12 +98,8 @@ proof fn abandoned_candidate_loses(
   spec mixed = reordered(all, round.order)
   reordering_is_a_permutation(all, round.order)
   readings_have_the_totals(contest, candidate)
-  prove splitter.counts_of(mixed) == splitter.counts_of(all)
-  prove identical(mixed[..measured.size], measured)
   prove pruning.completes(splitter, mixed, measured, round.totals)
-  prove pruning.falls_short(splitter, mixed, max_disorder)
   if contest.split_of(candidate) is some(split) {
-    prove splitter.is_best(split, all)
     splitting.order_is_ignored(splitter, mixed, all, split.threshold.high())
   }
 }
@@ -121,6 +113,9 @@ spec fn first_place() -> Place { Place { length: 0, source: 0, start: 0 } }
 spec fn Search.place_before(self, count: Int) -> Place {
   Place { ..first_place(), length: (@lengths.get(count - 1) else -1) + 1 }
 }
+
+// Where a source's candidates begin.
+spec fn Round.place_of(self, source: Int) -> Place { Place { length: @length, source, start: 0 } }
 
 spec fn Place.is_between(self, from: Place, to: Place) -> Bool {
   not @is_before(from) and @is_before(to)
@@ -186,8 +181,6 @@ spec fn only_drops_beaten(before: [Leader], after: [Leader]) -> Bool {
     }
 }
 
-proof fn nothing_is_listed(pass: Pass, place: Place) { claim pass.is_shortlist([], place, place) }
-
 proof fn skip_to(pass: Pass, leaders: [Leader], from: Place, to: Place, next: Place) {
   require pass.is_shortlist(leaders, from, to), not next.is_before(to)
   require every candidate: Candidate {
@@ -215,60 +208,6 @@ proof fn shortlists_join(
 
   claim pass.is_shortlist(first + second, from, to)
   claim pass.can_lower_bar(lower, first + second)
-
-  unfold pass.is_shortlist(first, from, middle)
-  unfold later.is_shortlist(second, middle, to)
-  prove lower <= pass.bar
-  prove every leader in first + second {
-    pass.is_true(leader) and leader.candidate.place().is_between(from, to)
-  }
-
-  prove is_in_order(first + second)
-  prove every candidate: Candidate {
-    if pass.contest.is_candidate(candidate, pass.stride)
-        and candidate.place().is_between(from, to) {
-      pass.accounts_for(first + second, candidate)
-    }
-  } by {
-    prove pass.accounts_for(first, candidate) or pass.accounts_for(second, candidate)
-  }
-}
-
-proof fn one_more_is_tried(
-  pass: Pass,
-  before: [Leader],
-  after: [Leader],
-  lower: Int,
-  from: Place,
-  candidate: Candidate,
-) {
-  spec here = candidate.place()
-  spec next = Place { ..here, start: here.start + pass.stride }
-  spec added = match pass.contest.split_up_to(lower, candidate) {
-    some(split) => [Leader { candidate, split }][..]
-    none => []
-  }
-
-  require pass.is_shortlist(before, from, here), pass.can_lower_bar(lower, before)
-  require pass.contest.is_candidate(candidate, pass.stride), identical(after, before + added)
-
-  claim pass.is_shortlist(after, from, next) and next.start % pass.stride == 0
-
-  prove every other: Candidate {
-    if pass.contest.is_candidate(other, pass.stride) and other.place().is_between(here, next) {
-      other == candidate
-    }
-  } by {
-    multiples_are_a_stride_apart(candidate.start, other.start, pass.stride)
-  }
-
-  prove Pass { ..pass, bar: lower }.is_shortlist(added, here, next)
-  shortlists_join(pass, before, added, lower, from, here, next)
-}
-
-proof fn multiples_are_a_stride_apart(a: Int, b: Int, stride: Int) {
-  require stride >= 1, 0 <= a <= b < a + stride, a % stride == 0, b % stride == 0
-  claim a == b
 }
 
 proof fn beaten_can_go(pass: Pass, before: [Leader], after: [Leader], from: Place, to: Place) {
@@ -289,27 +228,6 @@ spec fn Contest.is_fair_bar(self, bar: Int) -> Bool {
         and @split_of(candidate) is some(split)
         and split.disorder <= bar
     })
-}
-
-proof fn scout_is_a_candidate(contest: Contest, scouts: [Leader], bar: Int) {
-  spec search = contest.search
-  spec pass = Pass { contest, stride: search.stride * candidates_per_scout, bar }
-
-  require pass.is_shortlist(scouts, first_place(), search.place_before(search.lengths.size))
-  require scouts.size > 0, bar < contest.disorder()
-
-  claim contest.is_fair_bar(scouts[0].split.disorder)
-
-  prove pass.is_true(scouts[0])
-  multiple_of_a_multiple(scouts[0].candidate.start, search.stride)
-  prove contest.is_candidate(scouts[0].candidate, search.stride)
-}
-
-proof fn multiple_of_a_multiple(start: Int, stride: Int) {
-  require start >= 0, stride >= 1, start % (stride * candidates_per_scout) == 0
-  claim start % stride == 0
-
-  prove start == stride * (candidates_per_scout * (start / (stride * candidates_per_scout)))
 }
 
 proof fn first_leader_wins(contest: Contest, leaders: [Leader], bar: Int) {

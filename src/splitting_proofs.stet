@@ -112,6 +112,12 @@ pub proof fn order_is_ignored(splitter: Splitter, a: [Reading], b: [Reading], th
   claim splitter.counts_of(far_side(a, threshold)) == splitter.counts_of(far_side(b, threshold))
   claim splitter.allows(a, threshold) == splitter.allows(b, threshold)
   claim splitter.disorder_at(a, threshold) == splitter.disorder_at(b, threshold)
+
+  // Without these, the proof takes a long search.
+  permutation_filter(a, b, reading => reading.distance.low() <= threshold)
+  permutation_filter(a, b, reading => not (reading.distance.low() <= threshold))
+  permutation_size(near_side(a, threshold), near_side(b, threshold))
+  permutation_size(far_side(a, threshold), far_side(b, threshold))
 }
 
 proof fn threshold_matches_its_cut(
