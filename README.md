@@ -48,7 +48,7 @@ Positions count from 0, and a range leaves out its end. "2 of 2" says that two t
 - **A verdict** has a `label`, those counts as `agreeing` and `total`, and `steps`. Each step has the `start`, `end` and `distance` of the best match, `is_near`, and its `question`.
 - **A question** has a `threshold` and its `slack` (see below), its information `gain` in bits, and a `shapelet`, which has its `values` and the `source` and `start` that they came from. `classifier.root` is the whole tree.
 - **A distance** is the root mean square difference at the place where the shapelet fits best. It has to fit whole, so a fault at the very edge of a recording can be missed.
-- **To save a classifier,** call `json.encode_deep(classifier)`, and to load it, `json.decode<shapelets.Classifier>(text)`. One that was saved without a `slack` gets 0. If its threshold ran between equal distances, they're all near now, so train it again to get true counts.
+- **To save a classifier,** call `json.encode_deep(classifier)`, and to load it, `json.decode<shapelets.Classifier>(text)`. Saving fails if a path has more than 128 questions. A classifier that was saved without a `slack` gets 0. If its threshold ran between equal distances, they're all near now, so train it again to get true counts.
 
 | Option | Default | Meaning |
 |-|-|-|
@@ -86,20 +86,27 @@ These times are from bench/main.stet, on four cores and very noisy data. A verdi
 | 200 | 1,000 | 2 | 8 | 20 s |
 
 ## What's proved, and what's tested
-These are proved, for every call that returns:
-- Every shapelet that `train` chooses is an actual slice of the training recording that it names.
-- Every question leaves at least `min_examples` of the training recordings that reach it on both sides.
-- No question parts two of the training recordings that reach it if their distances are within their slacks.
+The claims are on `train` and `classify` in shapelets.stet, and in proved.stet. They cover every call that returns or fails, and don't rule out a panic.
+
+Proved of training:
+- Every shapelet is an actual slice of the training recording that it names.
+- Giving up early never changes which candidate wins. Each question is about the excerpt that would win if every candidate were measured in full against every recording that reaches it, and has the threshold with which it won. No candidate has a better score, or the same score and a wider gap, and each earlier one is beaten by some other.
+- A branch ends only if it has used up `max_questions`, its recordings all have one label, or no candidate has an allowed split that improves the score. No verdict takes more than `max_questions`.
+- Every question leaves at least `min_examples` of the training recordings that reach it on both sides, and parts no two of them whose distances are within their slacks.
 - No other threshold that keeps those two rules, and lies outside every distance's slack, has a better score for that shapelet.
-- A leaf's `total` is the number of training recordings whose answers lead to it.
-- Giving up on places early finds the same least distance, and the same first place that ties with it, as adding up every place in full. Listing and normalizing the places, and what counts as a tie between them, are only tested.
-- A verdict's steps are the questions on the path to its label, each with the match that was found and the side of the threshold that it fell on.
-- A recording with a NaN or an infinity never gets a verdict.
+- Training refuses just the input that's listed above, and its reason is true of that input.
 
-These are only tested:
-- Giving up on candidates early doesn't change the winner. That's compared with an exhaustive search, ties included.
-- The score is information gain over the labels, and the distance is the one described above. Both are compared with a plain model. The score's logarithms are rounded to 32 binary places.
-- The slack covers the rounding, so that what's equal on paper counts as equal. Distances, sides, places and winners are compared with the plain model on whole numbers, for the same recordings in other units and on other levels.
-- A leaf's label and `agreeing`, the limit on questions, the other refusals, that sound input is accepted, printing and JSON.
+Proved of verdicts:
+- The steps are the questions on the path to the label. Each has the least distance at any place where the shapelet fits whole, the first place that ties with it, and the side of the threshold that it's on.
+- With a classifier from `train`, every training recording gets a verdict. Any verdict's `total` is the number of training recordings that give the same answers, its label is their most common one, and `agreeing` is how many have it. So a training recording reaches the leaf that counted it.
+- A recording is refused just if it has a value that can't be measured, or is too short for a shapelet on its own path, and the reason is true of it.
 
-Indexes, integer arithmetic and the options' ranges are checked at run time, so an option below 1 panics. A loaded classifier's shapelets and thresholds are checked to be usable numbers, but not that they came from training.
+The proofs stop at these, which are only tested:
+- **The score.** It's proved to come from how many recordings of each label are on each side. That it's their information gain is compared with a plain model, and so is a question's `gain`. Its logarithms are rounded to 32 binary places.
+- **Normalizing.** A distance is proved to be the root mean square difference, in floats, between two shifted and scaled stretches. The shift and the scale are compared with the plain model, and extreme values are tested to give finite distances.
+- **The slack.** The proofs take its size as given. To test that it covers the rounding, distances, sides, places and winners are compared with the plain model on whole numbers, for the same recordings in other units and on other levels.
+- **Gaps.** How wide a split's gap is, that its threshold lies in the middle, and which of one excerpt's equally good thresholds it gets.
+- The default `lengths`, printing, JSON, and that sound input never panics.
+- **The optimized build.** test/optimized.sh runs all the tests on it. It also checks that builds with and without AVX-512 give a development build's answers to the last digit, and an exhaustive search's winner on real threads. That covers the vector code that the testing machine can run.
+
+Indexes, integer arithmetic and the options' ranges are checked at run time, so an option below 1 panics. A classifier is checked as it's loaded: its shapelets have to be measurable, its thresholds and gains finite and not negative, each slack no larger than its threshold, and each leaf's `agreeing` from 1 to its `total`. Nothing checks that it came from training, so its counts and sources are taken on trust.
