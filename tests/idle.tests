@@ -1,6 +1,9 @@
 // What a recording does while nothing is happening mustn't pass for a match, or hide one.
 
+import random
 import shapelets { Classifier, Comparison, Options, Recording }
+import /src/matching
+import ./plain
 
 // Learns that a spike is faulty, and that a climb is good.
 fn spike_finder(comparison: Comparison) -> Classifier {
@@ -28,4 +31,63 @@ test "a fault is found where it is, after a signal has faded to zero" {
 test "a signal that only fades to zero isn't called faulty" {
   verdict = spike_finder(:shape).classify(falling(each(150..200), 1.0, 0.0, 0.1))
   expect verdict.label == "good"
+}
+
+// The tolerance is how far a match may be from what the stored values say.
+table Idle | tolerance: F64 {
+  fading   | 1e-9
+}
+
+fn Idle.values(self, edit rng: random.Rng) -> List<F64> {
+  height = [1.0, -1.0][rng.below(2)] * (0.5 + rng.float())
+  share = 0.05 + 0.6 * rng.float()
+  match self {
+    :fading => falling(80, height * 1e-150, 0.0, share)
+  }
+}
+
+fn noise(edit rng: random.Rng, count: Size) -> List<F64> {
+  List.filled_by(count, _ => rng.normal())
+}
+
+// The stretches that the plain model can be given for this one, which are on a level and in a unit
+// where it's accurate. One that all but stands still may also be taken as flat.
+fn fair_views(stretch: [F64], comparison: Comparison) -> List<List<F64>> {
+  if comparison is :raw { return [stretch] }
+  changes = stretch.map(value => value - stretch[0])
+  largest = changes.map(change => change.abs()).max() else panic("it has values")
+  if comparison is :centered or largest == 0.0 { return [changes] }
+
+  enlarged = changes.map(change => change / largest)
+  is_still = largest < 1e-158 + 1e-12 * stretch[0].abs()
+  if is_still { [enlarged, List.filled(stretch.size, 0.0)] } else { [enlarged] }
+}
+
+test "the place that's reported is at the distance that's reported, give or take little" (
+  seed: u32,
+  comparison: Comparison,
+  idle: Idle,
+) {
+  var rng = random.new(seed)
+  length = 2 + rng.below(20)
+  excerpt = if rng.chance(0.7) {
+    noise(edit rng, length)
+  } else {
+    start = rng.below(50)
+    idle.values(edit rng)[start..start + length]
+  }
+
+  series = idle.values(edit rng) + noise(edit rng, rng.below(2) * 40)
+  found = matching.best_match(excerpt, series, comparison)
+  tolerance = idle.tolerance * max(1.0, found.distance.value)
+
+  // A distance is near any threshold that its slack reaches.
+  expect found.distance.slack <= tolerance / 2.0
+
+  views = fair_views(series[found.start..found.start + length], comparison)
+  expect fair_views(excerpt, comparison).any(pattern => {
+    views.any(view => {
+      (plain.distances(pattern, view, comparison)[0] - found.distance.value).abs() <= tolerance
+    })
+  })
 }
