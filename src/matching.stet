@@ -57,8 +57,15 @@ const rounding = 5e-16
 // How far a root mean square can move because its squares are too small for a float.
 const underflow = 1e-161
 
+// A stretch whose standard deviation is below this is flat, on any level.
+const least_deviation = 1e-160
+
+// Differences are multiplied by this before they're squared, so that even the least deviation keeps
+// all its digits. It's a power of two, which adds no rounding.
+const magnifier = 2_097_152.0
+
 // How far a distance can move because values at this level are stored inexactly.
-fn blur_of(level: F64, scale: F64) -> F64 { (rounding * level.abs() + underflow) * scale }
+fn blur_of(level: F64, scale: F64) -> F64 { rounding * level.abs() * scale + underflow }
 
 fn offset_and_scale(stretch: [F64], comparison: Comparison) -> (F64, F64) {
   require stretch.size >= 1
@@ -70,11 +77,10 @@ fn offset_and_scale(stretch: [F64], comparison: Comparison) -> (F64, F64) {
     :centered => (mean_of(stretch), 1.0)
     :shape => {
       mean = mean_of(stretch)
-      squares = math.sum_of(stretch, value => (value - mean) * (value - mean))
-      deviation = (squares / F64(stretch.size)).sqrt()
+      deviation = deviation_of(stretch, mean)
 
       // Scaling up a flat stretch would make a shape out of its rounding errors.
-      is_flat = deviation <= 4.0 * F64.epsilon() * mean.abs()
+      is_flat = deviation < least_deviation or deviation <= 4.0 * F64.epsilon() * mean.abs()
       (mean, if is_flat { 0.0 } else { 1.0 / deviation })
     }
   }
@@ -88,6 +94,17 @@ fn mean_of(stretch: [F64]) -> F64 {
 
   first = stretch[0]
   first + math.sum_of(stretch, value => value - first) / F64(stretch.size)
+}
+
+fn deviation_of(stretch: [F64], mean: F64) -> F64 {
+  claim never panics
+
+  squares = math.sum_of(stretch, value => {
+    difference = (value - mean) * magnifier
+    difference * difference
+  })
+
+  (squares / F64(stretch.size)).sqrt() / magnifier
 }
 
 // This many neighboring windows make a block, and are measured side by side.

@@ -56,6 +56,14 @@ test "a small signal on a high level keeps its shape" {
   expect place_of([0.0, 1.0, 3.0, 0.0], series, :shape) == Place { start: 1, distance: 0.0 }
 }
 
+test "a stretch keeps its whole shape down to the least deviation, and is flat below it" {
+  excerpt = [0.0, 1.0, 3.0, 0.0]
+  found = best_match(excerpt, excerpt.map(value => value * 1e-160), :shape)
+  expect found.distance.high() < 1e-14
+  expect place_of(excerpt, excerpt.map(value => value * 5e-161), :shape).distance
+    .is_near(1.0, 1e-14)
+}
+
 test "the largest and smallest values have a finite distance" {
   size = each(max_magnitude, 1e-160, 5e-324)
   expect place_of([size, -size], [-size, size], each(Comparison.all)).distance.is_finite()
