@@ -33,6 +33,18 @@ test "a signal that only fades to zero isn't called faulty" {
   expect verdict.label == "good"
 }
 
+test "a fault is found where it is, after a signal has settled on a level" {
+  settling = falling(100, -F64(each(1..=9)), 21.1, each(0.3, 0.4, 0.5, 0.6))
+  verdict = spike_finder(:shape).classify(settling + [21.1, 21.1, 25.1, 23.4])
+  expect verdict.label == "faulty"
+  expect verdict.steps.map(step => step.start) == [100]
+}
+
+test "a signal that only settles on a level isn't called faulty" {
+  settling = falling(each(20..60), -F64(each(1..=9)), 21.1, each(0.3, 0.4, 0.5))
+  expect spike_finder(:shape).classify(settling).label == "good"
+}
+
 // The tolerance is how far a match may be from what the stored values say.
 table Idle | tolerance: F64 {
   fading   | 1e-9
