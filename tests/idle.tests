@@ -48,6 +48,7 @@ test "a signal that only settles on a level isn't called faulty" {
 // The tolerance is how far a match may be from what the stored values say.
 table Idle | tolerance: F64 {
   fading   | 1e-9
+  settling | 0.021
 }
 
 fn Idle.values(self, edit rng: random.Rng) -> List<F64> {
@@ -55,6 +56,7 @@ fn Idle.values(self, edit rng: random.Rng) -> List<F64> {
   share = 0.05 + 0.6 * rng.float()
   match self {
     :fading => falling(80, height * 1e-150, 0.0, share)
+    :settling => falling(80, height * 1e-6, [21.1, -0.403, 1020.1][rng.below(3)], share)
   }
 }
 
