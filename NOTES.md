@@ -17,7 +17,7 @@ None.
 - If splits gain the same, the one with the wider gap between its two sides wins. After that the shorter excerpt does, then the earlier recording, the earlier start and the lower threshold.
 - Gaps can count as equal in a chain, where the first is narrower than the last. The winner is then the first excerpt that no other beats. Among one excerpt's thresholds, a higher one only takes over if it beats the best so far.
 - A threshold lies in the middle of its gap. If the gap is so narrow that the middle can't be told from a side, the threshold lies just above the near side.
-- When only shape counts, all flat stretches match each other exactly, and are at distance 1 from any other stretch. Differences as small as rounding errors count as flat, and so does a standard deviation below 1e-160.
+- When only shape counts, all flat stretches match each other exactly, and are at distance 1 from any other stretch.
 - If the shortest recording has fewer than 8 values, the default length is 4, or that recording's whole length if that's less.
 - A leaf takes its most common label, or the first in byte order if several tie.
 - A branch ends when no allowed split gains anything. A question that gains something is kept, even if both of its sides get the same label.

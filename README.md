@@ -73,6 +73,8 @@ No threshold parts equal distances, and a distance that equals a threshold is ne
 
 **The limit** is about 15 digits of the values. A real difference within the slacks is lost, so on a level of 1,000,000,000, distances that differ by 0.00001 are told apart, and those that differ by 0.0000005 aren't. A difference of just a few slacks may count in one comparison and not in another. Differences below about 1e-160 are too small to square, and count as none on any level. The slack covers reading a value from a decimal, and a rounding or so more. If your values carry more error than that, as they do after subtracting a large offset, round them to the sensor's places first.
 
+**When only shape counts,** the limit is about 13 digits. A stretch counts as flat if its standard deviation is below 5e-14 of its level, or below 1e-160. So the level adds at most 0.01 to a slack, and comes near that only where a signal has all but stopped moving. The place that's reported can then be up to 0.02 farther than the least distance.
+
 ## Speed
 Training uses all cores. It gives up on a place once that can't be the closest, and on a candidate once it can't win, which saves the most when there are few labels and a clear difference. The time grows with the square of the number of recordings, and faster than that with their length. For long ones, name the `lengths` that you expect a fault to have, and raise `stride` to a fraction of those.
 

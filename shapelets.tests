@@ -157,7 +157,8 @@ test "a classifier reads back at the limits of what training takes" (
   comparison: Comparison,
 ) {
   var rng = random.new(seed)
-  (level, unit) = [(0.0, 1e139), (0.0, 1e-160), (1e14, 1.0), (1e15, 1.0)][rng.below(4)]
+  limits = [(0.0, 1e139), (0.0, 1e-159), (0.0, 1e-160), (5e12, 1.0), (1e14, 1.0), (1e15, 1.0)]
+  (level, unit) = limits[rng.below(limits.size)]
   recordings = samples.recordings(edit rng, 12, 3, :fine).map(each => {
     Recording { ..each, values: each.values.map(value => level + unit * value) }
   })

@@ -60,6 +60,10 @@ const underflow = 1e-161
 // A stretch whose standard deviation is below this is flat, on any level.
 const least_deviation = 1e-160
 
+// A stretch is also flat if rounding could move its shape by more than this. With much more slack,
+// it would tie with places that fit far better, and be near thresholds that it's far beyond.
+const max_shape_blur = 0.01
+
 // Differences are multiplied by this before they're squared, so that even the least deviation keeps
 // all its digits. It's a power of two, which adds no rounding.
 const magnifier = 2_097_152.0
@@ -78,10 +82,11 @@ fn offset_and_scale(stretch: [F64], comparison: Comparison) -> (F64, F64) {
     :shape => {
       mean = mean_of(stretch)
       deviation = deviation_of(stretch, mean)
+      scale = 1.0 / deviation
 
       // Scaling up a flat stretch would make a shape out of its rounding errors.
-      is_flat = deviation < least_deviation or deviation <= 4.0 * F64.epsilon() * mean.abs()
-      (mean, if is_flat { 0.0 } else { 1.0 / deviation })
+      is_flat = deviation < least_deviation or blur_of(mean, scale) > max_shape_blur
+      (mean, if is_flat { 0.0 } else { scale })
     }
   }
 }

@@ -56,6 +56,12 @@ test "a small signal on a high level keeps its shape" {
   expect place_of([0.0, 1.0, 3.0, 0.0], series, :shape) == Place { start: 1, distance: 0.0 }
 }
 
+test "a stretch is flat if its standard deviation is below 5e-14 of its level" {
+  level = each(1e15, -1e15)
+  expect place_of([0.0, 1.0], [level - 51.0, level + 51.0], :shape).distance < 1e-15
+  expect place_of([0.0, 1.0], [level - 49.0, level + 49.0], :shape).distance == 1.0
+}
+
 test "a stretch keeps its whole shape down to the least deviation, and is flat below it" {
   excerpt = [0.0, 1.0, 3.0, 0.0]
   found = best_match(excerpt, excerpt.map(value => value * 1e-160), :shape)

@@ -50,8 +50,10 @@ test "the winner is the one that an exhaustive search finds" (
   var rng = random.new(seed)
   var recordings = samples.recordings(edit rng, 2 + rng.below(20), 2 + rng.below(5), grain)
   if is_at_the_limit {
-    // On this level, the slacks are about as large as the differences between distances.
-    for edit each in recordings { each.values = each.values.map(value => value + 1e14) }
+    // On this level, the slacks are about as large as the differences between distances, or as
+    // large as a shape's can be.
+    level = if comparison is :shape { 5e12 } else { 1e14 }
+    for edit each in recordings { each.values = each.values.map(value => value + level) }
   }
 
   labels = recording.labels_of(recordings)
