@@ -45,6 +45,20 @@ test "a signal that only settles on a level isn't called faulty" {
   expect spike_finder(:shape).classify(settling).label == "good"
 }
 
+// Meters report a value like this while they're overloaded.
+const overload = 9.9e37
+
+test "a fault is found where it is, after a run of overloads" {
+  verdict = spike_finder(:centered).classify(List.filled(4, overload) + [0.0, 0.0, 4.0, 0.0])
+  expect verdict.label == "faulty"
+  expect verdict.steps.map(step => step.start) == [4]
+}
+
+test "a run of overloads isn't taken for a spike" {
+  expect spike_finder(:centered).classify(List.filled(4, overload) + [3.0, 2.0, 1.0]).label
+    == "good"
+}
+
 // The tolerance is how far a match may be from what the stored values say.
 table Idle | tolerance: F64 {
   fading   | 1e-9
