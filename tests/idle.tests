@@ -63,6 +63,7 @@ test "a run of overloads isn't taken for a spike" {
 table Idle | tolerance: F64 {
   fading   | 1e-9
   settling | 0.021
+  stuck    | 1e-9
 }
 
 fn Idle.values(self, edit rng: random.Rng) -> List<F64> {
@@ -71,6 +72,7 @@ fn Idle.values(self, edit rng: random.Rng) -> List<F64> {
   match self {
     :fading => falling(80, height * 1e-150, 0.0, share)
     :settling => falling(80, height * 1e-6, [21.1, -0.403, 1020.1][rng.below(3)], share)
+    :stuck => List.filled(80, height * 10.0.powi(rng.below(140)))
   }
 }
 
@@ -107,7 +109,8 @@ test "the place that's reported is at the distance that's reported, give or take
 
   series = idle.values(edit rng) + noise(edit rng, rng.below(2) * 40)
   found = matching.best_match(excerpt, series, comparison)
-  tolerance = idle.tolerance * max(1.0, found.distance.value)
+  level = if comparison is :raw { excerpt[0].abs() } else { 0.0 }
+  tolerance = idle.tolerance * max(1.0, level + found.distance.value)
 
   // A distance is near any threshold that its slack reaches.
   expect found.distance.slack <= tolerance / 2.0
