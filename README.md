@@ -67,7 +67,7 @@ Floats round, so distances that are equal on paper can differ in their last digi
 slack = 5e-16 × (level + length × (range + distance))
 ```
 
-The level is the size of the shapelet's mean or, unless the comparison is `:raw`, of the matching stretch's if that's larger. The length and range are the shapelet's. When only shape counts, a level or a range is measured in its own stretch's standard deviations. A gap between two distances has the sum of their slacks, and a threshold in it has their mean.
+The level is the size of the shapelet's mean or, unless the comparison is `:raw`, of the matching stretch's if that's larger. The length and range are the shapelet's. When only shape counts, a level or a range is measured in its own stretch's standard deviations. Unless the comparison is `:raw`, a flat stretch has a level of 0. When it's `:centered`, that's a stretch whose values are all the same. A gap between two distances has the sum of their slacks, and a threshold in it has their mean.
 
 No threshold parts equal distances, and a distance that equals a threshold is near. A verdict gives the least distance, and the first place whose distance equals it. Of two splits with the same gain, the one with the wider gap wins, and equal gaps tie.
 

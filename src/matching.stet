@@ -78,7 +78,12 @@ fn offset_and_scale(stretch: [F64], comparison: Comparison) -> (F64, F64) {
 
   match comparison {
     :raw => (0.0, 1.0)
-    :centered => (mean_of(stretch), 1.0)
+    :centered => {
+      // Equal values center to exactly 0 on any level. A scale of 0 keeps the level out of the
+      // slack.
+      is_flat = stretch.all(value => value == stretch[0])
+      (mean_of(stretch), if is_flat { 0.0 } else { 1.0 })
+    }
     :shape => {
       mean = mean_of(stretch)
       deviation = deviation_of(stretch, mean)
