@@ -59,12 +59,7 @@ test "a run of overloads isn't taken for a spike" {
     == "good"
 }
 
-// The tolerance is how far a match may be from what the stored values say.
-table Idle | tolerance: F64 {
-  fading   | 1e-9
-  settling | 0.021
-  stuck    | 1e-9
-}
+type Idle = fading | settling | stuck
 
 fn Idle.values(self, edit rng: random.Rng) -> List<F64> {
   height = [1.0, -1.0][rng.below(2)] * (0.5 + rng.float())
@@ -109,8 +104,13 @@ test "the place that's reported is at the distance that's reported, give or take
 
   series = idle.values(edit rng) + noise(edit rng, rng.below(2) * 40)
   found = matching.best_match(excerpt, series, comparison)
-  level = if comparison is :raw { excerpt[0].abs() } else { 0.0 }
-  tolerance = idle.tolerance * max(1.0, level + found.distance.value)
+
+  // How far the match may be from what the stored values say.
+  tolerance = match comparison {
+    :shape => if idle is :settling { 0.021 } else { 1e-9 }
+    :centered => 1e-9 * max(1.0, found.distance.value)
+    :raw => 1e-9 * max(1.0, found.distance.value) + 1e-14 * excerpt[0].abs()
+  }
 
   // A distance is near any threshold that its slack reaches.
   expect found.distance.slack <= tolerance / 2.0
