@@ -48,7 +48,7 @@ Positions count from 0, and a range leaves out its end. "2 of 2" says that two t
 - **A verdict** has a `label`, those counts as `agreeing` and `total`, and `steps`. Each step has the `start`, `end` and `distance` of the best match, `is_near`, and its `question`.
 - **A question** has a `threshold` and its `slack` (see below), its information `gain` in bits, and a `shapelet`, which has its `values` and the `source` and `start` that they came from. `classifier.root` is the whole tree.
 - **A distance** is the root mean square difference at the place where the shapelet fits best. It has to fit whole, so a fault at the very edge of a recording can be missed.
-- **To save a classifier,** call `json.encode_deep(classifier)`, and to load it, `json.decode<shapelets.Classifier>(text)`. Saving fails if a path has more than 128 questions. A classifier that was saved without a `slack` gets 0. If its threshold ran between equal distances, they're all near now, so train it again to get true counts.
+- **To save a classifier,** call `json.encode_deep(classifier)`, and to load it, `json.decode<shapelets.Classifier>(text)`. Saving fails if a path has more than 128 questions. A classifier that was saved without a `slack` gets 0. If its threshold ran between equal distances, they're all near now, so train it again to get true counts. Do that too if it was trained on signals that fade or settle, before the limits for shapes below applied.
 
 | Option | Default | Meaning |
 |-|-|-|
@@ -105,8 +105,8 @@ Proved of verdicts:
 
 The proofs stop at these, which are only tested:
 - **The score.** It's proved to come from how many recordings of each label are on each side. That it's their information gain is compared with a plain model, and so is a question's `gain`. Its logarithms are rounded to 32 binary places.
-- **Normalizing.** A distance is proved to be the root mean square difference, in floats, between two shifted and scaled stretches. The shift and the scale are compared with the plain model, and extreme values are tested to give finite distances.
-- **The slack.** The proofs take its size as given. To test that it covers the rounding, distances, sides, places and winners are compared with the plain model on whole numbers, for the same recordings in other units and on other levels.
+- **Normalizing.** A distance is proved to be the root mean square difference, in floats, between two shifted and scaled stretches. The shift and the scale, which also decide what's flat, are compared with the plain model, and extreme values are tested to give finite distances.
+- **The slack.** The proofs take its size as given, so they'd hold for one so large that every place tied and every distance was near. That it's small is tested on signals that fade, settle or get stuck. To test that it covers the rounding, distances, sides, places and winners are compared with the plain model on whole numbers, for the same recordings in other units and on other levels.
 - **Gaps.** How wide a split's gap is, that its threshold lies in the middle, and which of one excerpt's equally good thresholds it gets.
 - The default `lengths`, printing, JSON, and that sound input never panics.
 - **The optimized build.** test/optimized.sh runs all the tests on it. It also checks that builds with and without AVX-512 give a development build's answers to the last digit, and an exhaustive search's winner on real threads. That covers the vector code that the testing machine can run.
