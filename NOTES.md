@@ -11,7 +11,7 @@
 2. Abandoning early never changes which tested candidate wins, or where it fits best.
 3. Every split leaves at least the minimum number of examples on both sides.
 4. No other allowed threshold would have a higher information gain, for that shapelet.
-5. A verdict's evidence is true: it lists the questions that led to the label, each with the place where the shapelet fits best and how closely. A stretch where the signal is idle never passes for a match that it isn't, or hides one.
+5. A verdict's evidence is true: it lists the questions that led to the label, each with the place where the shapelet fits best and how closely. Within the README's limits on digits, a stretch where the signal is idle never passes for a match that it isn't, or hides one.
 6. Input that can't be measured is refused with a reason, and never gets a label. A saved classifier with numbers that can't be true is refused as it's loaded.
 7. Recordings that match a shapelet equally well are never put on different sides of its question.
 8. A training recording, when classified, reaches the leaf that counted it.
