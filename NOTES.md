@@ -1,10 +1,7 @@
 # Notes
 
 ## Open questions
-- Are about 13 digits enough when only shape counts? A stretch that varies by less is flat. Each further digit would make the worst slack ten times larger than its 0.01, and let a signal that's settling pass for a match.
-- Should a fault at the very edge of a recording be found? A shapelet has to fit whole, so one that's learned as 0 0 4 0 misses 0 4 0 0 0 0, which gets the other label with no warning. The alternative is to let a shapelet hang over the edge.
-- Should a meter's overload code or a file's fill value, such as 9.9e37, be refused? It's measured like any value, so a single one looks like a spike. When centered, a run of them that wobbles in its last digit has so much slack that it ties with any place. The alternative is an option for the largest real value.
-- Should `max_questions` above 128 be refused? It can train a tree that works, but fails to save.
+- Is it all right that a caller who takes a `Recording` apart by naming all three of its old fields has to add `..` to that pattern? Stet asks that of any record that gains a field. Callers who build recordings or read their fields work unchanged. The alternative is to pass groups in a list beside the recordings.
 
 ## Rules that must always hold
 1. Every shapelet is an actual slice of the training recording that it names.
@@ -15,6 +12,8 @@
 6. Input that can't be measured is refused with a reason, and never gets a label. A saved classifier with numbers that can't be true is refused as it's loaded.
 7. Recordings that match a shapelet equally well are never put on different sides of its question.
 8. A training recording, when classified, reaches the leaf that counted it.
+9. In an assessment, no recording is judged by a classifier that learned from it or from its group. Its verdict, or reason, is exactly what training on the other folds alone and then classifying gives.
+10. An assessment counts every recording exactly once, and its totals and table agree with its verdicts.
 
 ## Other rules
 - If splits gain the same, the one with the wider gap between its two sides wins. After that the shorter excerpt does, then the earlier recording, the earlier start and the lower threshold.
@@ -25,3 +24,8 @@
 - A leaf takes its most common label, or the first in byte order if several tie.
 - A branch ends when no allowed split gains anything. A question that gains something is kept, even if both of its sides get the same label.
 - A new recording is refused as too short only if a question on its own path doesn't fit in it.
+- Groups are dealt largest first, and equal sizes in order of first appearance. Each goes whole to the fold that so far has the fewest recordings with the label of the group's first recording. Ties go to the fold with the fewest recordings in all, and then to the lowest number.
+- An empty text names a group like any other. A recording that names no group is never in the group that happens to have its name.
+- An assessment is refused for what training would refuse first, then for too few folds, and then for having only one group.
+- An assessment's table has a row and a column for every true label, even one that no recording was given.
+- Choosing is refused with the reason of the first assessment that's refused.
