@@ -47,8 +47,8 @@ Positions count from 0, and a range leaves out its end. "2 of 2" says that two t
 
 - **A verdict** has a `label`, those counts as `agreeing` and `total`, and `steps`. Each step has the `start`, `end` and `distance` of the best match, `is_near`, and its `question`.
 - **A question** has a `threshold` and its `slack` (see below), its information `gain` in bits, and a `shapelet`, which has its `values` and the `source` and `start` that they came from. `classifier.root` is the whole tree.
-- **A distance** is the root mean square difference at the place where the shapelet fits best. It has to fit whole, so a fault at the very edge of a recording can be missed.
-- **To save a classifier,** call `json.encode_deep(classifier)`, and to load it, `json.decode<shapelets.Classifier>(text)`. Saving fails if a path has more than 128 questions. A classifier that was saved without a `slack` gets 0. If its threshold ran between equal distances, they're all near now, so train it again to get true counts. Do that too if it was trained on signals that fade or settle, before the limits for shapes below applied.
+- **A distance** is the root mean square difference at the place where the shapelet fits best. It has to fit whole, so a fault at the very edge of a recording can be missed. One that's learned as 0 0 4 0 misses 0 4 0 0 0 0, which gets the other label with no warning.
+- **To save a classifier,** call `json.encode_deep(classifier)`, and to load it, `json.decode<shapelets.Classifier>(text)`. Saving fails if a path has more than 128 questions. A `max_questions` above that is allowed, and can train a classifier that works but can't be saved. A classifier that was saved without a `slack` gets 0. If its threshold ran between equal distances, they're all near now, so train it again to get true counts. Do that too if it was trained on signals that fade or settle, before the limits for shapes below applied.
 
 | Option | Default | Meaning |
 |-|-|-|
@@ -59,6 +59,8 @@ Positions count from 0, and a range leaves out its end. "2 of 2" says that two t
 | `comparison` | `:shape` | `:shape` ignores a stretch's level and size, `:centered` only its level, and `:raw` nothing |
 
 `train` fails with a `TrainError` if a recording is empty or shorter than one of the lengths, two share a name, there are too few recordings or labels to split, or no excerpt helps. `classify` fails with a `ClassifyError` if the recording is shorter than a shapelet that it's asked about. Both refuse NaN, infinities and values beyond ±1e140, where a sum of squares could overflow.
+
+A meter's overload code or a file's fill value, such as 9.9e37, is measured like any value, so take those out first. A single one looks like a spike. When the comparison is `:centered`, a run of them that wobbles in its last digit has so much slack that it ties with any place.
 
 ## What counts as equal
 Floats round, so distances that are equal on paper can differ in their last digits. Each distance therefore has a slack, and **two distances count as equal if they differ by no more than their slacks together.**
