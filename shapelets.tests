@@ -217,3 +217,10 @@ test "a damaged classifier is refused as it's read" {
   expect json.decode<Classifier>(saved) == spike_or_dip()
   expect json.decode<Classifier>(saved.replace(sound, damaged)) fails json.Error { .. }
 }
+
+test "training ignores groups" (seed: u32, comparison: Comparison) {
+  var rng = random.new(seed)
+  grouped = samples.grouped(edit rng, 20, 4, :fine)
+  ungrouped = grouped.map(each => Recording { ..each, group: none })
+  expect train(grouped, Options { comparison }) == train(ungrouped, Options { comparison })
+}

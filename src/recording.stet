@@ -1,7 +1,15 @@
 // The labeled series that a classifier learns from.
 
 // The values are evenly spaced in time. Recordings needn't all have the same length.
-pub data Recording { name: Text, label: Text, values: List<F64> }
+pub data Recording {
+  name: Text,
+  label: Text,
+  values: List<F64>,
+
+  // Recordings that resemble each other, such as one machine's, name the same group, and an
+  // assessment keeps them together. One that names none is a group by itself. Training ignores it.
+  group: Text? = none,
+}
 
 // A recording with its class, which is its label's position among all the labels.
 pub data Example { recording: read Recording, class: Size }

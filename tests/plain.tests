@@ -1,4 +1,4 @@
-// A slow and obvious model, written from SPEC.md. It calls none of the package's code.
+// A slow and obvious model, written from SPEC.md and NOTES.md. It calls none of the package's code.
 
 import /src/input { Options }
 import /src/matching { Comparison }
@@ -106,3 +106,39 @@ fn normalized(values: [F64], comparison: Comparison) -> List<F64> {
 }
 
 fn mean(values: [F64]) -> F64 { values.sum() / F64(values.size) }
+
+// The positions of each group's recordings, in order of first appearance.
+pub fn groups(recordings: [Recording]) -> List<List<Size>> {
+  var found = List<List<Size>>()
+  for at, each in recordings {
+    known = found.find_where(group => {
+      each.group is not none and recordings[group[0]].group == each.group
+    })
+
+    if known is some(number) { found[number].push(at) } else { found.push([at]) }
+  }
+
+  found
+}
+
+// Each recording's fold.
+pub fn folds(recordings: [Recording], most_folds: Int) -> List<Size> {
+  waiting = groups(recordings)
+  var dealt = List.filled(min(most_folds, waiting.size), List<Size>())
+  for size in reverse 1..=recordings.size {
+    for group in waiting.filter(group => group.size == size) {
+      label = recordings[group[0]].label
+      loads = dealt.map(fold => (fold.count(at => recordings[at].label == label), fold.size))
+      var best = 0
+      for number, load in loads {
+        if load < loads[best] { best = number }
+      }
+
+      dealt[best].extend(group)
+    }
+  }
+
+  List.filled_by(recordings.size, at => {
+    dealt.find_where(fold => fold.has(at)) else panic("every recording was dealt")
+  })
+}

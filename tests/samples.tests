@@ -25,3 +25,18 @@ pub fn recordings(
     Recording { name: "run {number}", label: "kind {class}", values }
   })
 }
+
+// Puts some, most or all of such recordings into groups, which mix labels and differ in size.
+pub fn grouped(
+  edit rng: random.Rng,
+  count: Size,
+  label_count: Size,
+  grain: Grain,
+) -> List<Recording> {
+  share = [0.3, 0.8, 1.0][rng.below(3)]
+  group_count = 1 + rng.below(count)
+  recordings(edit rng, count, label_count, grain).map(each => Recording {
+    ..each,
+    group: if rng.chance(share) { "run {rng.below(group_count)}" } else { none },
+  })
+}
