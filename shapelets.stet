@@ -4,6 +4,8 @@
 pub module
 
 import json { Json }
+import ./src/assessing
+import ./src/dealing
 import ./src/describing
 import ./src/estimate
 import ./src/growing
@@ -32,6 +34,13 @@ pub type Leaf = tree.Leaf
 pub type Verdict = verdict.Verdict
 pub type Step = verdict.Step
 pub type ClassifyError = verdict.ClassifyError
+
+pub type Assessment = assessing.Assessment
+pub type Judgment = assessing.Judgment
+pub type Outcome = assessing.Outcome
+pub type FoldError = dealing.FoldError
+
+const default_folds = 5
 
 pub type Classifier { pub readonly root: Fork }
 
@@ -79,4 +88,14 @@ pub fn Classifier.classify(self, values: [F64]) -> Verdict fails ClassifyError {
   claim if succeeds { result.is_true_of(@root, values) }
 
   verdict.classify(@root, values)
+}
+
+// Says how well training does on recordings that it hasn't seen. It deals them into folds, and
+// classifies each fold's own after training on all the others.
+pub fn assess(
+  recordings: [Recording],
+  options: Options = Options {},
+  folds: Int = default_folds,
+) -> Assessment fails TrainError | FoldError {
+  assessing.assess(recordings, options, folds)
 }

@@ -1,0 +1,170 @@
+// Assesses recordings as a caller would.
+
+import random
+import shapelets { Assessment, Comparison, FoldError, Options, Outcome, Recording, TrainError }
+import ./plain
+import ./samples { Grain }
+
+fn raw() -> Options { Options { min_examples: 1, comparison: :raw } }
+
+// Names the recordings a, b, c and so on. A label is g for good, or f for faulty.
+fn lettered(labels: Str, series: [List<F64>]) -> List<Recording> {
+  List.filled_by(series.size, at => Recording {
+    name: "{Char('a' + u8(at))}",
+    label: if labels[at] == 'g' { "good" } else { "faulty" },
+    values: series[at],
+  })
+}
+
+fn points(labels: Str, values: [Int]) -> List<Recording> {
+  lettered(labels, values.map(value => List.filled(1, F64(value))))
+}
+
+// Each letter is a recording's group, and a dash names none.
+fn in_groups(recordings: [Recording], groups: Str) -> List<Recording> {
+  List.filled_by(recordings.size, at => Recording {
+    ..recordings[at],
+    group: if groups[at] == '-' { none } else { groups[at..at + 1] },
+  })
+}
+
+fn six_points() -> List<Recording> { points("gggfff", [1, 2, 7, 8, 9, 10]) }
+
+fn folds_of(found: Assessment) -> List<Size> { found.judgments.map(each => each.fold) }
+
+fn totals(found: Assessment) -> (Size, Size, Size) {
+  (found.right, found.wrong, found.without_verdict)
+}
+
+test "each recording gets its whole verdict from the other folds" {
+  found = shapelets.assess(six_points(), raw(), 3)
+  expect folds_of(found) == [0, 1, 2, 0, 1, 2]
+  expect totals(found) == (4, 2, 0)
+  expect found.judgments[2].outcome is :verdict(c) and "{c}" == """
+    faulty (2 of 2)
+      a[0..1] fits best at 0..1, at distance 6.00 (beyond 4.00)
+    """
+
+  expect found.judgments[3].outcome is :verdict(d) and "{d}" == """
+    good (2 of 2)
+      b[0..1] fits best at 0..1, at distance 6.00 (within 6.00)
+    """
+}
+
+test "recordings that only resemble their own group are right until the groups are named" {
+  recordings = points("ggffggff", [10, 11, 20, 21, 30, 31, 40, 41])
+  apart = shapelets.assess(recordings, raw(), 2)
+  expect folds_of(apart) == [0, 1, 0, 1, 0, 1, 0, 1]
+  expect totals(apart) == (8, 0, 0)
+
+  grouped = in_groups(recordings, "ppqqrrss")
+  together = shapelets.assess(grouped, raw())
+  expect folds_of(together) == [0, 0, 1, 1, 2, 2, 3, 3]
+  expect totals(together) == (0, 8, 0)
+  expect shapelets.train(grouped, raw()) == shapelets.train(recordings, raw())
+}
+
+test "groups may mix labels" {
+  recordings = in_groups(points("gfggfgffg", [0, 1, 2, 3, 4, 5, 6, 7, 8]), "-pqqpq-rr")
+  found = shapelets.assess(recordings, raw(), 3)
+  expect folds_of(found) == [1, 1, 0, 0, 1, 0, 0, 2, 2]
+  expect found.judgments.filter(each => each.is_right()).map(each => each.name) == ["a", "g", "h"]
+}
+
+test "there are five folds by default" {
+  found = shapelets.assess(six_points(), raw())
+  expect folds_of(found) == [0, 1, 2, 3, 4, 0]
+}
+
+test "a fold whose training is refused has no verdicts, and the rest are still judged" {
+  found = shapelets.assess(points("gggf", [1, 2, 3, 9]), raw())
+  expect folds_of(found) == [0, 1, 2, 3]
+  expect found.judgments[3].outcome == :not_trained(:too_few_labels)
+  expect totals(found) == (3, 0, 1)
+}
+
+fn one_short() -> List<Recording> {
+  levels = [(4, 1.0), (4, 2.0), (4, 8.0), (4, 9.0), (3, 1.0)]
+  lettered("ggffg", levels.map(((size, level)) => List.filled(size, level)))
+}
+
+test "each fold has its own default lengths, which a recording may be too short for" {
+  found = shapelets.assess(one_short(), raw())
+  expect folds_of(found) == [0, 1, 2, 3, 4]
+  for each in found.judgments[..4] {
+    expect each.is_right()
+    expect each.outcome is :verdict(verdict)
+      and verdict.steps is [step]
+      and step.question.shapelet.values.size == 3
+  }
+
+  expect found.judgments[4].outcome == :not_classified(:too_short(4))
+  expect totals(found) == (4, 0, 1)
+}
+
+test "input that training refuses is refused whole, for the same reason" {
+  folds = each(3, 1)
+  too_long = Options { ..raw(), lengths: [4] }
+  expect shapelets.assess(one_short(), too_long, folds) fails TrainError.too_short("e", 4)
+
+  var twins = six_points(), damaged = six_points()
+  twins[1].name = "a"
+  damaged[5].values = [F64.nan()]
+  expect shapelets.assess(twins, raw(), folds) fails TrainError.duplicate_name("a")
+  expect shapelets.assess(damaged, raw(), folds) fails TrainError.bad_value("f", 0)
+  expect shapelets.assess(six_points()[..each(0, 3)], raw(), folds) fails TrainError.too_few_labels
+
+  too_many = Options { ..raw(), min_examples: 4 }
+  expect shapelets.assess(six_points(), too_many, folds) fails TrainError.too_few_recordings(4)
+}
+
+test "an assessment needs two folds and two groups" {
+  expect shapelets.assess(six_points(), raw(), 1) fails FoldError.too_few_folds(1)
+  expect shapelets.assess(six_points(), raw(), 0) fails FoldError.too_few_folds(0)
+  expect shapelets.assess(in_groups(six_points(), "pppppp"), raw(), 3) fails FoldError.one_group
+}
+
+fn by_hand(training: [Recording], options: Options, values: [F64]) -> Outcome {
+  classifier = shapelets.train(training, options) catch reason { return :not_trained(reason) }
+  verdict = classifier.classify(values) catch reason { return :not_classified(reason) }
+  :verdict(verdict)
+}
+
+test "an assessment is what training and classifying by hand give" (
+  seed: u32,
+  comparison: Comparison,
+  grain: Grain,
+) {
+  var rng = random.new(seed)
+  var recordings = samples.grouped(edit rng, 4 + rng.below(8), 2 + rng.below(2), grain)
+  if rng.chance(0.3) { recordings[0].values.truncate(3) }
+  options = Options { min_examples: 1 + rng.below(2), comparison }
+  fold_count = 2 + rng.below(4)
+  found = shapelets.assess(recordings, options, fold_count) catch _ {
+    expect plain.groups(recordings).size == 1
+      or recordings.all(each => each.label == recordings[0].label)
+    return
+  }
+
+  folds = plain.folds(recordings, fold_count)
+  expect folds_of(found) == folds
+  var right = 0, wrong = 0, without_verdict = 0
+  for at, own in recordings {
+    var others = List<Recording>()
+    for position, other in recordings {
+      if folds[position] != folds[at] { others.push(other) }
+    }
+
+    expect own.group is none or others.all(other => other.group != own.group)
+
+    outcome = by_hand(others, options, own.values)
+    judgment = found.judgments[at]
+    expect (judgment.name, judgment.label, judgment.outcome) == (own.name, own.label, outcome)
+    match outcome {
+      :verdict(verdict) => if verdict.label == own.label { right += 1 } else { wrong += 1 }
+      :not_trained(_) | :not_classified(_) => without_verdict += 1
+    }
+  }
+
+  expect totals(found) == (right, wrong, without_verdict)
+}
