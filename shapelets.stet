@@ -38,6 +38,7 @@ pub type ClassifyError = verdict.ClassifyError
 pub type Assessment = assessing.Assessment
 pub type Judgment = assessing.Judgment
 pub type Outcome = assessing.Outcome
+pub type Row = assessing.Row
 pub type FoldError = dealing.FoldError
 
 const default_folds = 5

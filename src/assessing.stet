@@ -13,7 +13,18 @@ pub data Assessment {
   right: Size,
   wrong: Size,
   without_verdict: Size,
+
+  // There's a row for each true label, in byte order.
+  table: List<Row>,
+
+  // How many recordings have the most common label, and so would be right by always guessing it.
+  baseline: Size,
 }
+
+pub fn Assessment.beats_guessing(self) -> Bool { @right > @baseline }
+
+// Of the recordings with this true label, `given[i]` were given the label of the table's row i.
+pub data Row { label: Text, given: List<Size>, without_verdict: Size }
 
 // The label is the recording's true one.
 pub data Judgment { name: Text, label: Text, fold: Size, outcome: Outcome }
@@ -36,7 +47,7 @@ pub fn assess(recordings: [Recording], options: Options, fold_count: Int) -> Ass
     fails TrainError | FoldError {
   input.check(recordings, options)
   folds = dealing.deal(recordings, fold_count)
-  sum_up(judge_all(recordings, folds, options))
+  sum_up(judge_all(recordings, folds, options), recording.labels_of(recordings))
 }
 
 fn judge_all(recordings: [Recording], folds: [Size], options: Options) -> List<Judgment> {
@@ -76,9 +87,21 @@ fn Training.judge(self, values: [F64]) -> Outcome {
   }
 }
 
-fn sum_up(take judgments: List<Judgment>) -> Assessment {
+fn sum_up(take judgments: List<Judgment>, labels: [Text]) -> Assessment {
   right = judgments.count(each => each.is_right())
   without_verdict = judgments.count(each => each.given_label() is none)
   wrong = judgments.size - right - without_verdict
-  Assessment { judgments, right, wrong, without_verdict }
+  table = labels.map(label => row_of(label, judgments, labels))
+  sizes = labels.map(label => judgments.count(each => each.label == label))
+  baseline = sizes.max() else panic("there are labels")
+  Assessment { judgments, right, wrong, without_verdict, table, baseline }
+}
+
+fn row_of(label: Str, judgments: [Judgment], labels: [Text]) -> Row {
+  own = judgments.filter(each => each.label == label)
+  Row {
+    label,
+    given: labels.map(given => own.count(each => each.given_label() == given)),
+    without_verdict: own.count(each => each.given_label() is none),
+  }
 }

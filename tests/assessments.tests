@@ -1,7 +1,7 @@
 // Assesses recordings as a caller would.
 
 import random
-import shapelets { Assessment, Comparison, FoldError, Options, Outcome, Recording, TrainError }
+import shapelets { Assessment, Comparison, FoldError, Options, Outcome, Recording, Row, TrainError }
 import ./plain
 import ./samples { Grain }
 
@@ -40,6 +40,12 @@ test "each recording gets its whole verdict from the other folds" {
   found = shapelets.assess(six_points(), raw(), 3)
   expect folds_of(found) == [0, 1, 2, 0, 1, 2]
   expect totals(found) == (4, 2, 0)
+  expect found.baseline == 3 and found.beats_guessing()
+  expect found.table == [
+    Row { label: "faulty", given: [2, 1], without_verdict: 0 },
+    Row { label: "good", given: [1, 2], without_verdict: 0 },
+  ]
+
   expect found.judgments[2].outcome is :verdict(c) and "{c}" == """
     faulty (2 of 2)
       a[0..1] fits best at 0..1, at distance 6.00 (beyond 4.00)
@@ -61,6 +67,7 @@ test "recordings that only resemble their own group are right until the groups a
   together = shapelets.assess(grouped, raw())
   expect folds_of(together) == [0, 0, 1, 1, 2, 2, 3, 3]
   expect totals(together) == (0, 8, 0)
+  expect together.baseline == 4 and not together.beats_guessing()
   expect shapelets.train(grouped, raw()) == shapelets.train(recordings, raw())
 }
 
@@ -69,6 +76,7 @@ test "groups may mix labels" {
   found = shapelets.assess(recordings, raw(), 3)
   expect folds_of(found) == [1, 1, 0, 0, 1, 0, 0, 2, 2]
   expect found.judgments.filter(each => each.is_right()).map(each => each.name) == ["a", "g", "h"]
+  expect found.baseline == 5 and not found.beats_guessing()
 }
 
 test "there are five folds by default" {
@@ -81,6 +89,18 @@ test "a fold whose training is refused has no verdicts, and the rest are still j
   expect folds_of(found) == [0, 1, 2, 3]
   expect found.judgments[3].outcome == :not_trained(:too_few_labels)
   expect totals(found) == (3, 0, 1)
+  expect found.baseline == 3 and not found.beats_guessing()
+  expect found.table == [
+    Row { label: "faulty", given: [0, 0], without_verdict: 1 },
+    Row { label: "good", given: [0, 3], without_verdict: 0 },
+  ]
+}
+
+test "the table's labels are in byte order" {
+  var recordings = six_points()
+  for at, label in ["é", "a", "9", "Z", "", "10"] { recordings[at].label = label }
+  found = shapelets.assess(recordings, raw())
+  expect found.table.map(row => row.label) == ["", "10", "9", "Z", "a", "é"]
 }
 
 fn one_short() -> List<Recording> {
@@ -148,6 +168,9 @@ test "an assessment is what training and classifying by hand give" (
 
   folds = plain.folds(recordings, fold_count)
   expect folds_of(found) == folds
+  labels = Set.of(recordings.map(each => each.label)).keys().sorted()
+  var table =
+    labels.map(label => Row { label, given: List.filled(labels.size, 0), without_verdict: 0 })
   var right = 0, wrong = 0, without_verdict = 0
   for at, own in recordings {
     var others = List<Recording>()
@@ -160,11 +183,18 @@ test "an assessment is what training and classifying by hand give" (
     outcome = by_hand(others, options, own.values)
     judgment = found.judgments[at]
     expect (judgment.name, judgment.label, judgment.outcome) == (own.name, own.label, outcome)
-    match outcome {
-      :verdict(verdict) => if verdict.label == own.label { right += 1 } else { wrong += 1 }
-      :not_trained(_) | :not_classified(_) => without_verdict += 1
+
+    edit row = table.first_where(each => each.label == own.label) else panic("it's listed")
+    if outcome is :verdict(verdict) {
+      if verdict.label == own.label { right += 1 } else { wrong += 1 }
+      row.given[labels.find(verdict.label) else panic("it was learned")] += 1
+    } else {
+      without_verdict += 1
+      row.without_verdict += 1
     }
   }
 
   expect totals(found) == (right, wrong, without_verdict)
+  expect found.table == table
+  expect table.map(row => row.given.sum() + row.without_verdict).max() == found.baseline
 }
