@@ -1,6 +1,7 @@
 // Cross-validates: judges each recording by a tree that was grown without its fold.
 
 import ./dealing { FoldError }
+import ./describing
 import ./growing
 import ./input { Options, TrainError }
 import ./recording { Recording }
@@ -19,6 +20,10 @@ pub data Assessment {
 
   // How many recordings have the most common label, and so would be right by always guessing it.
   baseline: Size,
+}
+
+pub Assessment is Shown {
+  fn text(self) -> Text { describing.assessment_text(self) }
 }
 
 pub fn Assessment.beats_guessing(self) -> Bool { @right > @baseline }

@@ -1,5 +1,7 @@
-// Puts trees and verdicts into words.
+// Puts trees, verdicts and assessments into words.
 
+import unicode { Align }
+import ./assessing { Assessment, Judgment, Row }
 import ./tree { Fork, Node, Question, Shapelet }
 import ./verdict { Verdict }
 
@@ -33,6 +35,39 @@ pub fn verdict_text(verdict: Verdict) -> Text {
   }
 
   text
+}
+
+pub fn assessment_text(assessment: Assessment) -> Text {
+  Assessment { judgments, right, wrong, without_verdict, table, baseline } = assessment
+  var text = "{right} of {judgments.size} right, {wrong} wrong, {without_verdict} without a verdict"
+  text.add("\nbaseline: always guessing the most common label gets {baseline} right")
+  if not assessment.beats_guessing() { text.add("\nwarning: this is no better than guessing") }
+  text.add("\n\n{table_text(table)}")
+
+  misses = judgments.filter(each => not each.is_right()).map(judgment_text)
+  if not misses.is_empty() { text.add("\n\n" + misses.join("\n")) }
+  text
+}
+
+fn table_text(table: [Row]) -> Text {
+  var rows: List<List<Text>> = [
+    ["true label"] + table.map(row => "called {row.label}") + ["no verdict"],
+  ]
+  for row in table {
+    rows.push([row.label] + row.given.map(count => "{count}") + ["{row.without_verdict}"])
+  }
+
+  unicode.format_table(rows, [Align.left] + List.filled(table.size + 1, Align.right))
+    .trim_suffix("\n")
+}
+
+fn judgment_text(judgment: Judgment) -> Text {
+  subject = "{judgment.name} ({judgment.label}, fold {judgment.fold})"
+  match judgment.outcome {
+    :verdict(verdict) => "{subject} was called {verdict}"
+    :not_trained(reason) => "{subject} has no verdict\n  its fold's training was refused: {reason}"
+    :not_classified(reason) => "{subject} has no verdict\n  {reason}"
+  }
 }
 
 fn slice_name(shapelet: Shapelet) -> Text {

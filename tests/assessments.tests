@@ -68,6 +68,7 @@ test "recordings that only resemble their own group are right until the groups a
   expect folds_of(together) == [0, 0, 1, 1, 2, 2, 3, 3]
   expect totals(together) == (0, 8, 0)
   expect together.baseline == 4 and not together.beats_guessing()
+  expect "{together}".contains("no better than guessing")
   expect shapelets.train(grouped, raw()) == shapelets.train(recordings, raw())
 }
 
@@ -77,6 +78,7 @@ test "groups may mix labels" {
   expect folds_of(found) == [1, 1, 0, 0, 1, 0, 0, 2, 2]
   expect found.judgments.filter(each => each.is_right()).map(each => each.name) == ["a", "g", "h"]
   expect found.baseline == 5 and not found.beats_guessing()
+  expect "{found}".contains("no better than guessing")
 }
 
 test "there are five folds by default" {
@@ -142,6 +144,57 @@ test "an assessment needs two folds and two groups" {
   expect shapelets.assess(six_points(), raw(), 1) fails FoldError.too_few_folds(1)
   expect shapelets.assess(six_points(), raw(), 0) fails FoldError.too_few_folds(0)
   expect shapelets.assess(in_groups(six_points(), "pppppp"), raw(), 3) fails FoldError.one_group
+}
+
+test "a printed assessment has the evidence for each recording that was wrong" {
+  expect "{shapelets.assess(six_points(), raw(), 3)}" == """
+    4 of 6 right, 2 wrong, 0 without a verdict
+    baseline: always guessing the most common label gets 3 right
+
+    true label  called faulty  called good  no verdict
+    faulty                  2            1           0
+    good                    1            2           0
+
+    c (good, fold 2) was called faulty (2 of 2)
+      a[0..1] fits best at 0..1, at distance 6.00 (beyond 4.00)
+    d (faulty, fold 0) was called good (2 of 2)
+      b[0..1] fits best at 0..1, at distance 6.00 (within 6.00)
+    """
+}
+
+test "a printed assessment warns if it only equals the baseline, and says why a verdict is missing" {
+  expect "{shapelets.assess(points("gggf", [1, 2, 3, 9]), raw())}" == """
+    3 of 4 right, 0 wrong, 1 without a verdict
+    baseline: always guessing the most common label gets 3 right
+    warning: this is no better than guessing
+
+    true label  called faulty  called good  no verdict
+    faulty                  0            0           1
+    good                    0            3           0
+
+    d (faulty, fold 3) has no verdict
+      its fold's training was refused: training needs recordings with at least two different labels
+    """
+
+  expect "{shapelets.assess(one_short(), raw())}".lines().last_items(2) == [
+    "e (good, fold 4) has no verdict",
+    "  the recording is too short for a shapelet of 4 values",
+  ]
+}
+
+test "a printed table lines up wide characters, and comes last if all were right" {
+  recordings = points("ggff", [1, 2, 8, 9]).map(each => {
+    Recording { ..each, label: if each.label == "good" { "正常" } else { "très défectueux" } }
+  })
+
+  expect "{shapelets.assess(recordings, raw(), 2)}" == """
+    4 of 4 right, 0 wrong, 0 without a verdict
+    baseline: always guessing the most common label gets 2 right
+
+    true label       called très défectueux  called 正常  no verdict
+    très défectueux                       2            0           0
+    正常                                  0            2           0
+    """
 }
 
 fn by_hand(training: [Recording], options: Options, values: [F64]) -> Outcome {
