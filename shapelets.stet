@@ -100,3 +100,27 @@ pub fn assess(
 ) -> Assessment fails TrainError | FoldError {
   assessing.assess(recordings, options, folds)
 }
+
+pub data Choice {
+  // There's one for each of the options, in order, and `winner` is a position among them.
+  assessments: List<Assessment>,
+  winner: Size,
+
+  // This was trained on all the recordings, with the winner's options.
+  classifier: Classifier,
+}
+
+pub type ChoiceError = | no_options
+
+pub ChoiceError is Shown {
+  fn text(self) -> Text { "there are no options to choose among" }
+}
+
+// Assesses each of the options on the same folds, and trains with those that got the most right,
+// or the earliest of several that tie.
+pub fn choose(recordings: [Recording], options: [Options], folds: Int = default_folds) -> Choice
+    fails TrainError | FoldError | ChoiceError {
+  assessments = options.map(each => assess(recordings, each, folds))
+  winner = assessments.find_max_by(each => each.right) else fail ChoiceError.no_options
+  Choice { assessments, winner, classifier: train(recordings, options[winner]) }
+}

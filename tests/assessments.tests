@@ -1,7 +1,9 @@
-// Assesses recordings as a caller would.
+// Assesses recordings and chooses options, as a caller would.
 
 import random
-import shapelets { Assessment, Comparison, FoldError, Options, Outcome, Recording, Row, TrainError }
+import shapelets {
+  Assessment, ChoiceError, Comparison, FoldError, Options, Outcome, Recording, Row, TrainError,
+}
 import ./plain
 import ./samples { Grain }
 
@@ -250,4 +252,68 @@ test "an assessment is what training and classifying by hand give" (
   expect totals(found) == (right, wrong, without_verdict)
   expect found.table == table
   expect table.map(row => row.given.sum() + row.without_verdict).max() == found.baseline
+}
+
+fn spikes() -> List<Recording> {
+  heights = [1.0, 2.0, 1.0, 2.0, 7.0, 8.0, 7.0, 8.0]
+  lettered("ggggffff", heights.map(height => [0.0, 0.0, height, 0.0]))
+}
+
+test "the earliest options with the most right win, and train on all the recordings" {
+  options = [Comparison.shape, :centered, :raw].map(comparison => Options { comparison })
+  choice = shapelets.choose(spikes(), options, 2)
+  expect choice.assessments.map(totals) == [(0, 0, 8), (8, 0, 0), (8, 0, 0)]
+  expect choice.assessments[0].judgments.all(
+    each => each.outcome == :not_trained(:nothing_separates)
+  )
+  expect choice.winner == 1
+  expect "{choice.classifier}" == """
+    if a[0..4] fits within 1.52
+      good (4 of 4)
+    else
+      faulty (4 of 4)
+    """
+}
+
+test "choosing is refused if the last training is" {
+  expect shapelets.choose(spikes(), [Options {}], 2) fails TrainError.nothing_separates
+}
+
+test "choosing is refused if any assessment is" {
+  too_long = Options { ..raw(), lengths: [2] }
+  expect shapelets.choose(six_points(), [raw(), too_long], 3) fails TrainError.too_short("a", 2)
+  expect shapelets.choose(six_points(), [raw(), too_long], 1) fails FoldError.too_few_folds(1)
+}
+
+test "choosing needs options" {
+  expect shapelets.choose(six_points(), [], 3) fails ChoiceError.no_options
+  expect "{ChoiceError.no_options}" == "there are no options to choose among"
+}
+
+test "a choice is what assessing and training by hand give" (seed: u32) {
+  var rng = random.new(seed)
+  recordings = samples.grouped(edit rng, 10, 2, :fine)
+  options = List.filled_by(1 + rng.below(3), _ => Options {
+    lengths: [1 + rng.below(3)],
+    comparison: [Comparison.centered, :raw][rng.below(2)],
+  })
+
+  assessments = options.map(each => shapelets.assess(recordings, each)) catch _ {
+    expect shapelets.choose(recordings, options) fails _
+    return
+  }
+
+  var best = 0
+  for at, each in assessments {
+    if each.right > assessments[best].right { best = at }
+  }
+
+  classifier = shapelets.train(recordings, options[best]) catch :nothing_separates {
+    expect shapelets.choose(recordings, options) fails TrainError.nothing_separates
+    return
+  }
+
+  choice = shapelets.choose(recordings, options)
+  expect choice.assessments == assessments
+  expect choice.winner == best and choice.classifier == classifier
 }
