@@ -62,6 +62,51 @@ Positions count from 0, and a range leaves out its end. "2 of 2" says that two t
 
 A meter's overload code or a file's fill value, such as 9.9e37, is measured like any value, so take those out first. A single one looks like a spike. When the comparison is `:centered`, a run of them that wobbles in its last digit has so much slack that it ties with any place.
 
+## How well it does on new recordings
+A leaf's counts don't tell you that: trained on pure noise, they can claim 100%. `assess` cross-validates. It deals the recordings into folds, and for each fold it trains on all the other recordings and classifies the fold's own. With the demo's recordings and options:
+
+```stet
+assessment = shapelets.assess(recordings, options, folds: 5)  // 5 is the default.
+Console.print("{assessment}")
+```
+
+```text
+29 of 30 right, 1 wrong, 0 without a verdict
+baseline: always guessing the most common label gets 10 right
+
+true label  called good  called knock  called leak  no verdict
+good                 10             0            0           0
+knock                 0            10            0           0
+leak                  1             0            9           0
+
+pump-20 (leak, fold 0) was called good (8 of 8)
+  pump-1[51..59] fits best at 28..36, at distance 1.39 (beyond 0.874)
+  pump-26[35..47] fits best at 41..53, at distance 0.610 (beyond 0.601)
+```
+
+Unless more than the baseline are right, it also warns that this is no better than guessing.
+
+**Name a group** for recordings that resemble each other, such as one machine's, as in `Recording { name, label, values, group: "pump 7" }`. Otherwise a classifier can score well just by knowing the machine. A group stays in one fold, and may mix labels. A recording that names none is a group by itself, and training ignores groups. Folds count from 0, and if there are fewer groups than folds, each group gets its own. NOTES.md has the rule for dealing them.
+
+- **An assessment** has the totals `right`, `wrong` and `without_verdict`, the `baseline` and `beats_guessing()`, a `table`, and `judgments`.
+- **A judgment** is there for each recording, in the given order, with its `name`, true `label`, `fold` and `outcome`. That's `:verdict(verdict)`, `:not_trained(reason)` if its fold's training was refused, or `:not_classified(reason)` if it's too short for a question on its path. `is_right()` and `given_label()` read the outcome for you.
+- **The table** has a row for each true `label`, in byte order. A row's `given[i]` is how many got the label of row i, and its `without_verdict` is how many got none.
+
+`assess` fails with the same `TrainError` as `train` for input that's refused before any excerpt is tried, and with a `FoldError` for fewer than two folds or only one group.
+
+**To choose options,** give `choose` a list. It assesses each on the same folds, and the one with the most right wins, or the earliest if several tie.
+
+```stet
+options = shapelets.Comparison.all.map(comparison => Options { comparison })
+choice = shapelets.choose(recordings, options)
+Console.print("{options[choice.winner].comparison}: {choice.assessments[choice.winner]}")
+verdict = choice.classifier.classify(values)  // It was trained on all the recordings.
+```
+
+**A winner's score flatters it a little,** since it was picked for doing well on these very recordings, and partly by luck. The more options you try, the more it does. For a fair score, try the classifier on recordings that took no part in the choice.
+
+`choose` fails with a `ChoiceError` if the list is empty. If an assessment or the last training is refused, it fails with that reason.
+
 ## What counts as equal
 Floats round, so distances that are equal on paper can differ in their last digits. Each distance therefore has a slack, and **two distances count as equal if they differ by no more than their slacks together.**
 
@@ -79,6 +124,8 @@ No threshold parts equal distances, and a distance that equals a threshold is ne
 
 ## Speed
 Training uses all cores. It gives up on a place once that can't be the closest, and on a candidate once it can't win, which saves the most when there are few labels and a clear difference. The time grows with the square of the number of recordings, and faster than that with their length. For long ones, name the `lengths` that you expect a fault to have, and raise `stride` to a fraction of those.
+
+An assessment takes about as long as its trainings together, which are one for each fold. Choosing takes an assessment for each of the options, and one more training.
 
 These times are from bench/main.stet, on four cores and very noisy data. A verdict took under 0.1 ms in each case.
 

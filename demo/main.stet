@@ -1,5 +1,5 @@
 // Learns what a pump's pressure looks like when its valve knocks or its seal leaks, and then points
-// to the evidence in three new recordings.
+// to the evidence in three new recordings. Last, it says how well it does on those it hasn't seen.
 
 import random
 import shapelets { Options, Recording }
@@ -21,7 +21,8 @@ fn main() {
     }
   })
 
-  classifier = shapelets.train(recordings, Options { lengths: [8, 12], comparison: :centered })
+  options = Options { lengths: [8, 12], comparison: :centered }
+  classifier = shapelets.train(recordings, options)
   Console.print("{classifier}")
 
   for condition in Condition.all {
@@ -34,6 +35,8 @@ fn main() {
       }
     }
   }
+
+  Console.print("\n{shapelets.assess(recordings, options)}")
 }
 
 // Makes up a slow, noisy wave, with the condition's mark somewhere in it.
