@@ -20,6 +20,11 @@ type Fold { size: Size = 0, label_counts: Map<Text, Int> = Map() }
 
 // Returns each recording's fold. If there are fewer groups than folds, each group gets its own.
 pub fn deal(recordings: [Recording], fold_count: Int) -> List<Size> fails FoldError {
+  claim succeeds == can_be_dealt(recordings, fold_count)
+  claim if fails FoldError(reason) { reason.is_true_of(recordings, fold_count) }
+  claim if succeeds { keeps_groups_whole(result, recordings) }
+  claim if succeeds { every fold in result { fold < fold_count } }
+
   if fold_count < 2 { fail :too_few_folds(fold_count) }
 
   groups = List.filled_by(recordings.size, at => group_of(recordings[at], at))
@@ -54,4 +59,31 @@ fn emptiest(folds: [Fold], label: Str) -> Size {
 fn Fold.add(edit self, labels: [Text]) {
   @size += labels.size
   for label in labels { @label_counts.increment(label) }
+}
+
+pub spec fn can_be_dealt(recordings: [Recording], fold_count: Int) -> Bool {
+  fold_count >= 2 and not is_one_group(recordings)
+}
+
+pub spec fn FoldError.is_true_of(self, recordings: [Recording], fold_count: Int) -> Bool {
+  match self {
+    :too_few_folds(asked) => asked == fold_count and fold_count < 2
+    :one_group => is_one_group(recordings)
+  }
+}
+
+spec fn is_one_group(recordings: [Recording]) -> Bool {
+  every at in 0..recordings.size { are_together(recordings, 0, at) }
+}
+
+// Each recording has a fold, which the rest of its group shares.
+pub spec fn keeps_groups_whole(folds: [Size], recordings: [Recording]) -> Bool {
+  folds.size == recordings.size and every i in 0..recordings.size {
+    every j in 0..recordings.size { if are_together(recordings, i, j) { folds[i] == folds[j] } }
+  }
+}
+
+spec fn are_together(recordings: [Recording], i: Int, j: Int) -> Bool {
+  i == j
+    or (recordings.get(i)?.group is some(name) and recordings.get(j)?.group == name)
 }
