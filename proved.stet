@@ -1,6 +1,7 @@
 // Rules that join training to classifying.
 
 import ./shapelets { Options, Recording }
+import ./src/assessing
 import ./src/growing
 
 // Classifies a training recording, and returns whether that gave a verdict.
@@ -34,6 +35,37 @@ pub proof fn verdicts_count_those_alike(
       prove trained.root.leaf_for(values).total == same.size
       prove trained.root.leaf_for(values).agreeing
         == same.count(each => each.label == trained.root.leaf_for(values).label)
+    }
+  }
+}
+
+// An assessment says of a recording just what training on the other folds and then classifying do,
+// and that training has neither the recording nor any other of its group.
+pub proof fn judges_only_the_unseen(
+  recordings: [Recording],
+  options: Options,
+  folds: Int,
+  at: Size,
+) {
+  require at < recordings.size
+
+  spec own = recordings[at]
+
+  claim if shapelets.assess(recordings, options, folds) returns found {
+    outcome = found.judgments[at].outcome
+    training = assessing.others(recordings, found.folds(), found.judgments[at].fold)
+    (if shapelets.train(training, options) fails reason { outcome == :not_trained(reason) })
+      and if shapelets.train(training, options) returns classifier {
+        (if classifier.classify(own.values) fails reason { outcome == :not_classified(reason) })
+          and if classifier.classify(own.values) returns verdict {
+            identical(outcome, :verdict(verdict))
+          }
+      }
+  }
+
+  claim if shapelets.assess(recordings, options, folds) returns found {
+    every seen in assessing.others(recordings, found.folds(), found.judgments[at].fold) {
+      seen.name != own.name and (own.group is none or seen.group != own.group)
     }
   }
 }

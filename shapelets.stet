@@ -98,6 +98,23 @@ pub fn assess(
   options: Options = Options {},
   folds: Int = default_folds,
 ) -> Assessment fails TrainError | FoldError {
+  claim succeeds
+    == (input.is_sound(recordings, options) and dealing.can_be_dealt(recordings, folds))
+  claim if fails TrainError(reason) { reason.is_true_of(recordings, options) }
+  claim if fails TrainError(reason) { train(recordings, options) fails same and same == reason }
+  claim if fails FoldError(reason) { reason.is_true_of(recordings, folds) }
+  claim if succeeds { result.lists(recordings) }
+  claim if succeeds { dealing.keeps_groups_whole(result.folds(), recordings) }
+  claim if succeeds {
+    every at, judgment in result.judgments {
+      training = assessing.others(recordings, result.folds(), judgment.fold)
+      judgment.outcome.comes_from(training, options, recordings[at].values)
+    }
+  }
+
+  claim if succeeds { result.has_true_totals() and result.has_true_baseline() }
+  claim if succeeds { result.has_true_labels() and result.has_true_cells() }
+
   assessing.assess(recordings, options, folds)
 }
 
@@ -120,6 +137,35 @@ pub ChoiceError is Shown {
 // or the earliest of several that tie.
 pub fn choose(recordings: [Recording], options: [Options], folds: Int = default_folds) -> Choice
     fails TrainError | FoldError | ChoiceError {
+  claim fails ChoiceError == options.is_empty()
+  claim if succeeds {
+    result.assessments.size == options.size and result.winner < options.size
+  }
+
+  claim if succeeds {
+    every at, each in options {
+      identical(result.assessments[at], assess(recordings, each, folds))
+    }
+  }
+
+  claim if succeeds {
+    winner = result.assessments[result.winner]
+    every at, rival in result.assessments {
+      rival.folds() == winner.folds()
+        and (rival.right < winner.right or (rival.right == winner.right and at >= result.winner))
+    }
+  }
+
+  claim if succeeds {
+    identical(result.classifier, train(recordings, options[result.winner]))
+  }
+
+  claim if fails TrainError(reason) {
+    any each in options { reason.is_true_of(recordings, each) }
+  }
+
+  claim if fails FoldError(reason) { reason.is_true_of(recordings, folds) }
+
   assessments = options.map(each => assess(recordings, each, folds))
   winner = assessments.find_max_by(each => each.right) else fail ChoiceError.no_options
   Choice { assessments, winner, classifier: train(recordings, options[winner]) }

@@ -1,5 +1,7 @@
 // Cross-validates: judges each recording by a tree that was grown without its fold.
 
+part assessing_model
+
 import ./dealing { FoldError }
 import ./describing
 import ./growing
@@ -50,17 +52,65 @@ type Training = grown(Fork) | refused(TrainError)
 
 pub fn assess(recordings: [Recording], options: Options, fold_count: Int) -> Assessment
     fails TrainError | FoldError {
+  claim succeeds
+    == (input.is_sound(recordings, options) and dealing.can_be_dealt(recordings, fold_count))
+  claim if input.check(recordings, options) fails reason {
+    fails TrainError(given) and given == reason
+  }
+
+  claim if fails TrainError(reason) { reason.is_true_of(recordings, options) }
+  claim if fails FoldError(reason) { reason.is_true_of(recordings, fold_count) }
+  claim if succeeds { result.lists(recordings) }
+  claim if succeeds { result.folds() == dealing.deal(recordings, fold_count) }
+  claim if succeeds { dealing.keeps_groups_whole(result.folds(), recordings) }
+  claim if succeeds {
+    every at, judgment in result.judgments {
+      judgment.outcome.comes_from(
+        others(recordings, result.folds(), judgment.fold),
+        options,
+        recordings[at].values,
+      )
+    }
+  }
+
+  claim if succeeds { result.has_true_totals() }
+  claim if succeeds { result.has_true_cells() }
+  claim if succeeds { result.has_true_labels() }
+  claim if succeeds { result.has_true_baseline() }
+
   input.check(recordings, options)
   folds = dealing.deal(recordings, fold_count)
   sum_up(judge_all(recordings, folds, options), recording.labels_of(recordings))
 }
 
 fn judge_all(recordings: [Recording], folds: [Size], options: Options) -> List<Judgment> {
+  claim result.size == recordings.size
+  claim every at, judgment in result {
+    judgment.name == recordings[at].name
+      and judgment.label == recordings[at].label
+      and judgment.fold == folds.get(at)
+  }
+
+  claim every at, judgment in result {
+    judgment.outcome.comes_from(
+      others(recordings, folds, judgment.fold),
+      options,
+      recordings[at].values,
+    )
+  }
+
+  claim every judgment in result {
+    if judgment.outcome is :verdict(found) {
+      any each in recordings { each.label == found.label }
+    }
+  }
+
   last_fold = folds.max() else panic("there are recordings")
 
   // One training already uses all cores, so the folds take turns.
   trainings =
     List.filled_by(last_fold + 1, fold => train(outside(recordings, folds, fold), options))
+  prove every training in trainings { training.only_gives_labels_of(recordings) }
   List.filled_by(recordings.size, at => {
     Recording { name, label, values, .. } = recordings[at]
     Judgment { name, label, fold: folds[at], outcome: trainings[folds[at]].judge(values) }
@@ -69,20 +119,31 @@ fn judge_all(recordings: [Recording], folds: [Size], options: Options) -> List<J
 
 // Returns the recordings of all the other folds, in their given order.
 fn outside(recordings: [Recording], folds: [Size], fold: Size) -> List<Recording> {
-  var others = List<Recording>()
+  claim identical(result, others(recordings, folds, fold))
+
+  var kept = List<Recording>()
   for at, each in recordings {
-    if folds[at] != fold { others.push(each) }
+    invariant identical(kept, others(recordings[..at], folds, fold))
+
+    if folds[at] != fold { kept.push(each) }
   }
 
-  others
+  kept
 }
 
 fn train(recordings: [Recording], options: Options) -> Training {
+  claim result.only_gives_labels_of(recordings)
+
   root = growing.grow(recordings, options) catch reason { return :refused(reason) }
+  proof leaves_have_true_labels(root, recordings)
   :grown(root)
 }
 
 fn Training.judge(self, values: [F64]) -> Outcome {
+  claim if result is :verdict(found) {
+    self is :grown(root) and found.label == root.leaf_for(values).label
+  }
+
   match self {
     :refused(reason) => :not_trained(reason)
     :grown(root) => {
@@ -93,16 +154,34 @@ fn Training.judge(self, values: [F64]) -> Outcome {
 }
 
 fn sum_up(take judgments: List<Judgment>, labels: [Text]) -> Assessment {
+  claim identical(result.judgments, old judgments)
+  claim result.table.map(row => row.label) == labels
+  claim result.has_true_totals()
+  claim result.has_true_cells()
+  claim if every each in old judgments { labels.has(each.label) } { result.has_true_baseline() }
+
   right = judgments.count(each => each.is_right())
   without_verdict = judgments.count(each => each.given_label() is none)
   wrong = judgments.size - right - without_verdict
   table = labels.map(label => row_of(label, judgments, labels))
-  sizes = labels.map(label => judgments.count(each => each.label == label))
-  baseline = sizes.max() else panic("there are labels")
+  baseline = most_with_one_label(judgments, labels)
   Assessment { judgments, right, wrong, without_verdict, table, baseline }
 }
 
+fn most_with_one_label(judgments: [Judgment], labels: [Text]) -> Size {
+  claim any label: Text { judgments.count(each => each.label == label) == result }
+  claim if every each in judgments { labels.has(each.label) } {
+    every label: Text { judgments.count(each => each.label == label) <= result }
+  }
+
+  top = labels.max_by(label => judgments.count(each => each.label == label))
+    else panic("there are labels")
+  judgments.count(each => each.label == top)
+}
+
 fn row_of(label: Str, judgments: [Judgment], labels: [Text]) -> Row {
+  claim result.label == label and result.counts(judgments, labels)
+
   own = judgments.filter(each => each.label == label)
   Row {
     label,

@@ -23,7 +23,9 @@ pub fn deal(recordings: [Recording], fold_count: Int) -> List<Size> fails FoldEr
   claim succeeds == can_be_dealt(recordings, fold_count)
   claim if fails FoldError(reason) { reason.is_true_of(recordings, fold_count) }
   claim if succeeds { keeps_groups_whole(result, recordings) }
-  claim if succeeds { every fold in result { fold < fold_count } }
+  claim if succeeds {
+    every fold in result { fold < fold_count }
+  }
 
   if fold_count < 2 { fail :too_few_folds(fold_count) }
 
@@ -79,11 +81,12 @@ spec fn is_one_group(recordings: [Recording]) -> Bool {
 // Each recording has a fold, which the rest of its group shares.
 pub spec fn keeps_groups_whole(folds: [Size], recordings: [Recording]) -> Bool {
   folds.size == recordings.size and every i in 0..recordings.size {
-    every j in 0..recordings.size { if are_together(recordings, i, j) { folds[i] == folds[j] } }
+    every j in 0..recordings.size {
+      if are_together(recordings, i, j) { folds[i] == folds[j] }
+    }
   }
 }
 
 spec fn are_together(recordings: [Recording], i: Int, j: Int) -> Bool {
-  i == j
-    or (recordings.get(i)?.group is some(name) and recordings.get(j)?.group == name)
+  i == j or (recordings.get(i)?.group is some(name) and recordings.get(j)?.group == name)
 }

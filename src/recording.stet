@@ -16,6 +16,15 @@ pub data Example { recording: read Recording, class: Size }
 
 // Returns each label once, in order.
 pub fn labels_of(recordings: [Recording]) -> List<Text> {
+  claim every j in 0..result.size {
+    every i in 0..j { result[i] < result[j] }
+  }
+
+  claim every each in recordings { result.has(each.label) }
+  claim every label in result {
+    any each in recordings { each.label == label }
+  }
+
   Set.of(recordings.map(recording => recording.label)).keys().sorted()
 }
 
