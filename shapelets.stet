@@ -166,6 +166,17 @@ pub fn choose(recordings: [Recording], options: [Options], folds: Int = default_
 
   claim if fails FoldError(reason) { reason.is_true_of(recordings, folds) }
 
+  // Options that lose never get the choice refused, just because nothing separates with them.
+  claim if fails TrainError.nothing_separates {
+    any best in 0..options.size {
+      (train(recordings, options[best]) fails :nothing_separates) and every at, rival in options {
+        lead =
+          assess(recordings, options[best], folds).right - assess(recordings, rival, folds).right
+        lead > 0 or (lead == 0 and at >= best)
+      }
+    }
+  }
+
   assessments = options.map(each => assess(recordings, each, folds))
   winner = assessments.find_max_by(each => each.right) else fail ChoiceError.no_options
   Choice { assessments, winner, classifier: train(recordings, options[winner]) }
