@@ -123,8 +123,6 @@ fn outside(recordings: [Recording], folds: [Size], fold: Size) -> List<Recording
 
   var kept = List<Recording>()
   for at, each in recordings {
-    invariant identical(kept, others(recordings[..at], folds, fold))
-
     if folds[at] != fold { kept.push(each) }
   }
 

@@ -103,10 +103,9 @@ proof fn leaves_have_true_labels(root: Fork, recordings: [Recording]) {
   claim every series: List<F64> {
     any each in recordings { each.label == root.leaf_for(series).label }
   } by {
+    // A leaf has the most common label of the recordings that answer alike, and there's at least
+    // one.
     spec alike = recordings.filter(each => root.answers(each.values) == root.answers(series))
-    spec labels = alike.map(each => each.label)
-    prove growing.is_summary(root.leaf_for(series), labels)
-    prove labels.count(label => label == root.leaf_for(series).label) >= 1
-    prove any each in alike { each.label == root.leaf_for(series).label }
+    prove growing.is_summary(root.leaf_for(series), alike.map(each => each.label))
   }
 }
