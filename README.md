@@ -137,7 +137,7 @@ These times are from bench/main.stet, on four cores and very noisy data. A verdi
 | 200 | 1,000 | 2 | 8 | 20 s |
 
 ## What's proved, and what's tested
-The claims are on `train` and `classify` in shapelets.stet, and in proved.stet. They cover every call that returns or fails, and don't rule out a panic.
+The claims are on `train`, `classify`, `assess` and `choose` in shapelets.stet, and in proved.stet. They cover every call that returns or fails, and don't rule out a panic.
 
 Proved of training:
 - Every shapelet is an actual slice of the training recording that it names.
@@ -152,12 +152,19 @@ Proved of verdicts:
 - With a classifier from `train`, every training recording gets a verdict. Any verdict's `total` is the number of training recordings that give the same answers, its label is their most common one, and `agreeing` is how many have it. So a training recording reaches the leaf that counted it.
 - A recording is refused just if it has a value that can't be measured, or is too short for a shapelet on its own path, and the reason is true of it.
 
+Proved of assessing and choosing:
+- No recording is judged by a classifier that learned from it or from its group. Its verdict, or reason, is exactly what `train` on the other folds' recordings, in their given order, and then `classify` give.
+- There's one judgment for each recording, in order. The totals and each cell of the table count those judgments, and each recording is in just one total and one cell. The table's labels are the true ones, in byte order, and the baseline is the count of the most common.
+- An assessment is refused just if training would refuse the input before trying any excerpt, or there are fewer than two folds or groups. The reason is true of the input, and a `TrainError` is the one that `train` gives.
+- A choice has the assessment of each of the options, all on the same folds. The winner is the earliest with the most right, and the classifier is what `train` gives for all the recordings with its options. A refusal's reason is true of the input, and if it's that no excerpt helps, that's so for the winner's options.
+
 The proofs stop at these, which are only tested:
+- **Dealing.** It's proved to keep each group whole. Which fold a group goes to, how many folds there are and that none is empty are compared with a plain model.
 - **The score.** It's proved to come from how many recordings of each label are on each side. That it's their information gain is compared with a plain model, and so is a question's `gain`. Its logarithms are rounded to 32 binary places.
 - **Normalizing.** A distance is proved to be the root mean square difference, in floats, between two shifted and scaled stretches. The shift and the scale, which also decide what's flat, are compared with the plain model, and extreme values are tested to give finite distances.
 - **The slack.** The proofs take its size as given, so they'd hold for one so large that every place tied and every distance was near. That it's small is tested on signals that fade, settle or get stuck. To test that it covers the rounding, distances, sides, places and winners are compared with the plain model on whole numbers, for the same recordings in other units and on other levels.
 - **Gaps.** How wide a split's gap is, that its threshold lies in the middle, and which of one excerpt's equally good thresholds it gets.
-- The default `lengths`, printing, JSON, and that sound input never panics.
+- That training ignores groups, the default `lengths` and number of folds, `beats_guessing()`, printing, JSON, and that sound input never panics.
 - **The optimized build.** test/optimized.sh runs all the tests on it. It also checks that builds with and without AVX-512 give a development build's answers to the last digit, and an exhaustive search's winner on real threads. That covers the vector code that the testing machine can run.
 
 Indexes, integer arithmetic and the options' ranges are checked at run time, so an option below 1 panics. A classifier is checked as it's loaded: its shapelets have to be measurable, its thresholds and gains finite and not negative, each slack no larger than its threshold, and each leaf's `agreeing` from 1 to its `total`. Nothing checks that it came from training, so its counts and sources are taken on trust.
