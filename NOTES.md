@@ -1,7 +1,8 @@
 # Notes
 
 ## Open questions
-- Is it all right that a caller who takes a `Recording` apart by naming all three of its old fields has to add `..` to that pattern? Stet asks that of any record that gains a field. Callers who build recordings or read their fields work unchanged. The alternative is to pass groups in a list beside the recordings.
+- What should happen to an extra that names the group of a judged recording, such as a fault staged on a pump that's being judged? The ticket gives every fold all the extras, but then that pump would be judged by a classifier that learned from its group, against rule 9. So the extra is left out of the training for that group's fold, and every other training takes it. The alternatives are to refuse such input, or to exempt extras from rule 9.
+- Is it all right that a caller who takes an `Assessment` apart by naming all six of its old fields has to add `..` to that pattern? It gains a field to say how many extras it was given, as `Recording` did for its group. Callers who build assessments or read their fields work unchanged. The alternative is a second result type for assessments with extras.
 
 ## Rules that must always hold
 1. Every shapelet is an actual slice of the training recording that it names.
@@ -12,8 +13,10 @@
 6. Input that can't be measured is refused with a reason, and never gets a label. A saved classifier with numbers that can't be true is refused as it's loaded.
 7. Recordings that match a shapelet equally well are never put on different sides of its question.
 8. A training recording, when classified, reaches the leaf that counted it.
-9. In an assessment, no recording is judged by a classifier that learned from it or from its group. Its verdict, or reason, is exactly what training on the other folds alone and then classifying gives.
-10. An assessment counts every recording exactly once, and its totals and table agree with its verdicts.
+9. In an assessment, no recording is judged by a classifier that learned from it or from its group, even through an extra. Its verdict, or reason, is exactly what training and then classifying gives. That training takes the other folds' recordings, and then the extras that share no group with its own fold, all in their given order.
+10. An assessment counts every judged recording exactly once, and its totals and table agree with its verdicts.
+11. An extra is never judged, and never counts in the totals, the table's cells or the baseline.
+12. With no extras, every answer and printed line is what it was before there were extras.
 
 ## Other rules
 - If splits gain the same, the one with the wider gap between its two sides wins. After that the shorter excerpt does, then the earlier recording, the earlier start and the lower threshold.
@@ -24,8 +27,9 @@
 - A leaf takes its most common label, or the first in byte order if several tie.
 - A branch ends when no allowed split gains anything. A question that gains something is kept, even if both of its sides get the same label.
 - A new recording is refused as too short only if a question on its own path doesn't fit in it.
-- Groups are dealt largest first, and equal sizes in order of first appearance. Each goes whole to the fold that so far has the fewest recordings with the label of the group's first recording. Ties go to the fold with the fewest recordings in all, and then to the lowest number.
+- Only the judged recordings are dealt. Groups are dealt largest first, and equal sizes in order of first appearance. Each goes whole to the fold that so far has the fewest recordings with the label of the group's first recording. Ties go to the fold with the fewest recordings in all, and then to the lowest number.
 - An empty text names a group like any other. A recording that names no group is never in the group that happens to have its name.
-- An assessment is refused for what training would refuse first, then for too few folds, and then for having only one group.
-- An assessment's table has a row and a column for every true label, even one that no recording was given.
+- An assessment is refused first for what training would refuse in the judged recordings followed by the extras, then for too few folds, and then if the judged recordings make fewer than two groups, as they do if there are none.
+- An assessment's table has a row and a column for every true label of a judged recording or an extra, even one that no recording was given.
+- An assessment's count of extras is how many it was given, even if a fold's training left some out.
 - Choosing is refused with the reason of the first assessment that's refused.
