@@ -92,30 +92,35 @@ pub fn Classifier.classify(self, values: [F64]) -> Verdict fails ClassifyError {
 }
 
 // Says how well training does on recordings that it hasn't seen. It deals them into folds, and
-// classifies each fold's own after training on all the others.
+// classifies each fold's own after training on all the others and then the extras, which are never
+// judged. A fold's training leaves out any extra that names one of that fold's groups.
 pub fn assess(
   recordings: [Recording],
   options: Options = Options {},
   folds: Int = default_folds,
+  extras: [Recording] = [],
 ) -> Assessment fails TrainError | FoldError {
   claim succeeds
-    == (input.is_sound(recordings, options) and dealing.can_be_dealt(recordings, folds))
-  claim if fails TrainError(reason) { reason.is_true_of(recordings, options) }
-  claim if fails TrainError(reason) { train(recordings, options) fails same and same == reason }
+    == (input.is_sound(recordings + extras, options) and dealing.can_be_dealt(recordings, folds))
+  claim if fails TrainError(reason) { reason.is_true_of(recordings + extras, options) }
+  claim if fails TrainError(reason) {
+    train(recordings + extras, options) fails same and same == reason
+  }
+
   claim if fails FoldError(reason) { reason.is_true_of(recordings, folds) }
   claim if succeeds { result.lists(recordings) }
   claim if succeeds { dealing.keeps_groups_whole(result.folds(), recordings) }
   claim if succeeds {
     every at, judgment in result.judgments {
-      training = assessing.others(recordings, result.folds(), judgment.fold)
+      training = assessing.learned_from(recordings, extras, result.folds(), judgment.fold)
       judgment.outcome.comes_from(training, options, recordings[at].values)
     }
   }
 
   claim if succeeds { result.has_true_totals() and result.has_true_baseline() }
-  claim if succeeds { result.has_true_labels() and result.has_true_cells() }
+  claim if succeeds { result.has_true_labels(extras) and result.has_true_cells() }
 
-  assessing.assess(recordings, options, folds)
+  assessing.assess(recordings, options, folds, extras)
 }
 
 pub data Choice {

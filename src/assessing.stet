@@ -11,13 +11,13 @@ import ./tree { Fork }
 import ./verdict { ClassifyError, Verdict }
 
 pub data Assessment {
-  // There's one for each recording, in the order that they were given.
+  // There's one for each recording, in the order that they were given, and none for an extra.
   judgments: List<Judgment>,
   right: Size,
   wrong: Size,
   without_verdict: Size,
 
-  // There's a row for each true label, in byte order.
+  // There's a row for each true label of a recording or an extra, in byte order.
   table: List<Row>,
 
   // How many recordings have the most common label, and so would be right by always guessing it.
@@ -50,15 +50,20 @@ pub fn Judgment.is_right(self) -> Bool { @given_label() == @label }
 
 type Training = grown(Fork) | refused(TrainError)
 
-pub fn assess(recordings: [Recording], options: Options, fold_count: Int) -> Assessment
-    fails TrainError | FoldError {
+pub fn assess(
+  recordings: [Recording],
+  options: Options,
+  fold_count: Int,
+  extras: [Recording],
+) -> Assessment fails TrainError | FoldError {
   claim succeeds
-    == (input.is_sound(recordings, options) and dealing.can_be_dealt(recordings, fold_count))
-  claim if input.check(recordings, options) fails reason {
+    == (input.is_sound(recordings + extras, options)
+      and dealing.can_be_dealt(recordings, fold_count))
+  claim if input.check(recordings + extras, options) fails reason {
     fails TrainError(given) and given == reason
   }
 
-  claim if fails TrainError(reason) { reason.is_true_of(recordings, options) }
+  claim if fails TrainError(reason) { reason.is_true_of(recordings + extras, options) }
   claim if fails FoldError(reason) { reason.is_true_of(recordings, fold_count) }
   claim if succeeds { result.lists(recordings) }
   claim if succeeds { result.folds() == dealing.deal(recordings, fold_count) }
@@ -66,7 +71,7 @@ pub fn assess(recordings: [Recording], options: Options, fold_count: Int) -> Ass
   claim if succeeds {
     every at, judgment in result.judgments {
       judgment.outcome.comes_from(
-        others(recordings, result.folds(), judgment.fold),
+        learned_from(recordings, extras, result.folds(), judgment.fold),
         options,
         recordings[at].values,
       )
@@ -75,15 +80,22 @@ pub fn assess(recordings: [Recording], options: Options, fold_count: Int) -> Ass
 
   claim if succeeds { result.has_true_totals() }
   claim if succeeds { result.has_true_cells() }
-  claim if succeeds { result.has_true_labels() }
+  claim if succeeds { result.has_true_labels(extras) }
   claim if succeeds { result.has_true_baseline() }
 
-  input.check(recordings, options)
+  all = recordings + extras
+  input.check(all, options)
+  labels = recording.labels_of(all)
   folds = dealing.deal(recordings, fold_count)
-  sum_up(judge_all(recordings, folds, options), recording.labels_of(recordings))
+  sum_up(judge_all(recordings, extras, folds, options), labels)
 }
 
-fn judge_all(recordings: [Recording], folds: [Size], options: Options) -> List<Judgment> {
+fn judge_all(
+  recordings: [Recording],
+  extras: [Recording],
+  folds: [Size],
+  options: Options,
+) -> List<Judgment> {
   claim result.size == recordings.size
   claim every at, judgment in result {
     judgment.name == recordings[at].name
@@ -93,7 +105,7 @@ fn judge_all(recordings: [Recording], folds: [Size], options: Options) -> List<J
 
   claim every at, judgment in result {
     judgment.outcome.comes_from(
-      others(recordings, folds, judgment.fold),
+      learned_from(recordings, extras, folds, judgment.fold),
       options,
       recordings[at].values,
     )
@@ -101,16 +113,18 @@ fn judge_all(recordings: [Recording], folds: [Size], options: Options) -> List<J
 
   claim every judgment in result {
     if judgment.outcome is :verdict(found) {
-      any each in recordings { each.label == found.label }
+      any each in recordings + extras { each.label == found.label }
     }
   }
 
   last_fold = folds.max() else panic("there are recordings")
 
   // One training already uses all cores, so the folds take turns.
-  trainings =
-    List.filled_by(last_fold + 1, fold => train(outside(recordings, folds, fold), options))
-  prove every training in trainings { training.only_gives_labels_of(recordings) }
+  trainings = List.filled_by(last_fold + 1, fold => {
+    train(outside(recordings, folds, fold) + unrelated(extras, recordings, folds, fold), options)
+  })
+
+  prove every training in trainings { training.only_gives_labels_of(recordings + extras) }
   List.filled_by(recordings.size, at => {
     Recording { name, label, values, .. } = recordings[at]
     Judgment { name, label, fold: folds[at], outcome: trainings[folds[at]].judge(values) }
@@ -127,6 +141,27 @@ fn outside(recordings: [Recording], folds: [Size], fold: Size) -> List<Recording
   }
 
   kept
+}
+
+// Returns the extras that share no group with this fold, in their given order. Learning from the
+// rest would let a classifier score well just by knowing the machine that it's judged on.
+fn unrelated(
+  extras: [Recording],
+  recordings: [Recording],
+  folds: [Size],
+  fold: Size,
+) -> List<Recording> {
+  claim identical(
+    result,
+    extras.filter(extra => not shares_a_group(extra, recordings, folds, fold)),
+  )
+
+  var groups = Set<Text>()
+  for at, each in recordings {
+    if folds[at] == fold and each.group is some(group) { groups.add(group) }
+  }
+
+  extras.filter(extra => not (extra.group is some(group) and groups.has(group)))
 }
 
 fn train(recordings: [Recording], options: Options) -> Training {

@@ -11,6 +11,29 @@ pub spec fn Assessment.lists(self, recordings: [Recording]) -> Bool {
 
 pub spec fn Assessment.folds(self) -> [Size] { @judgments.map(judgment => judgment.fold) }
 
+// What this fold's training takes, in order.
+pub spec fn learned_from(
+  recordings: [Recording],
+  extras: [Recording],
+  folds: [Size],
+  fold: Int,
+) -> [Recording] {
+  others(recordings, folds, fold)
+    + extras.filter(extra => not shares_a_group(extra, recordings, folds, fold))
+}
+
+// The extra names the group of one of this fold's recordings.
+spec fn shares_a_group(
+  extra: Recording,
+  recordings: [Recording],
+  folds: [Size],
+  fold: Int,
+) -> Bool {
+  extra.group is not none and any at in 0..recordings.size {
+    folds.get(at) == fold and recordings[at].group == extra.group
+  }
+}
+
 // The recordings that aren't in this fold, in their given order.
 pub spec fn others(recordings: [Recording], folds: [Size], fold: Int) -> [Recording] {
   claim result.size <= recordings.size
@@ -69,16 +92,18 @@ spec fn Row.counts(self, judgments: [Judgment], labels: [Text]) -> Bool {
       == judgments.count(each => each.label == @label and each.outcome is not :verdict(_))
 }
 
-// The table has each true label once, in byte order, and every verdict has one of those labels. So
-// each recording is in just one cell.
-pub spec fn Assessment.has_true_labels(self) -> Bool {
+// The table has each true label of a recording or an extra once, in byte order, and every verdict
+// has one of those labels. So each recording is in just one cell.
+pub spec fn Assessment.has_true_labels(self, extras: [Recording]) -> Bool {
   labels = @table.map(row => row.label)
   (every j in 0..labels.size {
     every i in 0..j { labels[i] < labels[j] }
   })
     and (every label in labels {
-      any each in @judgments { each.label == label }
+      (any each in @judgments { each.label == label })
+        or any extra in extras { extra.label == label }
     })
+    and (every extra in extras { labels.has(extra.label) })
     and (every each in @judgments { labels.has(each.label) })
     and every each in @judgments {
       if each.outcome is :verdict(found) { labels.has(found.label) }

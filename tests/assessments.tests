@@ -199,6 +199,134 @@ test "a printed table lines up wide characters, and comes last if all were right
     """
 }
 
+// Renames the recordings x, y and z.
+fn as_extras(recordings: [Recording]) -> List<Recording> {
+  List.filled_by(recordings.size, at => Recording {
+    ..recordings[at],
+    name: "{Char('x' + u8(at))}",
+  })
+}
+
+fn one_fault() -> List<Recording> { points("gggf", [1, 2, 3, 9]) }
+
+fn staged_faults() -> List<Recording> { as_extras(points("ff", [10, 12])) }
+
+test "extras are learned from, and never judged or counted" {
+  found = shapelets.assess(one_fault(), raw(), extras: staged_faults())
+  expect found.judgments.map(each => each.name) == ["a", "b", "c", "d"]
+  expect folds_of(found) == [0, 1, 2, 3]
+  expect totals(found) == (4, 0, 0)
+  expect found.baseline == 3 and found.beats_guessing()
+  expect found.table == [
+    Row { label: "faulty", given: [1, 0], without_verdict: 0 },
+    Row { label: "good", given: [0, 3], without_verdict: 0 },
+  ]
+
+  expect found.judgments[3].outcome is :verdict(d) and "{d}" == """
+    faulty (2 of 2)
+      a[0..1] fits best at 0..1, at distance 8.00 (beyond 5.50)
+    """
+}
+
+test "a label that only extras have gets a column, and a row of zeros" {
+  recordings = points("ggg", [1, 2, 8])
+  found = shapelets.assess(recordings, raw(), extras: as_extras(points("ff", [10, 11])))
+  expect found.judgments.map(each => each.is_right()) == [true, true, false]
+  expect found.judgments[2].outcome is :verdict(c) and "{c}" == """
+    faulty (2 of 2)
+      a[0..1] fits best at 0..1, at distance 7.00 (beyond 5.00)
+    """
+
+  expect found.table == [
+    Row { label: "faulty", given: [0, 0], without_verdict: 0 },
+    Row { label: "good", given: [1, 2], without_verdict: 0 },
+  ]
+
+  expect found.baseline == 3 and "{found}".contains("no better than guessing")
+  expect shapelets.assess(recordings, raw()) fails TrainError.too_few_labels
+}
+
+fn two_machines() -> List<Recording> { in_groups(points("ggff", [1, 2, 8, 9]), "ppqq") }
+
+test "extras come after the other folds' recordings, and don't change the folds" {
+  found = shapelets.assess(two_machines(), raw(), extras: as_extras(points("gf", [0, 10])))
+  expect folds_of(found) == [0, 0, 1, 1]
+  expect totals(found) == (4, 0, 0)
+  expect found.judgments[0].outcome is :verdict(a) and "{a}" == """
+    good (1 of 1)
+      d[0..1] fits best at 0..1, at distance 8.00 (beyond 5.00)
+    """
+
+  without = shapelets.assess(two_machines(), raw())
+  expect folds_of(without) == [0, 0, 1, 1]
+  expect totals(without) == (0, 0, 4)
+}
+
+test "an extra is left out of the training that judges its own group, and no other" {
+  // Only x could teach p's fold what's good. Nothing judged is in y's group.
+  extras = in_groups(as_extras(points("gf", [0, 10])), "pr")
+  found = shapelets.assess(two_machines(), raw(), extras: extras)
+  expect folds_of(found) == [0, 0, 1, 1]
+  expect found.judgments[..2].all(each => each.outcome == :not_trained(:too_few_labels))
+
+  training = two_machines()[..2] + extras
+  for at in 2..4 {
+    expect found.judgments[at].is_right()
+    expect found.judgments[at].outcome == by_hand(training, raw(), two_machines()[at].values)
+  }
+}
+
+test "a shapelet may come from an extra" {
+  recordings = lettered("ggf", [[0.0, 0.0, 0.0], [0.0, 1.0, 0.0], [0.0, 0.0, 7.0]])
+  extras = as_extras(lettered("f", [[0.0, 9.0, 0.0]]))
+  found = shapelets.assess(recordings, Options { ..raw(), lengths: [1] }, extras: extras)
+  expect totals(found) == (3, 0, 0)
+  expect found.judgments[2].outcome is :verdict(c) and "{c}" == """
+    faulty (1 of 1)
+      x[1..2] fits best at 2..3, at distance 2.00 (within 4.00)
+    """
+}
+
+test "training's refusals apply to the recordings and then the extras, as one list" {
+  var damaged = staged_faults(), empty = staged_faults(), twins = staged_faults()
+  damaged[1].values = [F64.nan()]
+  empty[0].values = []
+  twins[1].name = "x"
+  expect shapelets.assess(one_fault(), raw(), extras: damaged) fails TrainError.bad_value("y", 0)
+  expect shapelets.assess(one_fault(), raw(), extras: empty) fails TrainError.empty_recording("x")
+  expect shapelets.assess(one_fault(), raw(), extras: twins) fails TrainError.duplicate_name("x")
+
+  // A judged recording can't be learned from by giving it again as an extra.
+  expect shapelets.assess(
+    one_fault(),
+    raw(),
+    extras: one_fault()[3..],
+  ) fails TrainError.duplicate_name("d")
+
+  var judged = one_fault()
+  judged[3].values = []
+  expect shapelets.assess(judged, raw(), extras: damaged) fails TrainError.empty_recording("d")
+
+  three = Options { ..raw(), min_examples: 3 }
+  expect shapelets.assess(one_fault(), three, extras: staged_faults()) succeeds
+  expect shapelets.assess(
+    one_fault(),
+    three,
+    extras: staged_faults()[..1],
+  ) fails TrainError.too_few_recordings(3)
+}
+
+test "the judged recordings alone have to make two groups" {
+  expect shapelets.assess(
+    in_groups(one_fault(), "pppp"),
+    raw(),
+    extras: staged_faults(),
+  ) fails FoldError.one_group
+  expect shapelets.assess([], raw(), extras: as_extras(points("gf", [
+    1, 10,
+  ]))) fails FoldError.one_group
+}
+
 fn by_hand(training: [Recording], options: Options, values: [F64]) -> Outcome {
   classifier = shapelets.train(training, options) catch reason { return :not_trained(reason) }
   verdict = classifier.classify(values) catch reason { return :not_classified(reason) }
@@ -209,29 +337,40 @@ test "an assessment is what training and classifying by hand give" (
   seed: u32,
   comparison: Comparison,
   grain: Grain,
+  has_extras: Bool,
 ) {
   var rng = random.new(seed)
   var recordings = samples.grouped(edit rng, 4 + rng.below(8), 2 + rng.below(2), grain)
   if rng.chance(0.3) { recordings[0].values.truncate(3) }
   options = Options { min_examples: 1 + rng.below(2), comparison }
   fold_count = 2 + rng.below(4)
-  found = shapelets.assess(recordings, options, fold_count) catch _ {
-    expect plain.groups(recordings).size == 1
-      or recordings.all(each => each.label == recordings[0].label)
+
+  // Some of these share a group with a judged recording, and some have a label of their own.
+  staged = as_extras(samples.grouped(edit rng, 3, 4, grain))
+  extras = staged[..if has_extras { 1 + rng.below(3) } else { 0 }]
+  all = recordings + extras
+  found = shapelets.assess(recordings, options, fold_count, extras) catch _ {
+    expect plain.groups(recordings).size == 1 or all.all(each => each.label == all[0].label)
     return
   }
 
   folds = plain.folds(recordings, fold_count)
   expect folds_of(found) == folds
-  labels = Set.of(recordings.map(each => each.label)).keys().sorted()
+  labels = Set.of(all.map(each => each.label)).keys().sorted()
   var table =
     labels.map(label => Row { label, given: List.filled(labels.size, 0), without_verdict: 0 })
   var right = 0, wrong = 0, without_verdict = 0
   for at, own in recordings {
-    var others = List<Recording>()
+    var others = List<Recording>(), unrelated = copy extras
     for position, other in recordings {
-      if folds[position] != folds[at] { others.push(other) }
+      if folds[position] != folds[at] {
+        others.push(other)
+      } else if other.group is not none {
+        unrelated.retain(extra => extra.group != other.group)
+      }
     }
+
+    others.append(unrelated)
 
     expect own.group is none or others.all(other => other.group != own.group)
 
