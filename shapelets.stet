@@ -108,7 +108,10 @@ pub fn assess(
   }
 
   claim if fails FoldError(reason) { reason.is_true_of(recordings, folds) }
-  claim if succeeds { result.lists(recordings) }
+  claim if succeeds {
+    result.lists(recordings) and result.extra_count == extras.size
+  }
+
   claim if succeeds { dealing.keeps_groups_whole(result.folds(), recordings) }
   claim if succeeds {
     every at, judgment in result.judgments {

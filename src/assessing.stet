@@ -22,6 +22,9 @@ pub data Assessment {
 
   // How many recordings have the most common label, and so would be right by always guessing it.
   baseline: Size,
+
+  // How many extras were given to learn from.
+  extra_count: Size = 0,
 }
 
 pub Assessment is Shown {
@@ -65,7 +68,10 @@ pub fn assess(
 
   claim if fails TrainError(reason) { reason.is_true_of(recordings + extras, options) }
   claim if fails FoldError(reason) { reason.is_true_of(recordings, fold_count) }
-  claim if succeeds { result.lists(recordings) }
+  claim if succeeds {
+    result.lists(recordings) and result.extra_count == extras.size
+  }
+
   claim if succeeds { result.folds() == dealing.deal(recordings, fold_count) }
   claim if succeeds { dealing.keeps_groups_whole(result.folds(), recordings) }
   claim if succeeds {
@@ -87,7 +93,7 @@ pub fn assess(
   input.check(all, options)
   labels = recording.labels_of(all)
   folds = dealing.deal(recordings, fold_count)
-  sum_up(judge_all(recordings, extras, folds, options), labels)
+  sum_up(judge_all(recordings, extras, folds, options), labels, extras.size)
 }
 
 fn judge_all(
@@ -186,8 +192,8 @@ fn Training.judge(self, values: [F64]) -> Outcome {
   }
 }
 
-fn sum_up(take judgments: List<Judgment>, labels: [Text]) -> Assessment {
-  claim identical(result.judgments, old judgments)
+fn sum_up(take judgments: List<Judgment>, labels: [Text], extra_count: Size) -> Assessment {
+  claim identical(result.judgments, old judgments) and result.extra_count == extra_count
   claim result.table.map(row => row.label) == labels
   claim result.has_true_totals()
   claim result.has_true_cells()
@@ -198,7 +204,7 @@ fn sum_up(take judgments: List<Judgment>, labels: [Text]) -> Assessment {
   wrong = judgments.size - right - without_verdict
   table = labels.map(label => row_of(label, judgments, labels))
   baseline = most_with_one_label(judgments, labels)
-  Assessment { judgments, right, wrong, without_verdict, table, baseline }
+  Assessment { judgments, right, wrong, without_verdict, table, baseline, extra_count }
 }
 
 fn most_with_one_label(judgments: [Judgment], labels: [Text]) -> Size {

@@ -38,8 +38,9 @@ pub fn verdict_text(verdict: Verdict) -> Text {
 }
 
 pub fn assessment_text(assessment: Assessment) -> Text {
-  Assessment { judgments, right, wrong, without_verdict, table, baseline } = assessment
+  Assessment { judgments, right, wrong, without_verdict, table, baseline, extra_count } = assessment
   var text = "{right} of {judgments.size} right, {wrong} wrong, {without_verdict} without a verdict"
+  if extra_count > 0 { text.add("\nextra recordings to learn from: {extra_count}") }
   text.add("\nbaseline: always guessing the most common label gets {baseline} right")
   if not assessment.beats_guessing() { text.add("\nwarning: this is no better than guessing") }
   text.add("\n\n{table_text(table)}")

@@ -228,6 +228,36 @@ test "extras are learned from, and never judged or counted" {
     """
 }
 
+test "a printed assessment says how many extras it was given, just after its first line" {
+  found = shapelets.assess(one_fault(), raw(), extras: staged_faults())
+  expect found.extra_count == 2
+  expect "{found}" == """
+    4 of 4 right, 0 wrong, 0 without a verdict
+    extra recordings to learn from: 2
+    baseline: always guessing the most common label gets 3 right
+
+    true label  called faulty  called good  no verdict
+    faulty                  1            0           0
+    good                    0            3           0
+    """
+
+  with_one = shapelets.assess(one_fault(), raw(), extras: staged_faults()[..1])
+  expect "{with_one}".lines()[1] == "extra recordings to learn from: 1"
+}
+
+test "a caller can build an assessment without naming its extras" {
+  built = Assessment {
+    judgments: [],
+    right: 0,
+    wrong: 0,
+    without_verdict: 0,
+    table: [],
+    baseline: 0,
+  }
+
+  expect built.extra_count == 0
+}
+
 test "a label that only extras have gets a column, and a row of zeros" {
   recordings = points("ggg", [1, 2, 8])
   found = shapelets.assess(recordings, raw(), extras: as_extras(points("ff", [10, 11])))
@@ -389,7 +419,7 @@ test "an assessment is what training and classifying by hand give" (
   }
 
   expect totals(found) == (right, wrong, without_verdict)
-  expect found.table == table
+  expect found.table == table and found.extra_count == extras.size
   expect table.map(row => row.given.sum() + row.without_verdict).max() == found.baseline
 }
 
