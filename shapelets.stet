@@ -131,7 +131,7 @@ pub data Choice {
   assessments: List<Assessment>,
   winner: Size,
 
-  // This was trained on all the recordings, with the winner's options.
+  // This was trained on all the recordings and then all the extras, with the winner's options.
   classifier: Classifier,
 }
 
@@ -141,10 +141,14 @@ pub ChoiceError is Shown {
   fn text(self) -> Text { "there are no options to choose among" }
 }
 
-// Assesses each of the options on the same folds, and trains with those that got the most right,
-// or the earliest of several that tie.
-pub fn choose(recordings: [Recording], options: [Options], folds: Int = default_folds) -> Choice
-    fails TrainError | FoldError | ChoiceError {
+// Assesses each of the options on the same folds and with the same extras, and trains with those
+// that got the most right, or the earliest of several that tie.
+pub fn choose(
+  recordings: [Recording],
+  options: [Options],
+  folds: Int = default_folds,
+  extras: [Recording] = [],
+) -> Choice fails TrainError | FoldError | ChoiceError {
   claim fails ChoiceError == options.is_empty()
   claim if succeeds {
     result.assessments.size == options.size and result.winner < options.size
@@ -152,7 +156,7 @@ pub fn choose(recordings: [Recording], options: [Options], folds: Int = default_
 
   claim if succeeds {
     every at, each in options {
-      identical(result.assessments[at], assess(recordings, each, folds))
+      identical(result.assessments[at], assess(recordings, each, folds, extras))
     }
   }
 
@@ -165,11 +169,11 @@ pub fn choose(recordings: [Recording], options: [Options], folds: Int = default_
   }
 
   claim if succeeds {
-    identical(result.classifier, train(recordings, options[result.winner]))
+    identical(result.classifier, train(recordings + extras, options[result.winner]))
   }
 
   claim if fails TrainError(reason) {
-    any each in options { reason.is_true_of(recordings, each) }
+    any each in options { reason.is_true_of(recordings + extras, each) }
   }
 
   claim if fails FoldError(reason) { reason.is_true_of(recordings, folds) }
@@ -177,15 +181,16 @@ pub fn choose(recordings: [Recording], options: [Options], folds: Int = default_
   // Options that lose never get the choice refused, just because nothing separates with them.
   claim if fails TrainError.nothing_separates {
     any best in 0..options.size {
-      (train(recordings, options[best]) fails :nothing_separates) and every at, rival in options {
-        lead =
-          assess(recordings, options[best], folds).right - assess(recordings, rival, folds).right
-        lead > 0 or (lead == 0 and at >= best)
-      }
+      (train(recordings + extras, options[best]) fails :nothing_separates)
+        and every at, rival in options {
+          lead = assess(recordings, options[best], folds, extras).right
+            - assess(recordings, rival, folds, extras).right
+          lead > 0 or (lead == 0 and at >= best)
+        }
     }
   }
 
-  assessments = options.map(each => assess(recordings, each, folds))
+  assessments = options.map(each => assess(recordings, each, folds, extras))
   winner = assessments.find_max_by(each => each.right) else fail ChoiceError.no_options
-  Choice { assessments, winner, classifier: train(recordings, options[winner]) }
+  Choice { assessments, winner, classifier: train(recordings + extras, options[winner]) }
 }

@@ -444,6 +444,27 @@ test "the earliest options with the most right win, and train on all the recordi
     """
 }
 
+test "choosing gives each assessment the extras, and trains on the recordings and then the extras" {
+  options = [Comparison.shape, :centered, :raw].map(comparison => Options { comparison })
+  choice = shapelets.choose(spikes()[..4], options, 2, as_extras(spikes()[4..6]))
+  expect choice.assessments.map(totals) == [(0, 0, 4), (4, 0, 0), (4, 0, 0)]
+  expect choice.assessments.all(each => each.extra_count == 2)
+  expect choice.winner == 1
+  expect "{choice.classifier}" == """
+    if a[0..4] fits within 1.52
+      good (4 of 4)
+    else
+      faulty (2 of 2)
+    """
+}
+
+test "a choice's classifier also learns from the extras that a fold left out" {
+  extras = in_groups(as_extras(points("gf", [0, 10])), "pq")
+  choice = shapelets.choose(two_machines(), [raw()], extras: extras)
+  expect totals(choice.assessments[0]) == (0, 0, 4) and choice.assessments[0].extra_count == 2
+  expect choice.classifier == shapelets.train(two_machines() + extras, raw())
+}
+
 test "choosing is refused if the last training is" {
   expect shapelets.choose(spikes(), [Options {}], 2) fails TrainError.nothing_separates
 }
@@ -454,12 +475,18 @@ test "choosing is refused if any assessment is" {
   expect shapelets.choose(six_points(), [raw(), too_long], 1) fails FoldError.too_few_folds(1)
 }
 
+test "choosing is refused for a fault in an extra" {
+  var extras = staged_faults()
+  extras[1].values = [F64.nan()]
+  expect shapelets.choose(one_fault(), [raw()], extras: extras) fails TrainError.bad_value("y", 0)
+}
+
 test "choosing needs options" {
   expect shapelets.choose(six_points(), [], 3) fails ChoiceError.no_options
   expect "{ChoiceError.no_options}" == "there are no options to choose among"
 }
 
-test "a choice is what assessing and training by hand give" (seed: u32) {
+test "a choice is what assessing and training by hand give" (seed: u32, has_extras: Bool) {
   var rng = random.new(seed)
   recordings = samples.grouped(edit rng, 10, 2, :fine)
   options = List.filled_by(1 + rng.below(3), _ => Options {
@@ -467,8 +494,9 @@ test "a choice is what assessing and training by hand give" (seed: u32) {
     comparison: [Comparison.centered, :raw][rng.below(2)],
   })
 
-  assessments = options.map(each => shapelets.assess(recordings, each)) catch _ {
-    expect shapelets.choose(recordings, options) fails _
+  extras = as_extras(samples.grouped(edit rng, 3, 3, :fine))[..if has_extras { 3 } else { 0 }]
+  assessments = options.map(each => shapelets.assess(recordings, each, extras: extras)) catch _ {
+    expect shapelets.choose(recordings, options, extras: extras) fails _
     return
   }
 
@@ -477,12 +505,12 @@ test "a choice is what assessing and training by hand give" (seed: u32) {
     if each.right > assessments[best].right { best = at }
   }
 
-  classifier = shapelets.train(recordings, options[best]) catch :nothing_separates {
-    expect shapelets.choose(recordings, options) fails TrainError.nothing_separates
+  classifier = shapelets.train(recordings + extras, options[best]) catch :nothing_separates {
+    expect shapelets.choose(recordings, options, extras: extras) fails TrainError.nothing_separates
     return
   }
 
-  choice = shapelets.choose(recordings, options)
+  choice = shapelets.choose(recordings, options, extras: extras)
   expect choice.assessments == assessments
   expect choice.winner == best and choice.classifier == classifier
 }
