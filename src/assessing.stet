@@ -89,9 +89,9 @@ pub fn assess(
   claim if succeeds { result.has_true_labels(extras) }
   claim if succeeds { result.has_true_baseline() }
 
-  all = recordings + extras
-  input.check(all, options)
-  labels = recording.labels_of(all)
+  // Joining copies every value, so the joined list isn't kept while the folds train.
+  input.check(recordings + extras, options)
+  labels = recording.labels_of(recordings + extras)
   folds = dealing.deal(recordings, fold_count)
   sum_up(judge_all(recordings, extras, folds, options), labels, extras.size)
 }
