@@ -2,6 +2,7 @@
 
 import ./shapelets { Options, Recording }
 import ./src/assessing
+import ./src/dealing
 import ./src/growing
 
 // Classifies a training recording, and returns whether that gave a verdict.
@@ -39,21 +40,22 @@ pub proof fn verdicts_count_those_alike(
   }
 }
 
-// An assessment says of a recording just what training on the other folds and then classifying do,
-// and that training has neither the recording nor any other of its group.
+// An assessment says of a recording just what training on the other folds and the extras, and then
+// classifying, do. That training has neither the recording nor any other of its group.
 pub proof fn judges_only_the_unseen(
   recordings: [Recording],
   options: Options,
   folds: Int,
+  extras: [Recording],
   at: Size,
 ) {
   require at < recordings.size
 
   spec own = recordings[at]
 
-  claim if shapelets.assess(recordings, options, folds) returns found {
+  claim if shapelets.assess(recordings, options, folds, extras) returns found {
     outcome = found.judgments[at].outcome
-    training = assessing.others(recordings, found.folds(), found.judgments[at].fold)
+    training = assessing.learned_from(recordings, extras, found.folds(), found.judgments[at].fold)
     (if shapelets.train(training, options) fails reason { outcome == :not_trained(reason) })
       and if shapelets.train(training, options) returns classifier {
         (if classifier.classify(own.values) fails reason { outcome == :not_classified(reason) })
@@ -63,9 +65,41 @@ pub proof fn judges_only_the_unseen(
       }
   }
 
-  claim if shapelets.assess(recordings, options, folds) returns found {
-    every seen in assessing.others(recordings, found.folds(), found.judgments[at].fold) {
+  claim if shapelets.assess(recordings, options, folds, extras) returns found {
+    every seen in assessing.learned_from(
+      recordings,
+      extras,
+      found.folds(),
+      found.judgments[at].fold,
+    ) {
       seen.name != own.name and (own.group is none or seen.group != own.group)
     }
+  }
+}
+
+// No judgment is of an extra. The totals, the table's cells and the baseline only count judgments.
+pub proof fn never_judges_an_extra(
+  recordings: [Recording],
+  options: Options,
+  folds: Int,
+  extras: [Recording],
+) {
+  claim if shapelets.assess(recordings, options, folds, extras) returns found {
+    found.right + found.wrong + found.without_verdict == recordings.size
+      and every judgment in found.judgments {
+        every extra in extras { judgment.name != extra.name }
+      }
+  }
+}
+
+// The extras never change which fold a recording is in.
+pub proof fn deals_without_the_extras(
+  recordings: [Recording],
+  options: Options,
+  folds: Int,
+  extras: [Recording],
+) {
+  claim if shapelets.assess(recordings, options, folds, extras) returns found {
+    found.folds() == dealing.deal(recordings, folds)
   }
 }

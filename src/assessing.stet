@@ -164,6 +164,10 @@ fn unrelated(
 
   var groups = Set<Text>()
   for at, each in recordings {
+    invariant every name: Text {
+      groups.has(name) == any i in 0..at { folds.get(i) == fold and recordings[i].group == name }
+    }
+
     if folds[at] == fold and each.group is some(group) { groups.add(group) }
   }
 
