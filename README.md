@@ -84,15 +84,37 @@ pump-20 (leak, fold 0) was called good (8 of 8)
   pump-26[35..47] fits best at 41..53, at distance 0.610 (beyond 0.601)
 ```
 
-Unless more than the baseline are right, it also warns that this is no better than guessing.
+Unless more than the baseline are right, it also warns that this is no better than guessing. **Getting no warning doesn't show that a score beats luck:** on pure noise, 21 of 40 assessments of 30 recordings got none.
 
-**Name a group** for recordings that resemble each other, such as one machine's, as in `Recording { name, label, values, group: "pump 7" }`. Otherwise a classifier can score well just by knowing the machine. A group stays in one fold, and may mix labels. A recording that names none is a group by itself, and training ignores groups. Folds count from 0, and if there are fewer groups than folds, each group gets its own. NOTES.md has the rule for dealing them.
+**Name a group** for recordings that resemble each other, such as one machine's, as in `Recording { name, label, values, group: "pump 7" }`. Otherwise a classifier can score well just by knowing the machine. A group stays in one fold, and may mix labels. A recording that names none is a group by itself, and training ignores groups. Folds count from 0, and if there are fewer groups than folds, each group gets its own. NOTES.md has the rule for dealing them. A pattern that takes a `Recording` apart has to name its `group`, or end with `..`.
 
-- **An assessment** has the totals `right`, `wrong` and `without_verdict`, the `baseline` and `beats_guessing()`, a `table`, and `judgments`.
+- **An assessment** has the totals `right`, `wrong` and `without_verdict`, the `baseline` and `beats_guessing()`, a `table`, `judgments`, and the `extra_count` (see below).
 - **A judgment** is there for each recording, in the given order, with its `name`, true `label`, `fold` and `outcome`. That's `:verdict(verdict)`, `:not_trained(reason)` if its fold's training was refused, or `:not_classified(reason)` if it's too short for a question on its path. `is_right()` and `given_label()` read the outcome for you.
 - **The table** has a row for each true `label`, in byte order. A row's `given[i]` is how many got the label of row i, and its `without_verdict` is how many got none.
 
 `assess` fails with the same `TrainError` as `train` for input that's refused before any excerpt is tried, and with a `FoldError` for fewer than two folds or only one group.
+
+**To learn from recordings without scoring them,** give them as `extras`. Staged faults are an example: they can help to find the rare real ones, but they're easy, so judging them would flatter the score. Here `real` is three good recordings and a faulty one, and `staged` is two more faulty ones:
+
+```stet
+assessment = shapelets.assess(real, options, extras: staged)
+Console.print("{assessment}")
+```
+
+```text
+4 of 4 right, 0 wrong, 0 without a verdict
+extra recordings to learn from: 2
+baseline: always guessing the most common label gets 3 right
+
+true label  called faulty  called good  no verdict
+faulty                  1            0           0
+good                    0            3           0
+```
+
+- **An extra is never judged,** and never counts in the totals, the table's cells or the baseline. A label that only extras have gets a column, and a row of zeros.
+- **The folds** are dealt from the judged recordings alone, so those still have to make two groups. A fold's training takes the other folds' recordings and then the extras, in their given order. A shapelet may come from an extra.
+- **An extra that names a group** is left out of the training for the fold that judges that group. So a fault that was staged on pump 7 helps to judge the other folds, but not pump 7's. If all your faults were staged on one machine, its fold learns from none of them. The `extra_count` is still how many were given.
+- **Training's refusals** apply to the judged recordings followed by the extras, as one list. So every name has to differ, and the judged recordings may all have one label if an extra has another.
 
 **To choose options,** give `choose` a list. It assesses each on the same folds, and the one with the most right wins, or the earliest if several tie.
 
@@ -102,6 +124,8 @@ choice = shapelets.choose(recordings, options)
 Console.print("{options[choice.winner].comparison}: {choice.assessments[choice.winner]}")
 verdict = choice.classifier.classify(values)  // It was trained on all the recordings.
 ```
+
+`choose` takes `extras` too. It gives the same ones to each assessment, and trains its classifier on the judged recordings followed by all the extras.
 
 **A winner's score flatters it a little,** since it was picked for doing well on these very recordings, and partly by luck. The more options you try, the more it does. For a fair score, try the classifier on recordings that took no part in the choice.
 
@@ -125,7 +149,7 @@ No threshold parts equal distances, and a distance that equals a threshold is ne
 ## Speed
 Training uses all cores. It gives up on a place once that can't be the closest, and on a candidate once it can't win, which saves the most when there are few labels and a clear difference. The time grows with the square of the number of recordings, and faster than that with their length. For long ones, name the `lengths` that you expect a fault to have, and raise `stride` to a fraction of those.
 
-An assessment takes about as long as its trainings together, which are one for each fold. Choosing takes an assessment for each of the options, and one more training.
+An assessment takes about as long as its trainings together, which are one for each fold, and include the extras. Choosing takes an assessment for each of the options, and one more training.
 
 These times are from bench/main.stet, on four cores and very noisy data. A verdict took under 0.1 ms in each case.
 
@@ -153,18 +177,18 @@ Proved of verdicts:
 - A recording is refused just if it has a value that can't be measured, or is too short for a shapelet on its own path, and the reason is true of it.
 
 Proved of assessing and choosing:
-- No recording is judged by a classifier that learned from it or from its group. Its verdict, or reason, is exactly what `train` on the other folds' recordings, in their given order, and then `classify` give.
-- There's one judgment for each recording, in order. The totals and each cell of the table count those judgments, and each recording is in just one total and one cell. The table's labels are the true ones, in byte order, and the baseline is the count of the most common.
-- An assessment is refused just if training would refuse the input before trying any excerpt, or there are fewer than two folds or groups. The reason is true of the input, and a `TrainError` is the one that `train` gives.
-- A choice has the assessment of each of the options, all on the same folds. The winner is the earliest with the most right, and the classifier is what `train` gives for all the recordings with its options. A refusal's reason is true of the input, and if it's that no excerpt helps, that's so for the winner's options.
+- No recording is judged by a classifier that learned from it or from its group, even through an extra. Its verdict, or reason, is exactly what `train` and then `classify` give. That training takes the other folds' recordings, and then the extras that share no group with its own fold, all in their given order.
+- There's one judgment for each judged recording, in order, and none for an extra. The totals and each cell of the table count those judgments, and each judgment is in just one total and one cell. The table's labels are the true ones of the judged recordings and the extras, in byte order. The baseline is the count of the most common among the judged, and `extra_count` is the number of extras.
+- An assessment is refused just if training would refuse the judged recordings followed by the extras before trying any excerpt, or there are fewer than two folds or judged groups. The reason is true of the input, and a `TrainError` is the one that `train` gives.
+- A choice has the assessment of each of the options, all on the same folds and with the same extras. The winner is the earliest with the most right, and the classifier is what `train` gives with its options for the judged recordings followed by the extras. A refusal's reason is true of the input, and if it's that no excerpt helps, that's so for the winner's options.
 
 The proofs stop at these, which are only tested:
-- **Dealing.** It's proved to keep each group whole. Which fold a group goes to, how many folds there are and that none is empty are compared with a plain model.
+- **Dealing.** It's proved to keep each group whole, and to ignore the extras. Which fold a group goes to, how many folds there are and that none is empty are compared with a plain model.
 - **The score.** It's proved to come from how many recordings of each label are on each side. That it's their information gain is compared with a plain model, and so is a question's `gain`. Its logarithms are rounded to 32 binary places.
 - **Normalizing.** A distance is proved to be the root mean square difference, in floats, between two shifted and scaled stretches. The shift and the scale, which also decide what's flat, are compared with the plain model, and extreme values are tested to give finite distances.
 - **The slack.** The proofs take its size as given, so they'd hold for one so large that every place tied and every distance was near. That it's small is tested on signals that fade, settle or get stuck. To test that it covers the rounding, distances, sides, places and winners are compared with the plain model on whole numbers, for the same recordings in other units and on other levels.
 - **Gaps.** How wide a split's gap is, that its threshold lies in the middle, and which of one excerpt's equally good thresholds it gets.
-- That training ignores groups, the default `lengths` and number of folds, `beats_guessing()`, printing, JSON, and that sound input never panics.
+- That training ignores groups, the default `lengths`, number of folds and extras, `beats_guessing()`, printing, JSON, and that sound input never panics.
 - **The optimized build.** test/optimized.sh runs all the tests on it. It also checks that builds with and without AVX-512 give a development build's answers to the last digit, and an exhaustive search's winner on real threads. That covers the vector code that the testing machine can run.
 
 Indexes, integer arithmetic and the options' ranges are checked at run time, so an option below 1 panics. A classifier is checked as it's loaded: its shapelets have to be measurable, its thresholds and gains finite and not negative, each slack no larger than its threshold, and each leaf's `agreeing` from 1 to its `total`. Nothing checks that it came from training, so its counts and sources are taken on trust.
