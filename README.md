@@ -161,34 +161,45 @@ These times are from bench/main.stet, on four cores and very noisy data. A verdi
 | 200 | 1,000 | 2 | 8 | 20 s |
 
 ## What's proved, and what's tested
-The claims are on `train`, `classify`, `assess` and `choose` in shapelets.stet, and in proved.stet. They cover every call that returns or fails, and don't rule out a panic.
+The claims are on `train`, `classify`, `assess` and `choose` in shapelets.stet, and in proved.stet. They cover every call that returns or fails. They don't rule out a panic, or say how long a call takes.
+
+Below, a *candidate* is an excerpt that the options say to try. A question *splits* the training recordings that reach it into near and far. A split's *score* says how well that tells their labels apart, and its *gap* is how far apart the two sides' distances are.
 
 Proved of training:
 - Every shapelet is an actual slice of the training recording that it names.
-- Giving up early never changes which candidate wins. Each question is about the excerpt that would win if every candidate were measured in full against every recording that reaches it, and has the threshold with which it won. No candidate has a better score, or the same score and a wider gap, and each earlier one is beaten by some other.
+- Giving up early never changes a question. It has the excerpt and threshold that would win if every candidate were measured in full.
+- No candidate has a better score than the winner, or the same score and a wider gap. Of several unbeaten ones, the shortest wins, and then the earliest.
+- Every split leaves at least `min_examples` on both sides, and never parts two recordings whose distances count as equal.
+- No other threshold for that shapelet has a better score, among those that keep the last rule and lie outside every distance's slack.
 - A branch ends only if it has used up `max_questions`, its recordings all have one label, or no candidate has an allowed split that improves the score. No verdict takes more than `max_questions`.
-- Every question leaves at least `min_examples` of the training recordings that reach it on both sides, and parts no two of them whose distances are within their slacks.
-- No other threshold that keeps those two rules, and lies outside every distance's slack, has a better score for that shapelet.
-- Training refuses just the input that's listed above, and its reason is true of that input.
+- Training refuses just the input that's listed under "Using it", and its reason is true of that input.
 
 Proved of verdicts:
-- The steps are the questions on the path to the label. Each has the least distance at any place where the shapelet fits whole, the first place that ties with it, and the side of the threshold that it's on.
-- With a classifier from `train`, every training recording gets a verdict. Any verdict's `total` is the number of training recordings that give the same answers, its label is their most common one, and `agreeing` is how many have it. So a training recording reaches the leaf that counted it.
-- A recording is refused just if it has a value that can't be measured, or is too short for a shapelet on its own path, and the reason is true of it.
+- The steps are the questions on the path to the label. Each has the least distance at any place where the shapelet fits whole, and the first place that ties with it. It's near just if that distance is below the threshold, or counts as equal to it.
+- With a classifier from `train`, every training recording gets a verdict, from the leaf that counted it.
+- With such a classifier, a verdict's `total` is how many training recordings give the same answers. Its label is their most common one, and `agreeing` is how many have it.
+- A recording is refused just if it has a value that can't be measured, or is too short for a shapelet on its own path. The reason is true of it.
 
-Proved of assessing and choosing:
-- No recording is judged by a classifier that learned from it or from its group, even through an extra. Its verdict, or reason, is exactly what `train` and then `classify` give. That training takes the other folds' recordings, and then the extras that share no group with its own fold, all in their given order.
-- There's one judgment for each judged recording, in order, and none for an extra. The totals and each cell of the table count those judgments, and each judgment is in just one total and one cell. The table's labels are the true ones of the judged recordings and the extras, in byte order. The baseline is the count of the most common among the judged, and `extra_count` is the number of extras.
-- An assessment is refused just if training would refuse the judged recordings followed by the extras before trying any excerpt, or there are fewer than two folds or judged groups. The reason is true of the input, and a `TrainError` is the one that `train` gives.
-- A choice has the assessment of each of the options, all on the same folds and with the same extras. The winner is the earliest with the most right, and the classifier is what `train` gives with its options for the judged recordings followed by the extras. A refusal's reason is true of the input, and if it's that no excerpt helps, that's so for the winner's options.
+Proved of assessing:
+- No recording is judged by a classifier that learned from it or from its group, even through an extra. This goes by names and groups alone, so **a copy under another name can be learned from,** unless both name the same group.
+- A recording's verdict, or the reason that it has none, is exactly what `train` and then `classify` give. That training takes the other folds' recordings, and then the extras that share no group with any recording in its fold, all in their given order.
+- There's one judgment for each judged recording, in order, and none for an extra. Each is counted once in the totals and once in the table, where it belongs.
+- The table has every true label, including the extras', in byte order. The baseline is how many judged recordings have their most common label, and `extra_count` is how many extras were given.
+- An assessment is refused just if there are fewer than two folds or judged groups, or if `train` would refuse the judged recordings and extras together before trying any excerpt. The reason is true of the input, and a `TrainError` is the one that `train` gives.
 
-The proofs stop at these, which are only tested:
+Proved of choosing:
+- Each of the options is assessed on the same folds, with the same extras. The winner is the earliest with the most right.
+- The classifier is what `train` gives with the winner's options, for the judged recordings followed by the extras.
+- A refusal's reason is true of the input. If it's that no excerpt helps, that's so for the winner's options, though other options might have trained.
+
+The proofs stop at these, which are only tested. A *plain model* is a slow, simple version in the tests.
 - **Dealing.** It's proved to keep each group whole, and to ignore the extras. Which fold a group goes to, how many folds there are and that none is empty are compared with a plain model.
-- **The score.** It's proved to come from how many recordings of each label are on each side. That it's their information gain is compared with a plain model, and so is a question's `gain`. Its logarithms are rounded to 32 binary places.
-- **Normalizing.** A distance is proved to be the root mean square difference, in floats, between two shifted and scaled stretches. The shift and the scale, which also decide what's flat, are compared with the plain model, and extreme values are tested to give finite distances.
-- **The slack.** The proofs take its size as given, so they'd hold for one so large that every place tied and every distance was near. That it's small is tested on signals that fade, settle or get stuck. To test that it covers the rounding, distances, sides, places and winners are compared with the plain model on whole numbers, for the same recordings in other units and on other levels.
+- **The score.** It's proved to come from how many recordings of each label are on each side. That it ranks splits by their information gain is compared with a plain model, and so is a question's `gain`. Its logarithms are rounded to 32 binary places.
+- **What a comparison ignores.** A distance is proved to be the root mean square difference, in floats, between two shifted and scaled stretches. The shift and the scale, which also decide what's flat, are compared with a plain model. Extreme values are tested to give finite distances.
+- **What counts as equal.** The proofs take the slack's size as given, so they'd hold for one so large that every place tied and every distance was near. That does happen to a wobbling run of overload codes, as described above. The slack is tested to be small on signals that fade, settle or get stuck, and to cover the rounding of recordings in other units and on other levels.
 - **Gaps.** How wide a split's gap is, that its threshold lies in the middle, and which of one excerpt's equally good thresholds it gets.
-- That training ignores groups, the default `lengths`, number of folds and extras, `beats_guessing()`, printing, JSON, and that sound input never panics.
+- **Defaults.** Which lengths are tried if you name none, the default number of folds, and that there are no extras by default.
+- **The rest.** That training ignores groups, `beats_guessing()` and its warning, printing, saving and loading, and that valid input never panics.
 - **The optimized build.** test/optimized.sh runs all the tests on it. It also checks that builds with and without AVX-512 give a development build's answers to the last digit, and an exhaustive search's winner on real threads. That covers the vector code that the testing machine can run.
 
 Indexes, integer arithmetic and the options' ranges are checked at run time, so an option below 1 panics. A classifier is checked as it's loaded: its shapelets have to be measurable, its thresholds and gains finite and not negative, each slack no larger than its threshold, and each leaf's `agreeing` from 1 to its `total`. Nothing checks that it came from training, so its counts and sources are taken on trust.
