@@ -1,9 +1,11 @@
 // What a recording does while nothing is happening mustn't pass for a match, or hide one.
 
+import json
 import random
 import shapelets { Classifier, Comparison, Options, Recording }
 import /src/matching
 import ./plain
+import ./ties { one_question, trained }
 
 // Learns that a spike is faulty, and that a climb is good.
 fn spike_finder(comparison: Comparison) -> Classifier {
@@ -57,6 +59,89 @@ test "a fault is found where it is, after a run of overloads" {
 test "a run of overloads isn't taken for a spike" {
   expect spike_finder(:centered).classify(List.filled(4, overload) + [3.0, 2.0, 1.0]).label
     == "good"
+}
+
+fn rise_or_fall() -> Classifier {
+  trained([[1.0, 2.0, 3.0, 4.0], [1.0, 2.0, 4.0, 5.0], [4.0, 3.0, 2.0, 1.0], [5.0, 4.0, 2.0, 1.0]])
+}
+
+// That classifier, as it was saved when a flat place was at distance 1 from every shape.
+const saved_rise_or_fall =
+  `{"root":{"question":{"shapelet":{"source":"a","start":0,"values":[1,2,3,4],`
+    + `"comparison":"shape"},"threshold":1.0683732289033216,"gain":1,`
+    + `"slack":8.621343592556035e-15},"near":{"leaf":{"label":"good","agreeing":2,"total":2}},`
+    + `"far":{"leaf":{"label":"faulty","agreeing":2,"total":2}}}}`
+
+test "a rest isn't taken for a rise, even by a classifier that was saved earlier" {
+  classifier = each(rise_or_fall(), json.decode<Classifier>(saved_rise_or_fall))
+  expect "{classifier}"
+    == one_question("a[0..4] fits within 1.07", "good (2 of 2)", "faulty (2 of 2)")
+  expect "{classifier.classify([4.0, 3.0, 2.0, 1.0, 1.0, 1.0, 1.0])}"
+    == "faulty (2 of 2)\n  a[0..4] fits best at 2..6, at distance 1.88 (beyond 1.07)"
+  expect "{classifier.classify([0.0, 0.0, 0.0, 0.0])}"
+    == "faulty (2 of 2)\n  a[0..4] fits best at 0..4, at distance 2.00 (beyond 1.07)"
+}
+
+test "a spike among flat recordings is learned as a spike" {
+  flat = List.filled(6, 0.0)
+  spike: List<F64> = [0.0, 0.0, 4.0, 0.0, 0.0, 0.0]
+  classifier = trained([flat, flat, spike, spike])
+  expect "{classifier}"
+    == one_question("c[0..4] fits within 1.00", "faulty (2 of 2)", "good (2 of 2)")
+  expect "{classifier.classify(spike + [0.0])}"
+    == "faulty (2 of 2)\n  c[0..4] fits best at 0..4, at distance 0 (within 1.00)"
+  expect "{classifier.classify(flat + [0.0])}"
+    == "good (2 of 2)\n  c[0..4] fits best at 0..4, at distance 2.00 (beyond 1.00)"
+}
+
+test "being stuck can itself be learned as the fault" {
+  classifier = trained([
+    [1.0, 2.0, 3.0, 4.0],
+    [4.0, 3.0, 2.0, 1.0],
+    [5.0, 5.0, 5.0, 5.0],
+    [7.0, 7.0, 7.0, 7.0],
+  ])
+
+  expect "{classifier}"
+    == one_question("c[0..4] fits within 0.500", "faulty (2 of 2)", "good (2 of 2)")
+  expect "{classifier.classify([1.0, 2.0, 9.0, 9.0, 9.0, 9.0])}"
+    == "faulty (2 of 2)\n  c[0..4] fits best at 2..6, at distance 0 (within 0.500)"
+  expect "{classifier.classify([1.0, 3.0, 2.0, 4.0])}"
+    == "good (2 of 2)\n  c[0..4] fits best at 0..4, at distance 1.00 (beyond 0.500)"
+}
+
+// Noise on a level of 20. Every other recording is faulty, and has a faint ripple.
+fn faint_ripples(edit rng: random.Rng) -> List<Recording> {
+  List.filled_by(20, number => Recording {
+    name: "r{number}",
+    label: if number % 2 == 1 { "faulty" } else { "good" },
+    values: List.filled_by(300, at => {
+      ripple = if number % 2 == 1 and 100 <= at < 228 { 1.2 * (0.8 * F64(at)).sin() } else { 0.0 }
+      20.0 + rng.normal() + ripple
+    }),
+  })
+}
+
+fn ending_stuck(values: [F64]) -> List<F64> { values + List.filled(128, 20.0) }
+
+test "a sensor that gets stuck isn't taken for a faint ripple" {
+  set_time_limit(120s)
+  var rng = random.new(1)
+  classifier = shapelets.train(faint_ripples(edit rng))
+  good = List.filled_by(100, _ => noise(edit rng, 300).map(value => 20.0 + value))
+  changed = good.count(values => {
+    classifier.classify(values).label != classifier.classify(ending_stuck(values)).label
+  })
+
+  expect changed <= 5
+}
+
+test "a sensor that gets stuck doesn't hide a faint ripple" {
+  set_time_limit(120s)
+  var rng = random.new(1)
+  stuck =
+    faint_ripples(edit rng).map(each => Recording { ..each, values: ending_stuck(each.values) })
+  expect shapelets.assess(stuck, Options { lengths: [128] }).right >= 18
 }
 
 type Idle = fading | settling | stuck

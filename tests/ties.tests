@@ -3,7 +3,7 @@
 import shapelets { Classifier, Comparison, Options, Recording }
 
 // The recordings are named a, b, c and so on. The first two are good, and the rest are faulty.
-fn trained(series: [List<F64>], comparison: Comparison = :shape) -> Classifier {
+pub fn trained(series: [List<F64>], comparison: Comparison = :shape) -> Classifier {
   recordings = List.filled_by(series.size, at => Recording {
     name: "abcdef"[at..at + 1],
     label: if at < 2 { "good" } else { "faulty" },
@@ -18,7 +18,7 @@ fn steps(heights: [F64], level: F64 = 0.0) -> List<List<F64>> {
   heights.map(height => [level, level, level, level + height])
 }
 
-fn one_question(question: Str, near: Str, far: Str) -> Text {
+pub fn one_question(question: Str, near: Str, far: Str) -> Text {
   "if {question}\n  {near}\nelse\n  {far}"
 }
 
