@@ -2,8 +2,9 @@
 
 import json
 import random
-import shapelets { Classifier, Comparison, Options, Recording }
+import shapelets { Classifier, Comparison, Fork, Leaf, Options, Question, Recording, Shapelet }
 import /src/matching
+import /src/verdict as verdicts
 import ./plain
 import ./ties { one_question, trained }
 
@@ -206,4 +207,40 @@ test "the place that's reported is at the distance that's reported, give or take
       (plain.distances(pattern, view, comparison)[0] - found.distance.value).abs() <= tolerance
     })
   })
+}
+
+fn asking(question: Question) -> Fork {
+  leaf = Leaf { label: "any", agreeing: 1, total: 1 }
+  Fork { question, near: :leaf(leaf), far: :leaf(leaf) }
+}
+
+// The hardest cases are places that are almost the shapelet upside down, on a level that gives them
+// a large slack, with a threshold just below 2.
+test "a flat stretch is never near a shape, and never hides a place that fits it better" (
+  seed: u32,
+) {
+  var rng = random.new(seed)
+  level = [0.0, 21.0, 2e13][rng.below(3)]
+  shape = [-4.0, 4.0] + List.filled_by(rng.below(20), _ => F64(rng.below(9) - 4))
+  var paper = List<F64>()
+  for _ in 0..1 + rng.below(4) {
+    paper.append(match rng.below(4) {
+      0 => List.filled_by(shape.size, _ => F64(rng.below(9) - 4))
+      1 => shape.map(value => -value + if rng.chance(0.1) { 0.5 } else { 0.0 })
+      else => List.filled(shape.size + rng.below(20), 4.0)
+    })
+  }
+
+  values = shape.map(value => level + value)
+  shapelet = Shapelet { source: "a", start: 0, values, comparison: :shape }
+  threshold = [2.0 * rng.float(), 1.999, 2.0.nextafter(0.0)][rng.below(3)]
+  root = asking(Question { shapelet, threshold, gain: 1.0 })
+  step = verdicts.classify(root, paper.map(value => level + value)).steps[0]
+
+  least = plain.distances(shape, paper, :shape).min() else panic("the shapelet fits")
+  expect step.distance.is_near(least, 1e-9 + 1e-16 * level)
+  if plain.is_flat(paper[step.start..step.end]) {
+    expect step.distance == 2.0 and not step.is_near
+    expect least > 2.0 - 1e-9
+  }
 }

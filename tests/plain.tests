@@ -41,10 +41,14 @@ fn entropy(examples: [Labeled]) -> F64 {
 pub fn distances(excerpt: [F64], series: [F64], comparison: Comparison) -> List<F64> {
   pattern = normalized(excerpt, comparison)
   List.filled_by(series.size - excerpt.size + 1, start => {
-    window = normalized(series[start..start + excerpt.size], comparison)
+    place = series[start..start + excerpt.size]
+    if comparison is :shape and is_flat(place) and not is_flat(excerpt) { return 2.0 }
+    window = normalized(place, comparison)
     mean(List.filled_by(window.size, at => (window[at] - pattern[at]).powi(2))).sqrt()
   })
 }
+
+pub fn is_flat(stretch: [F64]) -> Bool { stretch.all(value => value == stretch[0]) }
 
 // How far an excerpt is from its best place in each recording. The distances are rounded, so that
 // those which are equal in theory can't be split here.
