@@ -9,7 +9,7 @@
 2. Abandoning early never changes which tested candidate wins, or where it fits best.
 3. Every split leaves at least the minimum number of examples on both sides.
 4. No other allowed threshold would have a higher information gain, for that shapelet.
-5. A verdict's evidence is true: it lists the questions that led to the label, each with the place where the shapelet fits best and how closely. Within the README's limits on digits, a stretch where the signal is idle never passes for a match that it isn't, or hides one.
+5. A verdict's evidence is true: it lists the questions that led to the label, each with the place where the shapelet fits best and how closely. When only shape counts, a flat stretch is never near a shapelet that isn't flat, and never hides a place that fits it better. When the comparison is centered or raw, an idle stretch is measured like any other, within the README's limits on digits, and can be near a faint shapelet.
 6. Input that can't be measured is refused with a reason, and never gets a label. A saved classifier with numbers that can't be true is refused as it's loaded.
 7. Recordings that match a shapelet equally well are never put on different sides of its question.
 8. A training recording, when classified, reaches the leaf that counted it.
@@ -22,7 +22,7 @@
 - If splits gain the same, the one with the wider gap between its two sides wins. After that the shorter excerpt does, then the earlier recording, the earlier start and the lower threshold.
 - Gaps can count as equal in a chain, where the first is narrower than the last. The winner is then the first excerpt that no other beats. Among one excerpt's thresholds, a higher one only takes over if it beats the best so far.
 - A threshold lies in the middle of its gap. If the gap is so narrow that the middle can't be told from a side, the threshold lies just above the near side.
-- When only shape counts, all flat stretches match each other exactly, and are at distance 1 from any other stretch.
+- When only shape counts, a flat place is at distance 2, the greatest possible, from a shapelet that isn't flat. A flat shapelet is at 0 from a flat place, and at 1 from any other.
 - If the shortest recording has fewer than 8 values, the default length is 4, or that recording's whole length if that's less.
 - A leaf takes its most common label, or the first in byte order if several tie.
 - A branch ends when no allowed split gains anything. A question that gains something is kept, even if both of its sides get the same label.

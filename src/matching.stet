@@ -16,6 +16,9 @@ pub data Match { start: Size, distance: Estimate }
 // Beyond this, a sum of squared differences could overflow.
 pub const max_magnitude = 1e140
 
+// No two shapes are farther apart than this, which is how far one is from itself upside down.
+pub const max_shape_distance = 2.0
+
 // This is false for NaN and the infinities too.
 pub fn is_measurable(value: F64) -> Bool { value.abs() <= max_magnitude }
 
@@ -38,7 +41,7 @@ pub fn best_match(excerpt: [F64], series: [F64], comparison: Comparison) -> Matc
 }
 
 // An excerpt without what the comparison ignores, and what its distances' slack depends on.
-pub type Pattern { values: List<F64>, range: F64, blur: F64 }
+pub type Pattern { values: List<F64>, range: F64, blur: F64, is_shapeless: Bool }
 
 pub fn Pattern.new(excerpt: [F64], comparison: Comparison) -> Pattern {
   require excerpt.size >= 1
@@ -48,7 +51,19 @@ pub fn Pattern.new(excerpt: [F64], comparison: Comparison) -> Pattern {
   (offset, scale) = offset_and_scale(excerpt, comparison)
   values = excerpt.map(value => (value - offset) * scale)
   range = (values.max() else panic("it has values")) - (values.min() else panic("it has values"))
-  Pattern { values, range, blur: blur_of(mean_of(excerpt), scale) }
+  blur = blur_of(mean_of(excerpt), scale)
+  Pattern { values, range, blur, is_shapeless: is_shapeless(scale, comparison) }
+}
+
+// When only shape counts, a flat stretch has nothing to compare.
+fn is_shapeless(scale: F64, comparison: Comparison) -> Bool {
+  comparison is :shape and scale == 0.0
+}
+
+// A shapeless place fits another exactly, and any shape as badly as can be. This isn't measured, so
+// it has no slack that could make it near.
+fn Pattern.distance_from_shapeless(self) -> Distance {
+  if @is_shapeless { 0.0 } else { max_shape_distance }
 }
 
 // A little more than four roundings can move a number, as a share of its size.
@@ -124,9 +139,15 @@ const lanes = 16
 const values_per_look = 16
 
 // All the stretches of one length in a series, ready to be compared with many patterns. The lists
-// are padded to whole blocks, with windows that are infinitely far from any pattern.
-pub type Windows { length: Size, values: List<F64>, offsets: List<F64>, scales: List<F64> }
-  where length >= 1 and offsets.size >= 1
+// are padded to whole blocks, with windows that are infinitely far from any pattern. A shapeless
+// window is left as padding too, and the first of those stands for them all.
+pub type Windows {
+  length: Size,
+  values: List<F64>,
+  offsets: List<F64>,
+  scales: List<F64>,
+  first_shapeless: Size?,
+} where length >= 1 and offsets.size >= 1
 
 pub fn Windows.new(series: [F64], length: Size, comparison: Comparison) -> Windows {
   require 1 <= length <= series.size
@@ -136,13 +157,19 @@ pub fn Windows.new(series: [F64], length: Size, comparison: Comparison) -> Windo
   count = series.size - length + 1
   padded_count = count.round_up(lanes)
   var offsets = List.filled(padded_count, F64.infinity()), scales = List.filled(padded_count, 1.0)
+  var first_shapeless: Size? = none
   for start in 0..count {
-    (offsets[start], scales[start]) = offset_and_scale(series[start..start + length], comparison)
+    (offset, scale) = offset_and_scale(series[start..start + length], comparison)
+    if not is_shapeless(scale, comparison) {
+      (offsets[start], scales[start]) = (offset, scale)
+    } else if first_shapeless is none {
+      first_shapeless = start
+    }
   }
 
   var values = copy series
   values.grow_by(padded_count - count, 0.0)
-  Windows { length, values, offsets, scales }
+  Windows { length, values, offsets, scales, first_shapeless }
 }
 
 // Returns the window that's closest to a pattern as the floats have it. An earlier one may tie.
@@ -151,7 +178,8 @@ pub simd fn Windows.closest(self, pattern: Pattern) -> Match {
 
   claim @is_closest(result, pattern)
 
-  var best_start: Size = 0, best_sum = F64.infinity()
+  bar = @sum_to_beat(pattern)
+  var best_start: Size = 0, best_sum = bar
   for first in 0..@offsets.size by lanes {
     sums = @block_sums(first, pattern.values, [best_sum; lanes]) else continue
     for lane in 0..lanes {
@@ -161,9 +189,22 @@ pub simd fn Windows.closest(self, pattern: Pattern) -> Match {
     }
   }
 
+  if @first_shapeless is some(start) and not (best_sum < bar) {
+    return Match { start, distance: Estimate { value: pattern.distance_from_shapeless() } }
+  }
+
   value = (best_sum / F64(@length)).sqrt()
   slack = @slack_at(best_start, pattern, value)
   Match { start: best_start, distance: Estimate { value, slack } }
+}
+
+// A window is closer than the shapeless ones if its sum of squared differences is below this. It
+// only allows for the sum's own rounding, since a level's slack would let them hide a better place.
+fn Windows.sum_to_beat(self, pattern: Pattern) -> F64 {
+  if @first_shapeless is none { return F64.infinity() }
+  distance = pattern.distance_from_shapeless()
+  closer = distance - rounding * F64(@length) * (pattern.range + distance)
+  closer * closer * F64(@length)
 }
 
 // Returns the start of the first window whose distance counts as equal to the closest one's.

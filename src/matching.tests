@@ -59,15 +59,26 @@ test "a small signal on a high level keeps its shape" {
 test "a stretch is flat if its standard deviation is below 5e-14 of its level" {
   level = each(1e15, -1e15)
   expect place_of([0.0, 1.0], [level - 51.0, level + 51.0], :shape).distance < 1e-15
-  expect place_of([0.0, 1.0], [level - 49.0, level + 49.0], :shape).distance == 1.0
+  expect place_of([0.0, 1.0], [level - 49.0, level + 49.0], :shape).distance == 2.0
 }
 
 test "a stretch keeps its whole shape down to the least deviation, and is flat below it" {
   excerpt = [0.0, 1.0, 3.0, 0.0]
   found = best_match(excerpt, excerpt.map(value => value * 1e-160), :shape)
   expect found.distance.high() < 1e-14
-  expect place_of(excerpt, excerpt.map(value => value * 5e-161), :shape).distance
-    .is_near(1.0, 1e-14)
+  expect place_of(excerpt, excerpt.map(value => value * 5e-161), :shape).distance == 2.0
+}
+
+test "a flat place ties with a shape that's upside down, and the first is reported" {
+  rise = [0.0, 0.0, 0.1]
+  height = F64(each(1..=9)) / 10.0
+  expect place_of(rise, [height, height, height, 0.0], :shape) == Place { start: 0, distance: 2.0 }
+  expect place_of([0.0, 0.1], [height, 0.0, 0.0], :shape) == Place { start: 0, distance: 2.0 }
+}
+
+test "a flat place is measured like any other, unless only shape counts" {
+  expect place_of([-0.25, 0.25], [0.0, 0.0, -9.0], each(Comparison.centered, :raw))
+    == Place { start: 0, distance: 0.25 }
 }
 
 test "the largest and smallest values have a finite distance" {
@@ -92,9 +103,15 @@ test "abandoning gives exactly the match that measuring every window does" (
   excerpt = List.filled_by(1 + Int(length) % 40, _ => F64(rng.below(4)) / 10.0)
   series = List.filled_by(excerpt.size + extra, _ => F64(rng.below(4)) / 10.0)
   pattern = Pattern(excerpt, comparison).values
+  flat_sum = 4.0 * F64(excerpt.size)
   sums = List.filled_by(Int(extra) + 1, start => {
+    place = series[start..start + excerpt.size]
+    if comparison is :shape and plain.is_flat(place) and not plain.is_flat(excerpt) {
+      return flat_sum
+    }
+
     var sum = 0.0
-    for at, value in Pattern(series[start..start + excerpt.size], comparison).values {
+    for at, value in Pattern(place, comparison).values {
       sum += (value - pattern[at]) * (value - pattern[at])
     }
 
@@ -104,7 +121,10 @@ test "abandoning gives exactly the match that measuring every window does" (
   found = place_of(excerpt, series, comparison)
   least = sums.min() else panic("the excerpt fits")
   expect found.start == sums.find_where(sum => sum < least + 1e-10)
-  expect found.distance == (least / F64(excerpt.size)).sqrt()
+
+  // A flat place's distance is exact, so it stands for an upside-down place that rounds lower.
+  is_flat_tied = comparison is :shape and sums.has(flat_sum) and least > flat_sum - 1e-10
+  expect found.distance == if is_flat_tied { 2.0 } else { (least / F64(excerpt.size)).sqrt() }
 }
 
 test "the distance on paper is within the slack, at any level, unit and length" (

@@ -220,7 +220,7 @@ test "a flat stretch is never near a shape, and never hides a place that fits it
   seed: u32,
 ) {
   var rng = random.new(seed)
-  level = [0.0, 21.0, 2e13][rng.below(3)]
+  level = [0.0, 21.0, 2.01e13][rng.below(3)]
   shape = [-4.0, 4.0] + List.filled_by(rng.below(20), _ => F64(rng.below(9) - 4))
   var paper = List<F64>()
   for _ in 0..1 + rng.below(4) {
@@ -237,9 +237,15 @@ test "a flat stretch is never near a shape, and never hides a place that fits it
   root = asking(Question { shapelet, threshold, gain: 1.0 })
   step = verdicts.classify(root, paper.map(value => level + value)).steps[0]
 
-  least = plain.distances(shape, paper, :shape).min() else panic("the shapelet fits")
+  // On the highest level, a place that moves only a little is flat too.
+  places = List.filled_by(paper.size - shape.size + 1, start => {
+    place = paper[start..start + shape.size]
+    if plain.deviation(place) < 5e-14 * level { List.filled(shape.size, 0.0) } else { place }
+  })
+
+  least = places.map(place => plain.distances(shape, place, :shape)[0]).min() else panic("it fits")
   expect step.distance.is_near(least, 1e-9 + 1e-16 * level)
-  if plain.is_flat(paper[step.start..step.end]) {
+  if plain.is_flat(places[step.start]) {
     expect step.distance == 2.0 and not step.is_near
     expect least > 2.0 - 1e-9
   }

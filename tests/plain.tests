@@ -101,12 +101,17 @@ fn all_choices(recordings: [Recording], options: Options) -> List<Choice> {
 
 fn normalized(values: [F64], comparison: Comparison) -> List<F64> {
   centered = values.map(value => value - mean(values))
-  deviation = mean(centered.map(value => value * value)).sqrt()
+  size = deviation(values)
   match comparison {
     :raw => values
     :centered => centered
-    :shape => centered.map(value => if deviation == 0.0 { 0.0 } else { value / deviation })
+    :shape => centered.map(value => if size == 0.0 { 0.0 } else { value / size })
   }
+}
+
+pub fn deviation(values: [F64]) -> F64 {
+  center = mean(values)
+  mean(values.map(value => (value - center) * (value - center))).sqrt()
 }
 
 fn mean(values: [F64]) -> F64 { values.sum() / F64(values.size) }
