@@ -1,0 +1,74 @@
+// Times trainings in pairs that should take about as long as each other. test/speed.sh runs this.
+
+import shapelets { Classifier, Options, Recording }
+import unix { Process }
+
+type Job { recordings: List<Recording>, options: Options }
+
+// Unlike the time on a clock, this hardly changes with other work on the machine.
+fn processor_time() -> Int {
+  :ok(user, system, _) = Process.resource_usage() else panic("the system keeps the time")
+  user + system
+}
+
+fn Job.timed(self) -> (Classifier, Int) {
+  started = processor_time()
+  classifier = shapelets.train(@recordings, @options)
+  (classifier, processor_time() - started)
+}
+
+// The job learns the same as the easy one, and in one of a few tries it takes little enough longer.
+fn keeps_up(title: Str, job: Job, easy: Job, max_ratio: F64) -> Bool {
+  for _ in 0..3 {
+    (expected, easy_time) = easy.timed()
+    (classifier, time) = job.timed()
+    if "{classifier}" != "{expected}" {
+      Log.line("{title}: it learned {classifier}, and not {expected}")
+      return false
+    }
+
+    ratio = F64(time) / F64(easy_time)
+    Log.line("{title}: {ratio.to_fixed(1)} times as long")
+    if ratio <= max_ratio { return true }
+  }
+
+  false
+}
+
+fn numbered(number: Int, take values: List<F64>) -> Recording {
+  Recording { name: "r{number}", label: if number % 2 == 1 { "faulty" } else { "good" }, values }
+}
+
+// A smoothed wave that goes quiet after 50 values. Every other one has a knock.
+fn fading(number: Int, size: Size) -> List<F64> {
+  var values = List<F64>(), smoothed = 0.0
+  for at in 0..size {
+    knock = if number % 2 == 1 and at == 20 + number % 7 { 2.0 } else { 0.0 }
+    wave = if at < 50 { (F64(at) / 3.0 + F64(number)).sin() + knock } else { 0.0 }
+    smoothed = 0.6 * smoothed + 0.4 * wave
+    values.push(smoothed)
+  }
+
+  values
+}
+
+fn fading_keeps_up(title: Str, recordings: [Recording], options: Options) -> Bool {
+  zeroed = recordings.map(each => Recording {
+    ..each,
+    values: each.values.map(value => if value.abs() < 1e-100 { 0.0 } else { value }),
+  })
+
+  keeps_up(title, Job { recordings, options }, Job { recordings: zeroed, options }, 3.0)
+}
+
+fn fading_to_zero_is_quick() -> Bool {
+  recordings = List.filled_by(20, number => numbered(number, fading(number, 3000)))
+  options = Options { lengths: [16, 32], comparison: :raw }
+  fading_keeps_up("fading to zero", recordings, options)
+    and "{shapelets.train(recordings, options)}"
+      == "if r16[5..37] fits within 0.114\n  good (10 of 10)\nelse\n  faulty (10 of 10)"
+}
+
+fn main() -> u8 {
+  if fading_to_zero_is_quick() { 0 } else { 1 }
+}
