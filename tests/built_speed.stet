@@ -1,6 +1,6 @@
 // Times trainings in pairs that should take about as long as each other. test/speed.sh runs this.
 
-import shapelets { Classifier, Options, Recording }
+import shapelets { Classifier, Comparison, Options, Recording }
 import unix { Process }
 
 type Job { recordings: List<Recording>, options: Options }
@@ -69,6 +69,25 @@ fn fading_to_zero_is_quick() -> Bool {
       == "if r16[5..37] fits within 0.114\n  good (10 of 10)\nelse\n  faulty (10 of 10)"
 }
 
+// The signal fades slowly at one size, so that nearly all the work is there. With a long stride,
+// most of that work is to prepare the recordings.
+fn lingering_is_quick(exponent: Int, comparison: Comparison, stride: Size) -> Bool {
+  height = F64.from_decimal(1, exponent)
+  tail = List.filled_by(if stride == 1 { 400 } else { 8000 }, at => height * 0.9999.powi(at))
+  recordings = List.filled_by(10, number => numbered(number, fading(number, 50) + tail))
+  options = Options { lengths: [32], stride, comparison }
+  fading_keeps_up("{comparison} at 1e{exponent}, stride {stride}", recordings, options)
+}
+
 fn main() -> u8 {
-  if fading_to_zero_is_quick() { 0 } else { 1 }
+  var results: List<Bool> = [fading_to_zero_is_quick()]
+
+  // These lie around where values, their squares and their differences' squares grow too small.
+  for exponent in [-120, -140, -150, -155, -160, -165, -170, -190, -210, -295, -305, -315] {
+    for comparison in Comparison.all {
+      for stride in [1, 10_000] { results.push(lingering_is_quick(exponent, comparison, stride)) }
+    }
+  }
+
+  if results.has(false) { 1 } else { 0 }
 }
