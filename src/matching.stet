@@ -4,6 +4,7 @@ part matching_model, matching_proofs
 
 import math
 import ./estimate { Distance, Estimate }
+import ./tiny { zero_if_negligible }
 
 // What counts when two stretches are compared.
 pub type Comparison =
@@ -48,10 +49,11 @@ pub fn Pattern.new(excerpt: [F64], comparison: Comparison) -> Pattern {
 
   claim result.is_of(excerpt, comparison)
 
-  (offset, scale) = offset_and_scale(excerpt, comparison)
-  values = excerpt.map(value => (value - offset) * scale)
+  stretch = excerpt.map(zero_if_negligible)
+  (offset, scale) = offset_and_scale(stretch, comparison)
+  values = stretch.map(value => (value - offset) * scale)
   range = (values.max() else panic("it has values")) - (values.min() else panic("it has values"))
-  blur = blur_of(mean_of(excerpt), scale)
+  blur = blur_of(mean_of(stretch), scale)
   Pattern { values, range, blur, is_shapeless: is_shapeless(scale, comparison) }
 }
 
@@ -154,12 +156,13 @@ pub fn Windows.new(series: [F64], length: Size, comparison: Comparison) -> Windo
 
   claim result.is_of(series, length, comparison)
 
+  var values = series.map(zero_if_negligible)
   count = series.size - length + 1
   padded_count = count.round_up(lanes)
   var offsets = List.filled(padded_count, F64.infinity()), scales = List.filled(padded_count, 1.0)
   var first_shapeless: Size? = none
   for start in 0..count {
-    (offset, scale) = offset_and_scale(series[start..start + length], comparison)
+    (offset, scale) = offset_and_scale(values[start..start + length], comparison)
     if not is_shapeless(scale, comparison) {
       (offsets[start], scales[start]) = (offset, scale)
     } else if first_shapeless is none {
@@ -167,7 +170,6 @@ pub fn Windows.new(series: [F64], length: Size, comparison: Comparison) -> Windo
     }
   }
 
-  var values = copy series
   values.grow_by(padded_count - count, 0.0)
   Windows { length, values, offsets, scales, first_shapeless }
 }

@@ -85,7 +85,9 @@ fn main() -> u8 {
   // These lie around where values, their squares and their differences' squares grow too small.
   for exponent in [-120, -140, -150, -155, -160, -165, -170, -190, -210, -295, -305, -315] {
     for comparison in Comparison.all {
-      for stride in [1, 10_000] { results.push(lingering_is_quick(exponent, comparison, stride)) }
+      for stride in [1, 10_000] {
+        results.push(lingering_is_quick(exponent, comparison, stride))
+      }
     }
   }
 
