@@ -42,7 +42,7 @@ pub fn best_match(excerpt: [F64], series: [F64], comparison: Comparison) -> Matc
 }
 
 // An excerpt without what the comparison ignores, and what its distances' slack depends on.
-pub type Pattern { values: List<F64>, range: F64, blur: F64, is_shapeless: Bool }
+pub type Pattern { values: List<F64>, range: F64, blur: F64, is_shapeless: Bool, is_faint: Bool }
 
 pub fn Pattern.new(excerpt: [F64], comparison: Comparison) -> Pattern {
   require excerpt.size >= 1
@@ -54,7 +54,18 @@ pub fn Pattern.new(excerpt: [F64], comparison: Comparison) -> Pattern {
   values = stretch.map(value => (value - offset) * scale)
   range = (values.max() else panic("it has values")) - (values.min() else panic("it has values"))
   blur = blur_of(mean_of(stretch), scale)
-  Pattern { values, range, blur, is_shapeless: is_shapeless(scale, comparison) }
+  Pattern {
+    values,
+    range,
+    blur,
+    is_shapeless: is_shapeless(scale, comparison),
+    is_faint: is_faint(stretch, comparison),
+  }
+}
+
+// Some differences from these values may be tiny. A shape's aren't, since it's scaled up.
+fn is_faint(values: [F64], comparison: Comparison) -> Bool {
+  comparison is not :shape and values.any(tiny.is_faint)
 }
 
 // When only shape counts, a flat stretch has nothing to compare.
@@ -128,9 +139,11 @@ fn deviation_of(stretch: [F64], mean: F64) -> F64 {
 
   squares = math.sum_of(stretch, value => {
     difference = (value - mean) * magnifier
-    difference * difference
+    if tiny.is_faint(mean) { tiny.square(difference) } else { difference * difference }
   })
 
+  // The quotient would be subnormal and so slow, and the stretch is flat anyway.
+  if squares < F64.smallest_normal() * F64(stretch.size) { return 0.0 }
   (squares / F64(stretch.size)).sqrt() / magnifier
 }
 
@@ -149,6 +162,7 @@ pub type Windows {
   offsets: List<F64>,
   scales: List<F64>,
   first_shapeless: Size?,
+  is_faint: Bool,
 } where length >= 1 and offsets.size >= 1
 
 pub fn Windows.new(series: [F64], length: Size, comparison: Comparison) -> Windows {
@@ -170,8 +184,9 @@ pub fn Windows.new(series: [F64], length: Size, comparison: Comparison) -> Windo
     }
   }
 
+  faint = is_faint(values, comparison)
   values.grow_by(padded_count - count, 0.0)
-  Windows { length, values, offsets, scales, first_shapeless }
+  Windows { length, values, offsets, scales, first_shapeless, is_faint: faint }
 }
 
 // Returns the window that's closest to a pattern as the floats have it. An earlier one may tie.
@@ -183,7 +198,8 @@ pub simd fn Windows.closest(self, pattern: Pattern) -> Match {
   bar = @sum_to_beat(pattern)
   var best_start: Size = 0, best_sum = bar
   for first in 0..@offsets.size by lanes {
-    sums = @block_sums(first, pattern.values, [best_sum; lanes]) else continue
+    sums = @block_sums(first, pattern.values, [best_sum; lanes], @is_faint or pattern.is_faint)
+      else continue
     for lane in 0..lanes {
       invariant @is_best_before(first + lane, best_start, best_sum, pattern.values)
 
@@ -221,7 +237,7 @@ simd fn Windows.first_tie(self, closest: Match, pattern: Pattern) -> Size {
       limits[lane] = @tie_limit(first + lane, closest.distance, pattern)
     }
 
-    sums = @block_sums(first, pattern.values, limits) else continue
+    sums = @block_sums(first, pattern.values, limits, @is_faint or pattern.is_faint) else continue
     for lane in 0..min(lanes, closest.start - first) {
       invariant @has_no_tie_before(first + lane, closest, pattern)
 
@@ -255,6 +271,7 @@ inline fn Windows.block_sums(
   first: Size,
   pattern: [F64],
   limits: [F64; lanes],
+  is_faint: Bool,
 ) -> [F64; lanes]? {
   claim every lane in 0..lanes {
     full = @sum_at(first + lane, pattern, pattern.size)
@@ -271,7 +288,7 @@ inline fn Windows.block_sums(
 
       for lane in 0..lanes {
         difference = (values[at + lane] - offsets[lane]) * scales[lane] - pattern[at]
-        sums[lane] += difference * difference
+        sums[lane] += if is_faint { tiny.square(difference) } else { difference * difference }
       }
     }
 

@@ -7,3 +7,19 @@ const least_value = 1e-200
 pub fn zero_if_negligible(value: F64) -> F64 {
   if value.abs() < least_value { 0.0 } else { value }
 }
+
+// Differences of values above this are either 0 or large enough to have a normal square.
+const least_loud_value = 1e-130
+
+pub fn is_faint(value: F64) -> Bool { 0.0 < value.abs() < least_loud_value }
+
+// This is 2^-511, whose square is the smallest normal float.
+const least_root = 1.4916681462400413e-154
+
+// Returns `x * x` to the last digit, but is slower for an ordinary x and far faster for a tiny one.
+// Floats just above the smallest normal one are spaced as the subnormal ones are. So a tiny square
+// is rounded up there, and then moved back down by its bits.
+pub inline fn square(x: F64) -> F64 {
+  lift = if x.abs() < least_root { F64.smallest_normal().bits() } else { 0 }
+  F64.from_bits(x.mul_add(x, F64.from_bits(lift)).bits() -% lift)
+}
