@@ -1,5 +1,6 @@
 // Times trainings in pairs that should take about as long as each other. test/speed.sh runs this.
 
+import random
 import shapelets { Classifier, Comparison, Options, Recording }
 import unix { Process }
 
@@ -81,8 +82,27 @@ fn lingering_is_quick(exponent: Int, comparison: Comparison, stride: Size) -> Bo
   fading_keeps_up("{comparison} at 1e{exponent}, stride {stride}", recordings, options, 3.5)
 }
 
+// Two labels are swapped, so each side of the first question is mixed, but too small to split.
+fn large_minimum_is_quick() -> Bool {
+  var rng = random.new(1)
+  var recordings = List.filled_by(200, number => {
+    var values = List.filled_by(500, at => (F64(at) / 20.0).sin() + 0.2 * rng.normal())
+    start = rng.below(500 - 32)
+    if number % 2 == 1 {
+      for at in 0..32 { values[start + at] += 1.5 * (0.8 * F64(at)).sin() }
+    }
+
+    numbered(number, values)
+  })
+
+  (recordings[0].label, recordings[1].label) = ("faulty", "good")
+  options = Options { lengths: [32], min_examples: 60 }
+  one_question = Job { recordings, options: Options { ..options, max_questions: 1 } }
+  keeps_up("a large minimum", Job { recordings, options }, one_question, 1.5)
+}
+
 fn main() -> u8 {
-  var results: List<Bool> = [fading_to_zero_is_quick()]
+  var results: List<Bool> = [fading_to_zero_is_quick(), large_minimum_is_quick()]
 
   // These lie around where values, their squares and their differences' squares grow too small.
   for exponent in [-120, -140, -150, -155, -160, -165, -170, -190, -210, -295, -305, -315] {
