@@ -57,6 +57,9 @@ fn Search.leaders(self, examples: [Example], totals: [Int], stride: Int, bar: In
 
   proved require totals == contest.totals() and totals.sum() <= @splitter.entropy.capacity()
   proved require stride >= 1
+
+  // With no split to find, nothing would lower the bar, and few candidates would be abandoned.
+  proved require examples.size >= 2 * @splitter.min_examples
   claim pass.is_shortlist(result, first_place(), @place_before(@lengths.size))
     and is_unbeaten(result)
 
