@@ -34,6 +34,7 @@ pub fn Search.winner(self, examples: [Example]) -> Candidate? {
 
   claim if result is some(winner) { contest.is_winner(winner) } else { contest.has_no_winner() }
 
+  if examples.size < 2 * @splitter.min_examples { return none }
   if examples.all(example => example.class == examples[0].class) { return none }
   totals = List.filled_by(@splitter.class_count, class => {
     examples.count(example => example.class == class)
