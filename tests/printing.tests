@@ -1,6 +1,7 @@
 // A step's line mustn't contradict itself.
 
-import shapelets { Options, Recording }
+import random
+import shapelets { Options, Question, Recording, Shapelet, Step, Verdict }
 
 // How a value's distance from a good 0 prints, when the other training recording is this fault.
 fn evidence(fault: F64, value: F64) -> Text {
@@ -21,3 +22,36 @@ test evidence {
   2001.2, 1000.7 => "1000.7 (beyond 1000.6)"
   1.9992, 1.0004 => "1.000 (beyond 0.9996)"
 }
+
+// Returns the distance and the threshold, as a verdict with such a step prints them.
+fn printed(distance: F64, threshold: F64, is_near: Bool) -> (Text, Text) {
+  shapelet = Shapelet { source: "a", start: 0, values: [0.0], comparison: :raw }
+  question = Question { shapelet, threshold, gain: 1.0 }
+  steps: List<Step> = [Step { question, start: 0, end: 1, distance, is_near }]
+  text = "{Verdict { label: "any", agreeing: 1, total: 1, steps }}"
+  [.., first, _, second] = text.words().list() else panic("it has a step")
+  (first, second.trim_suffix(")"))
+}
+
+fn number(text: Str) -> F64 { text.to_float() else panic("it's a number") }
+
+test "a step that's beyond prints a larger distance, and no other line gains digits" (seed: u32) {
+  var rng = random.new(seed)
+
+  // Printing changes its form at a power of ten, so half of these are close to one.
+  nudge = 0.1.powi(rng.below(18)) * rng.float()
+  digits = if rng.chance(0.5) { 1.0 - nudge } else { rng.float() }
+  threshold = digits * F64.from_decimal(1, rng.between(-20, 20))
+  distance = (threshold * (1.0 + 0.1.powi(rng.below(18)))).nextafter(F64.infinity())
+
+  beyond = printed(distance, threshold, false)
+  expect number(beyond.0) > number(beyond.1)
+  expect number(beyond.0).is_near(distance, 0.006 * distance)
+  expect number(beyond.1).is_near(threshold, 0.006 * threshold)
+
+  within = printed(distance, threshold, true)
+  if number(within.0) > number(within.1) { expect beyond == within }
+}
+
+// A caller can build a step that no verdict has.
+expect printed(1.0, each(1.0, 1.001), false) == ("1.00", "1.00")
