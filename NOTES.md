@@ -17,6 +17,7 @@
 10. An assessment counts every judged recording exactly once, and its totals and table agree with its verdicts.
 11. An extra is never judged, and never counts in the totals, the table's cells or the baseline.
 12. With no extras, every answer and printed line is what it was before there were extras.
+13. A step that's beyond always prints a distance larger than its threshold.
 
 ## Other rules
 - If splits gain the same, the one with the wider gap between its two sides wins. After that the shorter excerpt does, then the earlier recording, the earlier start and the lower threshold.
@@ -26,6 +27,7 @@
 - If the shortest recording has fewer than 8 values, the default length is 4, or that recording's whole length if that's less.
 - A leaf takes its most common label, or the first in byte order if several tie.
 - A branch ends when no allowed split gains anything. A question that gains something is kept, even if both of its sides get the same label.
+- A distance or a threshold prints with at least three significant digits. If a step is beyond, both get the same number of further decimal places, the fewest that make its distance the larger. So 1.0004 beyond 0.9996 prints as 1.000 and 0.9996.
 - A new recording is refused as too short only if a question on its own path doesn't fit in it.
 - Only the judged recordings are dealt. Groups are dealt largest first, and equal sizes in order of first appearance. Each goes whole to the fold that so far has the fewest recordings with the label of the group's first recording. Ties go to the fold with the fewest recordings in all, and then to the lowest number.
 - An empty text names a group like any other. A recording that names no group is never in the group that happens to have its name.

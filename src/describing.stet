@@ -3,7 +3,7 @@
 import unicode { Align }
 import ./assessing { Assessment, Judgment, Row }
 import ./tree { Fork, Node, Question, Shapelet }
-import ./verdict { Verdict }
+import ./verdict { Step, Verdict }
 
 pub fn tree_text(root: Fork) -> Text {
   var lines = List<Text>()
@@ -31,10 +31,30 @@ pub fn verdict_text(verdict: Verdict) -> Text {
   for step in verdict.steps {
     side = if step.is_near { "within" } else { "beyond" }
     text.add("\n  {slice_name(step.question.shapelet)} fits best at {step.start}..{step.end}")
-    text.add(", at distance {brief(step.distance)} ({side} {brief(step.question.threshold)})")
+    places = extra_places(step)
+    text.add(", at distance {brief(step.distance, places)}")
+    text.add(" ({side} {brief(step.question.threshold, places)})")
   }
 
   text
+}
+
+// With this many more, a number has the 17 digits that tell any two floats apart.
+const max_extra_places = 15
+
+// A step that's beyond gets as many more decimal places as it takes to look so.
+fn extra_places(step: Step) -> Size {
+  if step.is_near { return 0 }
+  for places in 0..=max_extra_places {
+    if brief(step.distance, places).to_float() is some(distance)
+        and brief(step.question.threshold, places).to_float() is some(threshold)
+        and distance > threshold {
+      return places
+    }
+  }
+
+  // Only a step that a caller built can be beyond a threshold that its distance doesn't exceed.
+  0
 }
 
 pub fn assessment_text(assessment: Assessment) -> Text {
@@ -76,9 +96,9 @@ fn slice_name(shapelet: Shapelet) -> Text {
 }
 
 // Keeps at least three significant digits, since a distance may be in any unit.
-fn brief(distance: F64) -> Text {
+fn brief(distance: F64, more_places: Size = 0) -> Text {
   exponent = distance.log10().floor().to_int(-15, 15) else return "{distance}"
-  distance.to_fixed(max(2 - exponent, 0))
+  distance.to_fixed(max(2 - exponent, 0) + more_places)
 }
 
 test brief {
