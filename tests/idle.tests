@@ -62,7 +62,7 @@ test "a run of overloads isn't taken for a spike" {
     == "good"
 }
 
-fn rise_or_fall() -> Classifier {
+pub fn rise_or_fall() -> Classifier {
   trained([[1.0, 2.0, 3.0, 4.0], [1.0, 2.0, 4.0, 5.0], [4.0, 3.0, 2.0, 1.0], [5.0, 4.0, 2.0, 1.0]])
 }
 
