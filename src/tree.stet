@@ -3,7 +3,7 @@
 part tree_model
 
 import ./estimate { Distance, Estimate }
-import ./matching { Comparison, Match, Pairing, is_measurable }
+import ./matching { Comparison, Match, Pairing, is_measurable, max_shape_distance }
 
 // The values of the training recording named `source`, from `start` on.
 pub data Shapelet {
@@ -14,17 +14,23 @@ pub data Shapelet {
   comparison: Comparison,
 }
 
+// One answer tells at most 1 bit, and the rounded logarithms add less than 3e-8 to that.
+const max_gain = 1.0 + 1e-7
+
 // The gain is how much the answer told of a training recording's label, in bits. The slack is how
 // far rounding can have moved the threshold, and is 0 in a classifier that was saved without one.
 pub data Question {
   shapelet: Shapelet,
   threshold: Distance,
-  gain: F64 where it >= 0.0 and it.is_finite(), "must be a finite number of bits, 0 or more",
+  gain: F64 where 0.0 <= it <= max_gain, "must be from 0 to 1 bit",
   slack: Distance = 0.0,
 }
   // Otherwise a distance far beyond the threshold would be called near.
   where slack <= threshold and (threshold + slack).is_finite(),
-    "must have a finite threshold, and a slack that's no larger"
+    "must have a finite threshold, and a slack that's no larger",
+    // Otherwise everything would be near, even a flat stretch.
+    shapelet.comparison is not :shape or threshold + slack < max_shape_distance,
+    "must have a threshold that's below 2 even with its slack, since only shape counts"
 
 pub type Node = leaf(Leaf) | fork(Fork)
 pub data Fork { question: Question, near: Node, far: Node }
