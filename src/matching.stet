@@ -162,7 +162,7 @@ pub type Windows {
   offsets: List<F64>,
   scales: List<F64>,
   first_shapeless: Size?,
-  is_faint: Bool,
+  faint_blocks: List<Bool>,
 } where length >= 1 and offsets.size >= 1
 
 pub fn Windows.new(series: [F64], length: Size, comparison: Comparison) -> Windows {
@@ -184,9 +184,12 @@ pub fn Windows.new(series: [F64], length: Size, comparison: Comparison) -> Windo
     }
   }
 
-  faint = is_faint(values, comparison)
+  faint_blocks = List.filled_by(padded_count / lanes, block => {
+    is_faint(values[block * lanes..].first_items(length + lanes - 1), comparison)
+  })
+
   values.grow_by(padded_count - count, 0.0)
-  Windows { length, values, offsets, scales, first_shapeless, is_faint: faint }
+  Windows { length, values, offsets, scales, first_shapeless, faint_blocks }
 }
 
 // Returns the window that's closest to a pattern as the floats have it. An earlier one may tie.
@@ -198,10 +201,9 @@ pub simd fn Windows.closest(self, pattern: Pattern) -> Match {
   bar = @sum_to_beat(pattern)
   var best_start: Size = 0, best_sum = bar
   for first in 0..@offsets.size by lanes {
-    sums = @block_sums(first, pattern.values, [best_sum; lanes], @is_faint or pattern.is_faint)
-      else continue
+    sums = @block_sums(first, pattern, [best_sum; lanes]) else continue
     for lane in 0..lanes {
-      invariant @is_best_before(first + lane, best_start, best_sum, pattern.values)
+      invariant @is_best_before(first + lane, best_start, best_sum, pattern)
 
       if sums[lane] < best_sum { (best_start, best_sum) = (first + lane, sums[lane]) }
     }
@@ -237,7 +239,7 @@ simd fn Windows.first_tie(self, closest: Match, pattern: Pattern) -> Size {
       limits[lane] = @tie_limit(first + lane, closest.distance, pattern)
     }
 
-    sums = @block_sums(first, pattern.values, limits, @is_faint or pattern.is_faint) else continue
+    sums = @block_sums(first, pattern, limits) else continue
     for lane in 0..min(lanes, closest.start - first) {
       invariant @has_no_tie_before(first + lane, closest, pattern)
 
@@ -269,25 +271,39 @@ fn Windows.slack_at(self, start: Size, pattern: Pattern, distance: Distance) -> 
 inline fn Windows.block_sums(
   self,
   first: Size,
-  pattern: [F64],
+  pattern: Pattern,
   limits: [F64; lanes],
-  is_faint: Bool,
 ) -> [F64; lanes]? {
   claim every lane in 0..lanes {
-    full = @sum_at(first + lane, pattern, pattern.size)
+    full = @sum_at(first + lane, pattern, pattern.values.size)
     if result is some(found) { identical(found[lane], full) } else { not (full < limits[lane]) }
   }
 
+  // Each of these is compiled by itself, so ordinary values don't pay for the choice.
+  if pattern.is_faint or @faint_blocks[first / lanes] {
+    @add_up_block(first, pattern, limits, is_faint: true)
+  } else {
+    @add_up_block(first, pattern, limits, is_faint: false)
+  }
+}
+
+inline fn Windows.add_up_block(
+  self,
+  first: Size,
+  pattern: Pattern,
+  limits: [F64; lanes],
+  is_faint: Bool,
+) -> [F64; lanes]? {
   offsets = @offsets[first..first + lanes]
   scales = @scales[first..first + lanes]
-  values = @values[first..first + pattern.size + lanes - 1]
+  values = @values[first..first + pattern.values.size + lanes - 1]
   var sums = [0.0; lanes]
-  for from in 0..pattern.size by values_per_look {
-    for at in from..min(from + values_per_look, pattern.size) {
+  for from in 0..pattern.values.size by values_per_look {
+    for at in from..min(from + values_per_look, pattern.values.size) {
       invariant @has_sums(sums, first, pattern, at)
 
       for lane in 0..lanes {
-        difference = (values[at + lane] - offsets[lane]) * scales[lane] - pattern[at]
+        difference = (values[at + lane] - offsets[lane]) * scales[lane] - pattern.values[at]
         sums[lane] += if is_faint { tiny.square(difference) } else { difference * difference }
       }
     }
@@ -297,7 +313,13 @@ inline fn Windows.block_sums(
       below_limit |= if sums[lane] < limits[lane] { 1 } else { 0 }
     }
 
-    proof sums_never_shrink(self, first, pattern, min(from + values_per_look, pattern.size), limits)
+    proof sums_never_shrink(
+      self,
+      first,
+      pattern,
+      min(from + values_per_look, pattern.values.size),
+      limits,
+    )
     if below_limit == 0 { return none }
   }
 

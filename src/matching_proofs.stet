@@ -5,10 +5,10 @@ part of matching
 
 // It's the match that adding up every window in full would give.
 pub spec fn Windows.is_closest(self, found: Match, pattern: Pattern) -> Bool {
-  sum = @sum_at(found.start, pattern.values, pattern.values.size)
+  sum = @sum_at(found.start, pattern, pattern.values.size)
   least = if sum < F64.infinity() { sum } else { F64.infinity() }
   found.start < @offsets.size
-    and @is_best_before(@offsets.size, found.start, least, pattern.values)
+    and @is_best_before(@offsets.size, found.start, least, pattern)
     and identical(found.distance.value, (least / F64(@length)).sqrt())
     and identical(found.distance.slack, @slack_of(found.start, pattern, found.distance.value))
 }
@@ -24,7 +24,7 @@ spec fn Windows.has_no_tie_before(self, end: Int, closest: Match, pattern: Patte
 }
 
 spec fn Windows.is_tie(self, start: Int, closest: Match, pattern: Pattern) -> Bool {
-  @sum_at(start, pattern.values, @length) < @limit_of(start, closest.distance, pattern)
+  @sum_at(start, pattern, @length) < @limit_of(start, closest.distance, pattern)
 }
 
 spec fn Windows.limit_of(self, start: Int, least: Estimate, pattern: Pattern) -> F64 {
@@ -39,47 +39,53 @@ spec fn Windows.slack_of(self, start: Int, pattern: Pattern, distance: F64) -> F
 }
 
 // The sum of squared differences between a window and the pattern, over their first `count` values.
-spec fn Windows.sum_at(self, start: Int, pattern: [F64], count: Int) -> F64 {
+spec fn Windows.sum_at(self, start: Int, pattern: Pattern, count: Int) -> F64 {
   if count <= 0 { return 0.0 }
   value = @values.get(start + count - 1) else 0.0
   offset = @offsets.get(start) else 0.0
   scale = @scales.get(start) else 0.0
-  difference = (value - offset) * scale - (pattern.get(count - 1) else 0.0)
+  difference = (value - offset) * scale - (pattern.values.get(count - 1) else 0.0)
   @sum_at(start, pattern, count - 1) + difference * difference
 }
 
-spec fn Windows.has_sums(self, sums: [F64; lanes], first: Int, pattern: [F64], count: Int) -> Bool {
+spec fn Windows.has_sums(
+  self,
+  sums: [F64; lanes],
+  first: Int,
+  pattern: Pattern,
+  count: Int,
+) -> Bool {
   every lane in 0..lanes { identical(sums[lane], @sum_at(first + lane, pattern, count)) }
 }
 
 // No window before `end` has a smaller sum, and none before `start` has one as small.
-spec fn Windows.is_best_before(self, end: Int, start: Int, sum: F64, pattern: [F64]) -> Bool {
+spec fn Windows.is_best_before(self, end: Int, start: Int, sum: F64, pattern: Pattern) -> Bool {
   (if sum < F64.infinity() {
-    identical(sum, @sum_at(start, pattern, pattern.size))
+    identical(sum, @sum_at(start, pattern, pattern.values.size))
   } else {
     sum == F64.infinity() and start == 0
   })
-    and (every other in 0..end { not (@sum_at(other, pattern, pattern.size) < sum) })
-    and (every other in 0..start { not (@sum_at(other, pattern, pattern.size) <= sum) })
+    and (every other in 0..end { not (@sum_at(other, pattern, pattern.values.size) < sum) })
+    and (every other in 0..start { not (@sum_at(other, pattern, pattern.values.size) <= sum) })
 }
 
 proof fn sums_never_shrink(
   windows: Windows,
   first: Int,
-  pattern: [F64],
+  pattern: Pattern,
   done: Int,
   limits: [F64; lanes],
 ) {
-  require 0 <= done <= pattern.size
+  require 0 <= done <= pattern.values.size
   claim every lane in 0..lanes {
-    if windows.sum_at(first + lane, pattern, pattern.size) < limits[lane] {
+    if windows.sum_at(first + lane, pattern, pattern.values.size) < limits[lane] {
       windows.sum_at(first + lane, pattern, done) < limits[lane]
     }
   }
 
-  decreases pattern.size - done
+  decreases pattern.values.size - done
 
-  if done < pattern.size { sums_never_shrink(windows, first, pattern, done + 1, limits) }
+  if done < pattern.values.size { sums_never_shrink(windows, first, pattern, done + 1, limits) }
 }
 
 pub spec fn Pattern.is_of(self, excerpt: [F64], comparison: Comparison) -> Bool {
@@ -119,7 +125,7 @@ proof fn sums_agree(pairing: Pairing, windows: Windows, pattern: Pattern, start:
   spec window = normalized(pairing.stretch_at(start), pairing.comparison)
 
   claim identical(
-    windows.sum_at(start, pattern.values, count),
+    windows.sum_at(start, pattern, count),
     squared_differences(window, pattern.values, count),
   )
 
@@ -128,7 +134,7 @@ proof fn sums_agree(pairing: Pairing, windows: Windows, pattern: Pattern, start:
   if count > 0 { sums_agree(pairing, windows, pattern, start, count - 1) }
 }
 
-proof fn padding_is_far(windows: Windows, start: Int, pattern: [F64], count: Int) {
+proof fn padding_is_far(windows: Windows, start: Int, pattern: Pattern, count: Int) {
   require windows.offsets.get(start) == F64.infinity(), windows.scales.get(start) == 1.0, count >= 1
   claim not (windows.sum_at(start, pattern, count) < F64.infinity())
   decreases count
@@ -158,15 +164,15 @@ proof fn every_sum_agrees(pairing: Pairing, windows: Windows, pattern: Pattern) 
   require pairing.is_prepared_as(windows, pattern)
   claim pattern.values.size == windows.length and pairing.length() == windows.length
   claim every start in 0..pairing.place_count() {
-    identical(windows.sum_at(start, pattern.values, windows.length), pairing.sum_at(start))
+    identical(windows.sum_at(start, pattern, windows.length), pairing.sum_at(start))
   } by {
     sums_agree(pairing, windows, pattern, start, windows.length)
   }
 
   claim every start in pairing.place_count()..windows.offsets.size {
-    not (windows.sum_at(start, pattern.values, windows.length) < F64.infinity())
+    not (windows.sum_at(start, pattern, windows.length) < F64.infinity())
   } by {
-    padding_is_far(windows, start, pattern.values, windows.length)
+    padding_is_far(windows, start, pattern, windows.length)
   }
 }
 

@@ -16,10 +16,19 @@ pub fn is_faint(value: F64) -> Bool { 0.0 < value.abs() < least_loud_value }
 // This is 2^-511, whose square is the smallest normal float.
 const least_root = 1.4916681462400413e-154
 
+const fraction_bits: u64 = (1 << 52) - 1
+
 // Returns `x * x` to the last digit, but is slower for an ordinary x and far faster for a tiny one.
 // Floats just above the smallest normal one are spaced as the subnormal ones are. So a tiny square
-// is rounded up there, and then moved back down by its bits.
+// is rounded up there, and then moved back down by clearing its exponent.
 pub inline fn square(x: F64) -> F64 {
-  lift = if x.abs() < least_root { F64.smallest_normal().bits() } else { 0 }
-  F64.from_bits(x.mul_add(x, F64.from_bits(lift)).bits() -% lift)
+  claim not (result < 0.0)
+  claim x.abs() < least_root or identical(result, x * x)
+
+  is_tiny = x.abs() < least_root
+  tiny_square = F64.from_bits(x.mul_add(x, F64.smallest_normal()).bits() & fraction_bits)
+
+  // Vector code works out both sides of an `if`, so a tiny x has to be kept out of this product.
+  large = if is_tiny { 0.0 } else { x }
+  if is_tiny { tiny_square } else { large * large }
 }

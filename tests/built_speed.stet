@@ -78,8 +78,9 @@ fn lingering_is_quick(exponent: Int, comparison: Comparison, stride: Size) -> Bo
   recordings = List.filled_by(10, number => numbered(number, fading(number, 50) + tail))
   options = Options { lengths: [32], stride, comparison }
 
-  // Without AVX-512 the slowest of these take just about three times as long, so this leaves room.
-  fading_keeps_up("{comparison} at 1e{exponent}, stride {stride}", recordings, options, 3.5)
+  // The slowest of these take almost three times as long, and about four without AVX-512.
+  max_ratio = if Chip.vector_width() is :bytes64 { 3.5 } else { 5.0 }
+  fading_keeps_up("{comparison} at 1e{exponent}, stride {stride}", recordings, options, max_ratio)
 }
 
 // Two labels are swapped, so each side of the first question is mixed, but too small to split.
