@@ -160,7 +160,10 @@ fn divide(examples: [Example], question: Question) -> (List<Example>, List<Examp
   }
 
   var near = List<Example>(), far = List<Example>()
-  for example in examples {
+  for at, example in examples {
+    invariant identical(near, near_side(examples[..at], question))
+    invariant identical(far, far_side(examples[..at], question))
+
     is_near = question.is_near(measure(example, question.shapelet).distance)
     if is_near { near.push(example) } else { far.push(example) }
   }

@@ -221,8 +221,55 @@ proof fn alike_on_one_side(fork: Fork, examples: [Example], series: [F64]) {
   decreases examples.size
 
   if examples.size > 0 {
-    alike_on_one_side(fork, examples[..examples.size - 1], series)
+    spec rest = examples[..examples.size - 1]
+    spec last = examples[examples.size - 1]
+    alike_on_one_side(fork, rest, series)
+    sides_grow(examples, fork.question)
+    answers_agree(fork, last.recording.values, series)
   }
+}
+
+// The last example goes to the side that its answer says.
+proof fn sides_grow(examples: [Example], question: Question) {
+  require examples.size > 0
+
+  spec rest = examples[..examples.size - 1]
+  spec last = examples[examples.size - 1]
+  spec is_near = question.calls_near(last.recording.values)
+
+  claim identical(
+    near_side(examples, question),
+    near_side(rest, question) + if is_near { [last] } else { [] },
+  )
+  claim identical(
+    far_side(examples, question),
+    far_side(rest, question) + if is_near { [] } else { [last] },
+  )
+
+  prove identical(examples, rest + [last])
+  prove (reading_of(last, question.shapelet).distance.low() <= limit_of(question)) == is_near
+  prove identical(near_side([last], question), if is_near { [last] } else { [] })
+  prove identical(far_side([last], question), if is_near { [] } else { [last] })
+  filter_join(
+    rest,
+    [last],
+    example => reading_of(example, question.shapelet).distance.low() <= limit_of(question),
+  )
+  filter_join(
+    rest,
+    [last],
+    example => not (reading_of(example, question.shapelet).distance.low() <= limit_of(question)),
+  )
+}
+
+proof fn answers_agree(fork: Fork, one: [F64], other: [F64]) {
+  spec is_near = fork.question.calls_near(other)
+
+  claim (fork.answers(one) == fork.answers(other))
+    == (fork.question.calls_near(one) == is_near
+      and if (if is_near { fork.near } else { fork.far }) is :fork(inner) {
+        inner.answers(one) == inner.answers(other)
+      })
 }
 
 proof fn leaf_counts_those_alike(fork: Fork, examples: [Example], series: [F64]) {

@@ -176,6 +176,10 @@ pub fn Windows.new(series: [F64], length: Size, comparison: Comparison) -> Windo
   var offsets = List.filled(padded_count, F64.infinity()), scales = List.filled(padded_count, 1.0)
   var first_shapeless: Size? = none
   for start in 0..count {
+    invariant offsets.size == padded_count and scales.size == padded_count
+    invariant are_frames_before(start, offsets, scales, values, length, comparison)
+    invariant is_first_shapeless(first_shapeless, start, values, length, comparison)
+
     (offset, scale) = offset_and_scale(values[start..start + length], comparison)
     if not is_shapeless(scale, comparison) {
       (offsets[start], scales[start]) = (offset, scale)
@@ -221,6 +225,8 @@ pub simd fn Windows.closest(self, pattern: Pattern) -> Match {
 // A window is closer than the shapeless ones if its sum of squared differences is below this. It
 // only allows for the sum's own rounding, since a level's slack would let them hide a better place.
 fn Windows.sum_to_beat(self, pattern: Pattern) -> F64 {
+  claim identical(result, @bar_of(pattern))
+
   if @first_shapeless is none { return F64.infinity() }
   distance = pattern.distance_from_shapeless()
   closer = distance - rounding * F64(@length) * (pattern.range + distance)
@@ -274,10 +280,8 @@ inline fn Windows.block_sums(
   pattern: Pattern,
   limits: [F64; lanes],
 ) -> [F64; lanes]? {
-  claim every lane in 0..lanes {
-    full = @sum_at(first + lane, pattern, pattern.values.size)
-    if result is some(found) { identical(found[lane], full) } else { not (full < limits[lane]) }
-  }
+  proved require first % lanes == 0
+  claim @are_block_sums(result, first, pattern, limits)
 
   // Each of these is compiled by itself, so ordinary values don't pay for the choice.
   if pattern.is_faint or @faint_blocks[first / lanes] {
@@ -294,6 +298,9 @@ inline fn Windows.add_up_block(
   limits: [F64; lanes],
   is_faint: Bool,
 ) -> [F64; lanes]? {
+  proved require every lane in 0..lanes { @is_faint_at(first + lane, pattern) == is_faint }
+  claim @are_block_sums(result, first, pattern, limits)
+
   offsets = @offsets[first..first + lanes]
   scales = @scales[first..first + lanes]
   values = @values[first..first + pattern.values.size + lanes - 1]

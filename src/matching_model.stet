@@ -21,15 +21,16 @@ pub spec fn Pairing.is_best_match(self, start: Int, distance: Estimate) -> Bool 
   claim if result { identical(distance, @distance()) }
 
   identical(distance, @distance())
-    and 0 <= start <= @closest_place(@place_count()) < @place_count()
-    and (start == @closest_place(@place_count()) or @ties_at(start, distance))
+    and 0 <= start <= @best_place() < @place_count()
+    and (start == @best_place() or @ties_at(start, distance))
     and every earlier in 0..start { not @ties_at(earlier, distance) }
 }
 
-// The root mean square difference at the closest place. The 0 only gives this a value for every
-// input.
+// The root mean square difference at the closest place, unless that's shapeless. The last 0 only
+// gives this a value for every input.
 pub spec fn Pairing.distance(self) -> Estimate {
   opaque
+  if @is_shapeless_best() { return Estimate { value: @shapeless_distance() } }
   value = (@least_sum(@place_count()) / F64(@length())).sqrt()
   slack = @slack_at(@closest_place(@place_count()), value)
   is_sound = value >= 0.0 and slack >= 0.0 and value - slack <= value + slack
@@ -41,9 +42,49 @@ spec fn Pairing.length(self) -> Size { min(@excerpt.size, 1 << 48) }
 // The excerpt has to fit whole.
 spec fn Pairing.place_count(self) -> Int { @series.size - @length() + 1 }
 
-// The least sum at any place before `end`.
+spec fn Pairing.best_place(self) -> Int {
+  if @is_shapeless_best() { @first_shapeless() } else { @closest_place(@place_count()) }
+}
+
+// Only shape counts, and the series is flat at this place.
+pub spec fn Pairing.is_shapeless_at(self, start: Int) -> Bool {
+  0 <= start < @place_count() and has_no_shape(@stretch_at(start), @comparison)
+}
+
+// The first such place, or the number of places if there's none.
+spec fn Pairing.first_shapeless(self) -> Int { @shapeless_before(@place_count()) }
+
+spec fn Pairing.shapeless_before(self, end: Int) -> Int {
+  claim 0 <= result <= max(end, 0)
+  claim if result < end { @is_shapeless_at(result) }
+  claim every start in 0..result { not @is_shapeless_at(start) }
+
+  if end <= 0 { return 0 }
+  earlier = @shapeless_before(end - 1)
+  if earlier < end - 1 or @is_shapeless_at(end - 1) { earlier } else { end }
+}
+
+// There's a shapeless place, and no other is closer.
+spec fn Pairing.is_shapeless_best(self) -> Bool {
+  @first_shapeless() < @place_count() and not (@least_sum(@place_count()) < @sum_to_beat())
+}
+
+pub spec fn Pairing.is_excerpt_shapeless(self) -> Bool { has_no_shape(kept(@excerpt), @comparison) }
+
+spec fn Pairing.shapeless_distance(self) -> F64 {
+  if @is_excerpt_shapeless() { 0.0 } else { 2.0 }
+}
+
+// To be closer than a shapeless place is to be so by more than the sum's rounding.
+spec fn Pairing.sum_to_beat(self) -> F64 {
+  if @first_shapeless() >= @place_count() { return F64.infinity() }
+  closer = @shapeless_distance() - rounding * F64(@length()) * (@range() + @shapeless_distance())
+  closer * closer * F64(@length())
+}
+
+// The least sum at any place before `end`, if one is below the sum to beat.
 spec fn Pairing.least_sum(self, end: Int) -> F64 {
-  if end <= 0 { return F64.infinity() }
+  if end <= 0 { return @sum_to_beat() }
   if @sum_at(end - 1) < @least_sum(end - 1) { @sum_at(end - 1) } else { @least_sum(end - 1) }
 }
 
@@ -68,26 +109,71 @@ spec fn Pairing.tie_limit(self, start: Int, least: Estimate) -> F64 {
 
 spec fn Pairing.slack_at(self, start: Int, distance: F64) -> F64 {
   (offset, scale) = frame_of(@stretch_at(start), @comparison)
-  range = range_of(normalized(@excerpt, @comparison))
-  blur = max(own_blur(@excerpt, @comparison), blur_of(offset, scale))
-  blur + rounding * F64(@length()) * (range + distance)
+  blur = max(own_blur(kept(@excerpt), @comparison), blur_of(offset, scale))
+  blur + rounding * F64(@length()) * (@range() + distance)
 }
 
-// The sum of the squared differences at one place.
+spec fn Pairing.range(self) -> F64 { range_of(normalized(kept(@excerpt), @comparison)) }
+
+// The sum of the squared differences at one place. A shapeless one isn't measured.
 spec fn Pairing.sum_at(self, start: Int) -> F64 {
   opaque
+  if @is_shapeless_at(start) { return F64.infinity() }
   window = normalized(@stretch_at(start), @comparison)
-  squared_differences(window, normalized(@excerpt, @comparison), @length())
+  squared_differences(
+    window,
+    normalized(kept(@excerpt), @comparison),
+    @length(),
+    @is_faint_at(start),
+  )
+}
+
+// This only says which of two ways is taken to square a difference.
+spec fn Pairing.is_faint_at(self, start: Int) -> Bool {
+  has_faint_value(kept(@excerpt), @comparison)
+    or is_faint_block(kept(@series), start / lanes, @length(), @comparison)
+}
+
+spec fn is_faint_block(values: [F64], block: Int, length: Int, comparison: Comparison) -> Bool {
+  size = min(length + lanes - 1, values.size - block * lanes)
+  has_faint_value(stretch_of(values, block * lanes, size), comparison)
 }
 
 spec fn Pairing.stretch_at(self, start: Int) -> [F64] {
-  if 0 <= start < @place_count() { @series[start..start + @length()] } else { [] }
+  stretch_of(kept(@series), start, @length())
 }
 
-spec fn squared_differences(a: [F64], b: [F64], count: Int) -> F64 {
+spec fn stretch_of(values: [F64], start: Int, length: Int) -> [F64] {
+  if 0 <= start <= start + length <= values.size { values[start..start + length] } else { [] }
+}
+
+// The limit is written out here too.
+spec fn kept(values: [F64]) -> [F64] {
+  values.map(value => if value.abs() < 1e-200 { 0.0 } else { value })
+}
+
+spec fn has_faint_value(values: [F64], comparison: Comparison) -> Bool {
+  comparison is not :shape and any value in values { tiny.is_faint(value) }
+}
+
+spec fn has_no_shape(stretch: [F64], comparison: Comparison) -> Bool {
+  comparison is :shape and frame_of(stretch, comparison).1 == 0.0
+}
+
+// The two ways are proved to agree unless x is below 1.5e-154, and there they're tested to.
+spec fn squared(x: F64, is_faint: Bool) -> F64 {
+  opaque
+
+  claim not (result < 0.0)
+  claim x.abs() < 1.5e-154 or identical(result, x * x)
+
+  if is_faint { tiny.square(x) } else { x * x }
+}
+
+spec fn squared_differences(a: [F64], b: [F64], count: Int, is_faint: Bool) -> F64 {
   if count <= 0 { return 0.0 }
   difference = (a.get(count - 1) else 0.0) - (b.get(count - 1) else 0.0)
-  squared_differences(a, b, count - 1) + difference * difference
+  squared_differences(a, b, count - 1, is_faint) + squared(difference, is_faint)
 }
 
 spec fn normalized(stretch: [F64], comparison: Comparison) -> [F64] {

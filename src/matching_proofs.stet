@@ -5,12 +5,27 @@ part of matching
 
 // It's the match that adding up every window in full would give.
 pub spec fn Windows.is_closest(self, found: Match, pattern: Pattern) -> Bool {
-  sum = @sum_at(found.start, pattern, pattern.values.size)
-  least = if sum < F64.infinity() { sum } else { F64.infinity() }
+  bar = @bar_of(pattern)
+  if @first_shapeless is some(start)
+      and every other in 0..@offsets.size { not (@sum_at(other, pattern, @length) < bar) } {
+    return found.start == start
+      and identical(found.distance, Estimate { value: pattern.distance_from_shapeless() })
+  }
+
+  sum = @sum_at(found.start, pattern, @length)
+  least = if sum < bar { sum } else { bar }
   found.start < @offsets.size
     and @is_best_before(@offsets.size, found.start, least, pattern)
     and identical(found.distance.value, (least / F64(@length)).sqrt())
     and identical(found.distance.slack, @slack_of(found.start, pattern, found.distance.value))
+}
+
+spec fn Windows.bar_of(self, pattern: Pattern) -> F64 {
+  opaque
+  if @first_shapeless is none { return F64.infinity() }
+  distance = pattern.distance_from_shapeless()
+  closer = distance - rounding * F64(@length) * (pattern.range + distance)
+  closer * closer * F64(@length)
 }
 
 // It's the first tie that adding up every window in full would find.
@@ -45,7 +60,25 @@ spec fn Windows.sum_at(self, start: Int, pattern: Pattern, count: Int) -> F64 {
   offset = @offsets.get(start) else 0.0
   scale = @scales.get(start) else 0.0
   difference = (value - offset) * scale - (pattern.values.get(count - 1) else 0.0)
-  @sum_at(start, pattern, count - 1) + difference * difference
+  @sum_at(start, pattern, count - 1) + squared(difference, @is_faint_at(start, pattern))
+}
+
+spec fn Windows.is_faint_at(self, start: Int, pattern: Pattern) -> Bool {
+  pattern.is_faint or (@faint_blocks.get(start / lanes) else false)
+}
+
+// They're the block's full sums, or else none of those is below its limit.
+spec fn Windows.are_block_sums(
+  self,
+  sums: [F64; lanes]?,
+  first: Int,
+  pattern: Pattern,
+  limits: [F64; lanes],
+) -> Bool {
+  every lane in 0..lanes {
+    full = @sum_at(first + lane, pattern, pattern.values.size)
+    if sums is some(found) { identical(found[lane], full) } else { not (full < limits[lane]) }
+  }
 }
 
 spec fn Windows.has_sums(
@@ -60,13 +93,26 @@ spec fn Windows.has_sums(
 
 // No window before `end` has a smaller sum, and none before `start` has one as small.
 spec fn Windows.is_best_before(self, end: Int, start: Int, sum: F64, pattern: Pattern) -> Bool {
-  (if sum < F64.infinity() {
+  (if sum < @bar_of(pattern) {
     identical(sum, @sum_at(start, pattern, pattern.values.size))
   } else {
-    sum == F64.infinity() and start == 0
+    identical(sum, @bar_of(pattern)) and start == 0
   })
     and (every other in 0..end { not (@sum_at(other, pattern, pattern.values.size) < sum) })
     and (every other in 0..start { not (@sum_at(other, pattern, pattern.values.size) <= sum) })
+}
+
+proof fn one_more_never_shrinks(
+  windows: Windows,
+  start: Int,
+  pattern: Pattern,
+  done: Int,
+  limit: F64,
+) {
+  require done >= 0
+  claim if windows.sum_at(start, pattern, done + 1) < limit {
+    windows.sum_at(start, pattern, done) < limit
+  }
 }
 
 proof fn sums_never_shrink(
@@ -85,32 +131,77 @@ proof fn sums_never_shrink(
 
   decreases pattern.values.size - done
 
-  if done < pattern.values.size { sums_never_shrink(windows, first, pattern, done + 1, limits) }
+  if done < pattern.values.size {
+    prove every lane in 0..lanes {
+      if windows.sum_at(first + lane, pattern, done + 1) < limits[lane] {
+        windows.sum_at(first + lane, pattern, done) < limits[lane]
+      }
+    } by {
+      one_more_never_shrinks(windows, first + lane, pattern, done, limits[lane])
+    }
+
+    sums_never_shrink(windows, first, pattern, done + 1, limits)
+  }
 }
 
 pub spec fn Pattern.is_of(self, excerpt: [F64], comparison: Comparison) -> Bool {
-  values = normalized(excerpt, comparison)
+  stretch = kept(excerpt)
+  values = normalized(stretch, comparison)
   identical(@values, values)
     and identical(@range, range_of(values))
-    and identical(@blur, own_blur(excerpt, comparison))
+    and identical(@blur, own_blur(stretch, comparison))
+    and @is_shapeless == has_no_shape(stretch, comparison)
+    and @is_faint == has_faint_value(stretch, comparison)
 }
 
 // There's a window for each place in the series, and any others are padding.
 pub spec fn Windows.is_of(self, series: [F64], length: Int, comparison: Comparison) -> Bool {
+  opaque
   count = series.size - length + 1
   @length == length
     and 1 <= count <= @offsets.size
     and @offsets.size == @scales.size
     and series.size <= @values.size
-    and (every at in 0..series.size { identical(@values[at], series[at]) })
-    and (every start in 0..count {
-      identical(
-        (@offsets[start], @scales[start]),
-        frame_of(series[start..start + length], comparison),
-      )
-    })
-    and every start in count..@offsets.size {
-      @offsets[start] == F64.infinity() and @scales[start] == 1.0
+    and (every at in 0..series.size { identical(@values[at], kept(series)[at]) })
+    and are_frames_before(count, @offsets, @scales, kept(series), length, comparison)
+    and is_first_shapeless(@first_shapeless, count, kept(series), length, comparison)
+    and @offsets.size <= @faint_blocks.size * lanes
+    and every block, is_faint in @faint_blocks {
+      is_faint == is_faint_block(kept(series), block, length, comparison)
+    }
+}
+
+// Each place before `end` that isn't shapeless has its offset and scale, and the rest are padding.
+spec fn are_frames_before(
+  end: Int,
+  offsets: [F64],
+  scales: [F64],
+  values: [F64],
+  length: Int,
+  comparison: Comparison,
+) -> Bool {
+  offsets.size == scales.size and every start in 0..offsets.size {
+    stretch = stretch_of(values, start, length)
+    if start < end and not has_no_shape(stretch, comparison) {
+      identical((offsets[start], scales[start]), frame_of(stretch, comparison))
+    } else {
+      offsets[start] == F64.infinity() and scales[start] == 1.0
+    }
+  }
+}
+
+spec fn is_first_shapeless(
+  first: Size?,
+  end: Int,
+  values: [F64],
+  length: Int,
+  comparison: Comparison,
+) -> Bool {
+  (if first is some(start) {
+    start < end and has_no_shape(stretch_of(values, start, length), comparison)
+  })
+    and every start in 0..(first else end) {
+      not has_no_shape(stretch_of(values, start, length), comparison)
     }
 }
 
@@ -121,12 +212,13 @@ pub spec fn Pairing.is_prepared_as(self, windows: Windows, pattern: Pattern) -> 
 proof fn sums_agree(pairing: Pairing, windows: Windows, pattern: Pattern, start: Int, count: Int) {
   require pairing.is_prepared_as(windows, pattern)
   require 0 <= start < pairing.place_count(), 0 <= count <= windows.length
+  require not pairing.is_shapeless_at(start)
 
   spec window = normalized(pairing.stretch_at(start), pairing.comparison)
 
   claim identical(
     windows.sum_at(start, pattern, count),
-    squared_differences(window, pattern.values, count),
+    squared_differences(window, pattern.values, count, pairing.is_faint_at(start)),
   )
 
   decreases count
@@ -146,10 +238,10 @@ proof fn least_sum_is_least(pairing: Pairing, end: Int) {
   spec least = pairing.least_sum(end)
   spec place = pairing.closest_place(end)
 
-  claim if least < F64.infinity() {
+  claim if least < pairing.sum_to_beat() {
     identical(least, pairing.sum_at(place)) and place < end
   } else {
-    least == F64.infinity() and place == 0
+    identical(least, pairing.sum_to_beat()) and place == 0
   }
 
   claim every other in 0..end { not (pairing.sum_at(other) < least) }
@@ -164,16 +256,36 @@ proof fn every_sum_agrees(pairing: Pairing, windows: Windows, pattern: Pattern) 
   require pairing.is_prepared_as(windows, pattern)
   claim pattern.values.size == windows.length and pairing.length() == windows.length
   claim every start in 0..pairing.place_count() {
-    identical(windows.sum_at(start, pattern, windows.length), pairing.sum_at(start))
+    if not pairing.is_shapeless_at(start) {
+      identical(windows.sum_at(start, pattern, windows.length), pairing.sum_at(start))
+    }
   } by {
-    sums_agree(pairing, windows, pattern, start, windows.length)
+    if not pairing.is_shapeless_at(start) {
+      sums_agree(pairing, windows, pattern, start, windows.length)
+    }
   }
 
-  claim every start in pairing.place_count()..windows.offsets.size {
-    not (windows.sum_at(start, pattern, windows.length) < F64.infinity())
+  claim every start in 0..windows.offsets.size {
+    if start >= pairing.place_count() or pairing.is_shapeless_at(start) {
+      not (windows.sum_at(start, pattern, windows.length) < F64.infinity())
+    }
   } by {
-    padding_is_far(windows, start, pattern, windows.length)
+    if start >= pairing.place_count() or pairing.is_shapeless_at(start) {
+      padding_is_far(windows, start, pattern, windows.length)
+    }
   }
+
+  claim every start in 0..pairing.place_count() {
+    if pairing.is_shapeless_at(start) { pairing.sum_at(start) == F64.infinity() }
+  }
+}
+
+proof fn shapeless_places_agree(pairing: Pairing, windows: Windows, pattern: Pattern) {
+  require pairing.is_prepared_as(windows, pattern)
+  claim pairing.first_shapeless() == (windows.first_shapeless else pairing.place_count())
+  claim (windows.first_shapeless is none) == (pairing.first_shapeless() == pairing.place_count())
+  claim identical(pattern.distance_from_shapeless(), pairing.shapeless_distance())
+  claim identical(windows.bar_of(pattern), pairing.sum_to_beat())
 }
 
 pub proof fn closest_has_the_distance(
@@ -183,10 +295,11 @@ pub proof fn closest_has_the_distance(
   closest: Match,
 ) {
   require pairing.is_prepared_as(windows, pattern), windows.is_closest(closest, pattern)
-  claim closest.start == pairing.closest_place(pairing.place_count())
+  claim closest.start == pairing.best_place()
   claim identical(closest.distance, pairing.distance())
 
   every_sum_agrees(pairing, windows, pattern)
+  shapeless_places_agree(pairing, windows, pattern)
   least_sum_is_least(pairing, pairing.place_count())
 }
 
@@ -198,15 +311,16 @@ proof fn first_tie_is_best_match(
   start: Size,
 ) {
   require pairing.is_prepared_as(windows, pattern), windows.is_first_tie(start, closest, pattern)
-  require closest.start == pairing.closest_place(pairing.place_count())
+  require closest.start == pairing.best_place()
   require identical(closest.distance, pairing.distance())
   claim pairing.is_best_match(start, closest.distance)
 
   every_sum_agrees(pairing, windows, pattern)
   prove every place in 0..pairing.place_count() {
-    identical(
-      windows.limit_of(place, closest.distance, pattern),
-      pairing.tie_limit(place, closest.distance),
-    )
+    pairing.is_shapeless_at(place)
+      or identical(
+        windows.limit_of(place, closest.distance, pattern),
+        pairing.tie_limit(place, closest.distance),
+      )
   }
 }

@@ -34,7 +34,11 @@ pub fn Search.winner(self, examples: [Example]) -> Candidate? {
 
   claim if result is some(winner) { contest.is_winner(winner) } else { contest.has_no_winner() }
 
-  if examples.size < 2 * @splitter.min_examples { return none }
+  if examples.size < 2 * @splitter.min_examples {
+    proof too_few_have_no_winner(contest)
+    return none
+  }
+
   if examples.all(example => example.class == examples[0].class) { return none }
   totals = List.filled_by(@splitter.class_count, class => {
     examples.count(example => example.class == class)
@@ -205,7 +209,12 @@ fn Search.split_within(self, max_disorder: Int, candidate: Candidate, round: Rou
     by_example[position] = readings[at]
   }
 
-  proof if is_ready { order_has_every_position(round.order, all.size) }
+  prove all.size == round.examples.size
+  proof if is_ready {
+    order_is_a_permutation(self, round)
+    order_has_every_position(round.order, all.size)
+  }
+
   prove if is_ready { identical(by_example, all) }
   split = try @splitter.best_split(by_example)
   if split.disorder <= max_disorder { split } else { none }

@@ -269,3 +269,32 @@ proof fn first_leader_wins(contest: Contest, leaders: [Leader], bar: Int) {
     }
   }
 }
+
+proof fn too_few_have_no_winner(contest: Contest) {
+  require contest.examples.size < 2 * contest.search.splitter.min_examples
+  claim contest.has_no_winner()
+
+  prove every candidate: Candidate { contest.split_of(candidate) is none } by {
+    too_few_have_no_split(contest, candidate)
+  }
+}
+
+proof fn too_few_have_no_split(contest: Contest, candidate: Candidate) {
+  require contest.examples.size < 2 * contest.search.splitter.min_examples
+  claim contest.split_of(candidate) is none
+
+  spec readings = contest.readings_of(candidate)
+  unfold contest.split_of(candidate)
+  prove readings.size == contest.examples.size
+  if contest.split_of(candidate) is some(split) {
+    prove contest.search.splitter.allows(readings, split.threshold.high())
+    splitting.sides_add_up(readings, split.threshold.high())
+  }
+}
+
+proof fn order_is_a_permutation(search: Search, round: Round) {
+  require search.is_ready(round)
+  claim is_permutation(round.order, range_list(0, round.examples.size))
+
+  unfold search.is_ready(round)
+}
