@@ -47,7 +47,7 @@ spec fn Pairing.best_place(self) -> Int {
 }
 
 // Only shape counts, and the series is flat at this place.
-pub spec fn Pairing.is_shapeless_at(self, start: Int) -> Bool {
+spec fn Pairing.is_shapeless_at(self, start: Int) -> Bool {
   0 <= start < @place_count() and has_no_shape(@stretch_at(start), @comparison)
 }
 
@@ -69,7 +69,18 @@ spec fn Pairing.is_shapeless_best(self) -> Bool {
   @first_shapeless() < @place_count() and not (@least_sum(@place_count()) < @sum_to_beat())
 }
 
-pub spec fn Pairing.is_excerpt_shapeless(self) -> Bool { has_no_shape(kept(@excerpt), @comparison) }
+spec fn Pairing.is_excerpt_shapeless(self) -> Bool { has_no_shape(kept(@excerpt), @comparison) }
+
+// Only shape counts, and the series is flat at this place but the excerpt isn't.
+pub spec fn Pairing.is_idle_at(self, start: Int) -> Bool {
+  @is_shapeless_at(start) and not @is_excerpt_shapeless()
+}
+
+// No place with a shape is closer than 2, by more than its sum's rounding.
+pub spec fn Pairing.fits_nowhere(self) -> Bool {
+  closer = 2.0 - 5e-16 * F64(@length()) * (@range() + 2.0)
+  every start in 0..@place_count() { not (@sum_at(start) < closer * closer * F64(@length())) }
+}
 
 spec fn Pairing.shapeless_distance(self) -> F64 {
   if @is_excerpt_shapeless() { 0.0 } else { 2.0 }

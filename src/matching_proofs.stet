@@ -324,3 +324,15 @@ proof fn first_tie_is_best_match(
       )
   }
 }
+
+pub proof fn idle_is_a_last_resort(pairing: Pairing, start: Int, distance: Estimate) {
+  require pairing.is_best_match(start, distance), pairing.is_idle_at(start)
+  claim distance.value == 2.0 and distance.slack == 0.0 and pairing.fits_nowhere()
+
+  unfold pairing.is_best_match(start, distance)
+  least_sum_is_least(pairing, pairing.place_count())
+  prove pairing.sum_at(start) == F64.infinity()
+  prove not pairing.ties_at(start, distance)
+  prove pairing.is_shapeless_best()
+  unfold pairing.distance()
+}
