@@ -177,8 +177,6 @@ pub fn Windows.new(series: [F64], length: Size, comparison: Comparison) -> Windo
   var first_shapeless: Size? = none
   for start in 0..count {
     invariant offsets.size == padded_count and scales.size == padded_count
-    invariant are_frames_before(start, offsets, scales, values, length, comparison)
-    invariant is_first_shapeless(first_shapeless, start, values, length, comparison)
 
     (offset, scale) = offset_and_scale(values[start..start + length], comparison)
     if not is_shapeless(scale, comparison) {

@@ -288,13 +288,11 @@ proof fn too_few_have_no_split(contest: Contest, candidate: Candidate) {
   prove readings.size == contest.examples.size
   if contest.split_of(candidate) is some(split) {
     prove contest.search.splitter.allows(readings, split.threshold.high())
-    splitting.sides_add_up(readings, split.threshold.high())
+    splitting.sizes_add_up(readings, split.threshold.high())
   }
 }
 
 proof fn order_is_a_permutation(search: Search, round: Round) {
   require search.is_ready(round)
   claim is_permutation(round.order, range_list(0, round.examples.size))
-
-  unfold search.is_ready(round)
 }

@@ -104,7 +104,7 @@ pub proof fn threshold_makes_a_cut(sorted: [Reading], threshold: F64) {
   if sorted.size > 0 { threshold_makes_a_cut(sorted[..sorted.size - 1], threshold) }
 }
 
-pub proof fn sides_add_up(readings: [Reading], threshold: F64) {
+pub proof fn sizes_add_up(readings: [Reading], threshold: F64) {
   claim near_side(readings, threshold).size + far_side(readings, threshold).size == readings.size
 }
 
