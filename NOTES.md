@@ -1,8 +1,7 @@
 # Notes
 
 ## Open questions
-- What should happen to an extra that names the group of a judged recording, such as a fault staged on a pump that's being judged? The ticket gives every fold all the extras, but then that pump would be judged by a classifier that learned from its group, against rule 9. So the extra is left out of the training for that group's fold, and every other training takes it. The alternatives are to refuse such input, or to exempt extras from rule 9.
-- Is it all right that a caller who takes an `Assessment` apart by naming all six of its old fields has to add `..` to that pattern? It gains a field to say how many extras it was given, as `Recording` did for its group. Callers who build assessments or read their fields work unchanged. The alternative is a second result type for assessments with extras.
+None.
 
 ## Rules that must always hold
 1. Every shapelet is an actual slice of the training recording that it names.
@@ -23,6 +22,7 @@
 ## Other rules
 - If splits gain the same, the one with the wider gap between its two sides wins. After that the shorter excerpt does, then the earlier recording, the earlier start and the lower threshold.
 - Gaps can count as equal in a chain, where the first is narrower than the last. The winner is then the first excerpt that no other beats. Among one excerpt's thresholds, a higher one only takes over if it beats the best so far.
+- A flat place's distance has no slack. If it ties with a place that's the shapelet upside down, the first of them is reported. A place that's closer by more than the arithmetic's own rounding beats a flat one, however high its level.
 - A threshold lies in the middle of its gap. If the gap is so narrow that the middle can't be told from a side, the threshold lies just above the near side.
 - When only shape counts, a flat place is at distance 2, the greatest possible, from a shapelet that isn't flat. A flat shapelet is at 0 from a flat place, and at 1 from any other.
 - If the shortest recording has fewer than 8 values, the default length is 4, or that recording's whole length if that's less.

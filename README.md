@@ -48,7 +48,10 @@ Positions count from 0, and a range leaves out its end. "2 of 2" says that two t
 - **A verdict** has a `label`, those counts as `agreeing` and `total`, and `steps`. Each step has the `start`, `end` and `distance` of the best match, `is_near`, and its `question`.
 - **A question** has a `threshold` and its `slack` (see below), its information `gain` in bits, and a `shapelet`, which has its `values` and the `source` and `start` that they came from. `classifier.root` is the whole tree.
 - **A distance** is the root mean square difference at the place where the shapelet fits best. It has to fit whole, so a fault at the very edge of a recording can be missed. One that's learned as 0 0 4 0 misses 0 4 0 0 0 0, which gets the other label with no warning.
+- **An idle stretch,** as from a stuck sensor or padding, is flat. When only shape counts, a flat place is at distance 2, the greatest possible, from a shapelet that isn't flat, so it's never near one. A flat shapelet is at 0 from a flat place and 1 from any other, so being stuck can itself be learned. When the comparison is `:centered` or `:raw`, an idle stretch is measured like any other, and **can be near a faint shapelet.**
+- **A printed step** that's beyond its threshold gets as many decimal places as it takes to show that, as in "at distance 1.001 (beyond 1.000)".
 - **To save a classifier,** call `json.encode_deep(classifier)`, and to load it, `json.decode<shapelets.Classifier>(text)`. Saving fails if a path has more than 128 questions. A `max_questions` above that is allowed, and can train a classifier that works but can't be saved. A classifier that was saved without a `slack` gets 0. If its threshold ran between equal distances, they're all near now, so train it again to get true counts. Do that too if it was trained on signals that fade or settle, before the limits for shapes below applied.
+- **Train a saved `:shape` classifier again if any of its training recordings had a flat stretch** as long as one of the lengths tried, and it was saved while a flat place was at distance 1 from every shape. It still loads, and its verdicts use the new distance, but its questions, thresholds and counts were worked out with the old one. Other classifiers needn't be trained again for this.
 
 | Option | Default | Meaning |
 |-|-|-|
@@ -138,16 +141,18 @@ Floats round, so distances that are equal on paper can differ in their last digi
 slack = 5e-16 × (level + length × (range + distance))
 ```
 
-The level is the size of the shapelet's mean or, unless the comparison is `:raw`, of the matching stretch's if that's larger. The length and range are the shapelet's. When only shape counts, a level or a range is measured in its own stretch's standard deviations. Unless the comparison is `:raw`, a flat stretch has a level of 0. When it's `:centered`, that's a stretch whose values are all the same. A gap between two distances has the sum of their slacks, and a threshold in it has their mean.
+The level is the size of the shapelet's mean or, unless the comparison is `:raw`, of the matching stretch's if that's larger. The length and range are the shapelet's. When only shape counts, a level or a range is measured in its own stretch's standard deviations. Unless the comparison is `:raw`, a flat stretch has a level of 0. When it's `:centered`, that's a stretch whose values are all the same. When only shape counts, a flat place's distance is exact, and has no slack at all. A gap between two distances has the sum of their slacks, and a threshold in it has their mean.
 
 No threshold parts equal distances, and a distance that equals a threshold is near. A verdict gives the least distance, and the first place whose distance equals it. Of two splits with the same gain, the one with the wider gap wins, and equal gaps tie.
 
 **The limit** is about 15 digits of the values. A real difference within the slacks is lost, so on a level of 1,000,000,000, distances that differ by 0.00001 are told apart, and those that differ by 0.0000005 aren't. A difference of just a few slacks may count in one comparison and not in another. Differences below about 1e-160 are too small to square, and count as none on any level. The slack covers reading a value from a decimal, and a rounding or so more. If your values carry more error than that, as they do after subtracting a large offset, round them to the sensor's places first.
 
-**When only shape counts,** the limit is about 13 digits. A stretch counts as flat if its standard deviation is below 5e-14 of its level, or below 1e-160. So the level adds at most 0.01 to a slack, and comes near that only where a signal has all but stopped moving. The place that's reported can then be up to 0.02 farther than the least distance.
+**When only shape counts,** the limit is about 13 digits. A stretch counts as flat if its standard deviation is below 5e-14 of its level, or below 1e-160. So the level adds at most 0.01 to a slack, and comes near that only where a signal has all but stopped moving. The place that's reported can then be up to 0.02 farther than the least distance. That's never a flat place, which only ties with one that's at 2 to within the arithmetic's own rounding.
 
 ## Speed
 Training uses all cores. It gives up on a place once that can't be the closest, and on a candidate once it can't win, which saves the most when there are few labels and a clear difference. The time grows with the square of the number of recordings, and faster than that with their length. For long ones, name the `lengths` that you expect a fault to have, and raise `stride` to a fraction of those.
+
+A signal that fades to zero takes up to about three times as long as one that stops dead, and usually less than twice. On a processor without AVX-512, one that stays near 1e-150 for its whole length can take four times.
 
 An assessment takes about as long as its trainings together, which are one for each fold, and include the extras. Choosing takes an assessment for each of the options, and one more training.
 
@@ -176,6 +181,7 @@ Proved of training:
 
 Proved of verdicts:
 - The steps are the questions on the path to the label. Each has the least distance at any place where the shapelet fits whole, and the first place that ties with it. It's near just if that distance is below the threshold, or counts as equal to it.
+- When only shape counts and the shapelet isn't flat, a step that reports a flat place is at distance 2 and isn't near. No other place is then closer, by more than the arithmetic's own rounding. That goes for a loaded classifier too.
 - With a classifier from `train`, every training recording gets a verdict, from the leaf that counted it.
 - With such a classifier, a verdict's `total` is how many training recordings give the same answers. Its label is their most common one, and `agreeing` is how many have it.
 - A recording is refused just if it has a value that can't be measured, or is too short for a shapelet on its own path. The reason is true of it.
@@ -195,11 +201,13 @@ Proved of choosing:
 The proofs stop at these, which are only tested. A *plain model* is a slow, simple version in the tests.
 - **Dealing.** It's proved to keep each group whole, and to ignore the extras. Which fold a group goes to, how many folds there are and that none is empty are compared with a plain model.
 - **The score.** It's proved to come from how many recordings of each label are on each side. That it ranks splits by their information gain is compared with a plain model, and so is a question's `gain`. Its logarithms are rounded to 32 binary places.
-- **What a comparison ignores.** A distance is proved to be the root mean square difference, in floats, between two shifted and scaled stretches. The shift and the scale, which also decide what's flat, are compared with a plain model. Extreme values are tested to give finite distances.
+- **What a comparison ignores.** A distance is proved to be the root mean square difference, in floats, between two shifted and scaled stretches, or 0 or 2 at a flat place when only shape counts. The shift and the scale, which also decide what's flat, are compared with a plain model. Extreme values are tested to give finite distances.
+- **Tiny values.** For speed, a value below 1e-200 is taken as 0, and a difference below 1.5e-154 may be squared another way. The proofs take both as given. That squares and raw distances are what plain arithmetic gives, to the last digit, is tested.
 - **What counts as equal.** The proofs take the slack's size as given, so they'd hold for one so large that every place tied and every distance was near. That does happen to a wobbling run of overload codes, as described above. The slack is tested to be small on signals that fade, settle or get stuck, and to cover the rounding of recordings in other units and on other levels.
 - **Gaps.** How wide a split's gap is, that its threshold lies in the middle, and which of one excerpt's equally good thresholds it gets.
 - **Defaults.** Which lengths are tried if you name none, the default number of folds, and that there are no extras by default.
-- **The rest.** That training ignores groups, `beats_guessing()` and its warning, printing, saving and loading, and that valid input never panics.
+- **The rest.** That training ignores groups, `beats_guessing()` and its warning, printing, saving and loading (including that whatever training gives will load), and that valid input never panics.
 - **The optimized build.** test/optimized.sh runs all the tests on it. It also checks that builds with and without AVX-512 give a development build's answers to the last digit, and an exhaustive search's winner on real threads. That covers the vector code that the testing machine can run.
+- **Time.** test/speed.sh times fading signals against ones that stop dead, and a large `min_examples` against a single question.
 
-Indexes, integer arithmetic and the options' ranges are checked at run time, so an option below 1 panics. A classifier is checked as it's loaded: its shapelets have to be measurable, its thresholds and gains finite and not negative, each slack no larger than its threshold, and each leaf's `agreeing` from 1 to its `total`. Nothing checks that it came from training, so its counts and sources are taken on trust.
+Indexes, integer arithmetic and the options' ranges are checked at run time, so an option below 1 panics. A classifier is checked as it's loaded: its shapelets have to be measurable, its thresholds finite and not negative, each slack from 0 to its threshold, each threshold for shapes below 2 even with its slack, each gain from 0 to 1 bit (plus 1e-7 for rounding), and each leaf's `agreeing` from 1 to its `total`. Nothing checks that it came from training, so its counts and sources are taken on trust.
