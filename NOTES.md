@@ -8,14 +8,14 @@ None.
 2. Abandoning early never changes which tested candidate wins, or where it fits best.
 3. Every split leaves at least the minimum number of examples on both sides.
 4. No other allowed threshold would have a higher information gain, for that shapelet.
-5. A verdict's evidence is true: it lists the questions that led to the label, each with the place where the shapelet fits best and how closely. When only shape counts, a flat stretch is never near a shapelet that isn't flat, and never hides a place that fits it better. When the comparison is centered or raw, an idle stretch is measured like any other, within the README's limits on digits, and can be near a faint shapelet.
+5. A verdict's evidence is true: it lists the questions that led to the label, each with the place where the shapelet fits best and how closely. When only shape counts, a flat stretch is never near a shapelet that isn't flat, and never hides a place that fits it better. When the comparison is centered or raw, an idle stretch is measured like any other, and can be near a faint shapelet. Within the README's limits on digits, rounding never makes an idle stretch pass for a match, or hide one.
 6. Input that can't be measured is refused with a reason, and never gets a label. A saved classifier is refused as it's loaded, with a reason, if it fails one of the checks at the end of the README. Nothing else about it is checked.
 7. Recordings that match a shapelet equally well are never put on different sides of its question.
 8. A training recording, when classified, reaches the leaf that counted it.
 9. In an assessment, no recording is judged by a classifier that learned from it or from its group, even through an extra. Its verdict, or reason, is exactly what training and then classifying gives. That training takes the other folds' recordings, and then the extras that share no group with its own fold, all in their given order.
 10. An assessment counts every judged recording exactly once, and its totals and table agree with its verdicts.
 11. An extra is never judged, and never counts in the totals, the table's cells or the baseline.
-12. With no extras, every answer and printed line is what it was before there were extras.
+12. With no extras, an assessment or a choice learns from the judged recordings alone, and prints nothing about extras.
 13. A step that's beyond always prints a distance larger than its threshold.
 14. Every classifier that training can save still loads, including those from before a flat place was at distance 2.
 

@@ -91,7 +91,7 @@ Unless more than the baseline are right, it also warns that this is no better th
 
 **Name a group** for recordings that resemble each other, such as one machine's, as in `Recording { name, label, values, group: "pump 7" }`. Otherwise a classifier can score well just by knowing the machine. A group stays in one fold, and may mix labels. A recording that names none is a group by itself, and training ignores groups. Folds count from 0, and if there are fewer groups than folds, each group gets its own. NOTES.md has the rule for dealing them. A pattern that takes a `Recording` apart has to name its `group`, or end with `..`.
 
-- **An assessment** has the totals `right`, `wrong` and `without_verdict`, the `baseline` and `beats_guessing()`, a `table`, `judgments`, and the `extra_count` (see below).
+- **An assessment** has the totals `right`, `wrong` and `without_verdict`, the `baseline` and `beats_guessing()`, a `table`, `judgments`, and the `extra_count` (see below). A pattern that takes one apart has to name that too, or end with `..`.
 - **A judgment** is there for each recording, in the given order, with its `name`, true `label`, `fold` and `outcome`. That's `:verdict(verdict)`, `:not_trained(reason)` if its fold's training was refused, or `:not_classified(reason)` if it's too short for a question on its path. `is_right()` and `given_label()` read the outcome for you.
 - **The table** has a row for each true `label`, in byte order. A row's `given[i]` is how many got the label of row i, and its `without_verdict` is how many got none.
 
