@@ -1,4 +1,5 @@
 import random
+import ./tests/cases { answers }
 import ./tests/plain
 import ./tests/samples { Grain }
 
@@ -143,8 +144,6 @@ test "the largest options are taken" {
   expect train(recordings, Options { lengths: [most] }) fails :too_short("run 0", _)
   expect train(recordings, Options { min_examples: most }) fails :too_few_recordings(_)
 }
-
-fn answers(found: Verdict) -> List<Bool> { found.steps.map(step => step.is_near) }
 
 test "a classifier reads back from JSON exactly" (seed: u32, comparison: Comparison) {
   var rng = random.new(seed)

@@ -1,37 +1,31 @@
 import random
+import /tests/cases { in_groups, points }
 import /tests/plain
 import /tests/samples
 
-// Each letter is a recording's label or group, and a dash names no group.
-fn folds_of(labels: Str, groups: Str, fold_count: Int) -> List<Size> {
-  recordings = List.filled_by(labels.size, at => Recording {
-    name: "{Char('a' + u8(at))}",
-    label: labels[at..at + 1],
-    values: [],
-    group: if groups[at] == '-' { none } else { groups[at..at + 1] },
-  })
-
-  deal(recordings, fold_count)
+// Deals lettered recordings, whose values don't matter.
+fn dealt(labels: Str, groups: Str, fold_count: Int) -> List<Size> {
+  deal(in_groups(points(labels, List.filled(labels.size, 0)), groups), fold_count)
 }
 
 test "each label is spread over the folds" {
-  expect folds_of("gggfff", "------", 3) == [0, 1, 2, 0, 1, 2]
-  expect folds_of("ggffggff", "--------", 2) == [0, 1, 0, 1, 0, 1, 0, 1]
-  expect folds_of("gfgf", "----", 2) == [0, 1, 1, 0]
+  expect dealt("gggfff", "------", 3) == [0, 1, 2, 0, 1, 2]
+  expect dealt("ggffggff", "--------", 2) == [0, 1, 0, 1, 0, 1, 0, 1]
+  expect dealt("gfgf", "----", 2) == [0, 1, 1, 0]
 }
 
 test "with fewer groups than folds, each group has its own" {
   fold_count = each(4, 5, Int.max_value())
-  expect folds_of("ggffggff", "ppqqrrss", fold_count) == [0, 0, 1, 1, 2, 2, 3, 3]
-  expect folds_of("gggf", "----", fold_count) == [0, 1, 2, 3]
+  expect dealt("ggffggff", "ppqqrrss", fold_count) == [0, 0, 1, 1, 2, 2, 3, 3]
+  expect dealt("gggf", "----", fold_count) == [0, 1, 2, 3]
 }
 
 test "the largest groups go first, each by the label of its first recording" {
-  expect folds_of("gfggfgffg", "-pqqpq-rr", 3) == [1, 1, 0, 0, 1, 0, 0, 2, 2]
+  expect dealt("gfggfgffg", "-pqqpq-rr", 3) == [1, 1, 0, 0, 1, 0, 0, 2, 2]
 }
 
 test "a recording isn't in the group that happens to have its name" {
-  expect folds_of("gff", "-aa", 5) == [1, 0, 0]
+  expect dealt("gff", "-aa", 5) == [1, 0, 0]
 }
 
 test "an empty text names a group like any other" {
@@ -41,9 +35,9 @@ test "an empty text names a group like any other" {
 
 test "there have to be two folds and two groups" {
   too_few = each(1, 0, Int.min_value())
-  expect folds_of("gggfff", "------", too_few) fails FoldError.too_few_folds(too_few)
-  expect folds_of("gggfff", "pppppp", 3) fails FoldError.one_group
-  expect folds_of("gggfff", "ppppp-", 2) == [0, 0, 0, 0, 0, 1]
+  expect dealt("gggfff", "------", too_few) fails FoldError.too_few_folds(too_few)
+  expect dealt("gggfff", "pppppp", 3) fails FoldError.one_group
+  expect dealt("gggfff", "ppppp-", 2) == [0, 0, 0, 0, 0, 1]
 }
 
 expect "{FoldError.too_few_folds(1)}" == "an assessment needs at least two folds, not 1"

@@ -1,11 +1,9 @@
+import /tests/cases { lettered }
+
 // Returns three sound recordings, and one more.
 fn with_fourth(name: Str, values: [F64]) -> List<Recording> {
-  [
-    Recording { name: "a", label: "good", values: [1.0, 2.0, 3.0] },
-    Recording { name: "b", label: "good", values: [1.0, 2.0, 3.0] },
-    Recording { name: "c", label: "faulty", values: [1.0, 2.0, 3.0] },
-    Recording { name, label: "faulty", values },
-  ]
+  lettered("ggf", [[1.0, 2.0, 3.0], [1.0, 2.0, 3.0], [1.0, 2.0, 3.0]])
+    + [Recording { name, label: "faulty", values }]
 }
 
 test "a recording that can't be used is named" {

@@ -4,31 +4,9 @@ import random
 import shapelets {
   Assessment, ChoiceError, Comparison, FoldError, Options, Outcome, Recording, Row, TrainError,
 }
+import ./cases { in_groups, lettered, points, raw }
 import ./plain
 import ./samples { Grain }
-
-fn raw() -> Options { Options { min_examples: 1, comparison: :raw } }
-
-// Names the recordings a, b, c and so on. A label is g for good, or f for faulty.
-fn lettered(labels: Str, series: [List<F64>]) -> List<Recording> {
-  List.filled_by(series.size, at => Recording {
-    name: "{Char('a' + u8(at))}",
-    label: if labels[at] == 'g' { "good" } else { "faulty" },
-    values: series[at],
-  })
-}
-
-fn points(labels: Str, values: [Int]) -> List<Recording> {
-  lettered(labels, values.map(value => List.filled(1, F64(value))))
-}
-
-// Each letter is a recording's group, and a dash names none.
-fn in_groups(recordings: [Recording], groups: Str) -> List<Recording> {
-  List.filled_by(recordings.size, at => Recording {
-    ..recordings[at],
-    group: if groups[at] == '-' { none } else { groups[at..at + 1] },
-  })
-}
 
 fn six_points() -> List<Recording> { points("gggfff", [1, 2, 7, 8, 9, 10]) }
 

@@ -5,20 +5,8 @@ import random
 import shapelets { Classifier, Comparison, Fork, Leaf, Options, Question, Recording, Shapelet }
 import /src/matching
 import /src/verdict as verdicts
+import ./cases { one_question, rise_or_fall, spike_finder, trained }
 import ./plain
-import ./ties { one_question, trained }
-
-// Learns that a spike is faulty, and that a climb is good.
-fn spike_finder(comparison: Comparison) -> Classifier {
-  recordings = [
-    Recording { name: "a", label: "faulty", values: [0.0, 0.0, 4.0, 0.0] },
-    Recording { name: "b", label: "faulty", values: [0.0, 0.0, 5.0, 0.0] },
-    Recording { name: "c", label: "good", values: [0.0, 1.0, 2.0, 3.0] },
-    Recording { name: "d", label: "good", values: [0.0, 1.0, 2.0, 4.0] },
-  ]
-
-  shapelets.train(recordings, Options { comparison })
-}
 
 // A smoothed signal that falls to a level. Each value keeps a share of the last one's height.
 fn falling(count: Size, height: F64, level: F64, share: F64) -> List<F64> {
@@ -62,11 +50,7 @@ test "a run of overloads isn't taken for a spike" {
     == "good"
 }
 
-pub fn rise_or_fall() -> Classifier {
-  trained([[1.0, 2.0, 3.0, 4.0], [1.0, 2.0, 4.0, 5.0], [4.0, 3.0, 2.0, 1.0], [5.0, 4.0, 2.0, 1.0]])
-}
-
-// That classifier, as it was saved when a flat place was at distance 1 from every shape.
+// `rise_or_fall`, as it was saved when a flat place was at distance 1 from every shape.
 const saved_rise_or_fall =
   `{"root":{"question":{"shapelet":{"source":"a","start":0,"values":[1,2,3,4],`
     + `"comparison":"shape"},"threshold":1.0683732289033216,"gain":1,`
@@ -86,7 +70,7 @@ test "a rest isn't taken for a rise, even by a classifier that was saved earlier
 test "a spike among flat recordings is learned as a spike" {
   flat = List.filled(6, 0.0)
   spike: List<F64> = [0.0, 0.0, 4.0, 0.0, 0.0, 0.0]
-  classifier = trained([flat, flat, spike, spike])
+  classifier = trained("ggff", [flat, flat, spike, spike])
   expect "{classifier}"
     == one_question("c[0..4] fits within 1.00", "faulty (2 of 2)", "good (2 of 2)")
   expect "{classifier.classify(spike + [0.0])}"
@@ -96,7 +80,7 @@ test "a spike among flat recordings is learned as a spike" {
 }
 
 test "being stuck can itself be learned as the fault" {
-  classifier = trained([
+  classifier = trained("ggff", [
     [1.0, 2.0, 3.0, 4.0],
     [4.0, 3.0, 2.0, 1.0],
     [5.0, 5.0, 5.0, 5.0],

@@ -4,7 +4,7 @@ import json
 import random
 import shapelets { Classifier, Options, Recording }
 import /src/entropy { Entropy }
-import ./idle { rise_or_fall }
+import ./cases { rise_or_fall }
 
 // Saves a classifier of shapes, changes some of its question's fields, and loads it.
 fn edited(changes: [(Text, Text)]) -> Classifier {

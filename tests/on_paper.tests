@@ -4,6 +4,7 @@
 
 import random
 import shapelets { Classifier, Comparison, Node, Options, Recording, Shapelet, Verdict }
+import ./cases { answers }
 import ./plain
 import ./samples
 
@@ -62,8 +63,6 @@ fn Trial.expect_true_steps(self, verdict: Verdict, paper: Recording) {
     expect step.is_near == (least <= @on_paper(step.question.threshold) + hair)
   }
 }
-
-fn answers(verdict: Verdict) -> List<Bool> { verdict.steps.map(step => step.is_near) }
 
 test "every step of a verdict is true on paper" (seed: u32, comparison: Comparison) {
   var rng = random.new(seed)

@@ -1,16 +1,12 @@
 // A step's line mustn't contradict itself.
 
 import random
-import shapelets { Options, Question, Recording, Shapelet, Step, Verdict }
+import shapelets { Question, Shapelet, Step, Verdict }
+import ./cases { lettered, raw }
 
 // How a value's distance from a good 0 prints, when the other training recording is this fault.
 fn evidence(fault: F64, value: F64) -> Text {
-  recordings = [
-    Recording { name: "a", label: "good", values: [0.0] },
-    Recording { name: "b", label: "faulty", values: [fault] },
-  ]
-
-  classifier = shapelets.train(recordings, Options { min_examples: 1, comparison: :raw })
+  classifier = shapelets.train(lettered("gf", [[0.0], [fault]]), raw())
   "{classifier.classify([value])}".cut_text(", at distance ").1 else panic("it has a step")
 }
 

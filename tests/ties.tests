@@ -1,34 +1,19 @@
 // What's equal on paper counts as equal, and what isn't doesn't.
 
-import shapelets { Classifier, Comparison, Options, Recording }
-
-// The recordings are named a, b, c and so on. The first two are good, and the rest are faulty.
-pub fn trained(series: [List<F64>], comparison: Comparison = :shape) -> Classifier {
-  recordings = List.filled_by(series.size, at => Recording {
-    name: "abcdef"[at..at + 1],
-    label: if at < 2 { "good" } else { "faulty" },
-    values: series[at],
-  })
-
-  shapelets.train(recordings, Options { comparison })
-}
+import ./cases { one_question, trained }
 
 // Three values at a level, and then a step of each height.
 fn steps(heights: [F64], level: F64 = 0.0) -> List<List<F64>> {
   heights.map(height => [level, level, level, level + height])
 }
 
-pub fn one_question(question: Str, near: Str, far: Str) -> Text {
-  "if {question}\n  {near}\nelse\n  {far}"
-}
-
 test "nothing separates recordings of one shape" {
-  expect trained(steps([1.0, 2.0, 3.0, 5.0])) fails :nothing_separates
+  expect trained("ggff", steps([1.0, 2.0, 3.0, 5.0])) fails :nothing_separates
 }
 
 test "recordings of one shape stay together, even if parting them would gain more" {
   series = steps([1.0, 2.0, 3.0, 5.0]) + [[0.0, 1.0, 0.0, 0.0], [0.0, 2.0, 0.0, 0.0]]
-  expect "{trained(series)}"
+  expect "{trained("ggffff", series)}"
     == one_question("a[0..4] fits within 0.816", "faulty (2 of 4)", "faulty (2 of 2)")
 }
 
@@ -40,7 +25,7 @@ test "no threshold runs between equal raw distances" {
     [21.2, 21.0, 21.0, 21.3],
   ]
 
-  expect trained(series, :raw) fails :nothing_separates
+  expect trained("ggff", series, :raw) fails :nothing_separates
 }
 
 test "a level that's ignored doesn't separate recordings" {
@@ -51,17 +36,17 @@ test "a level that's ignored doesn't separate recordings" {
     [2020.1, 2020.1, 2020.1, 2020.4],
   ]
 
-  expect trained(series, :centered) fails :nothing_separates
+  expect trained("ggff", series, :centered) fails :nothing_separates
 }
 
 test "new recordings that are right on the threshold are all near" {
-  classifier = trained([[21.1], [21.1], [21.5], [21.5]], :raw)
+  classifier = trained("ggff", [[21.1], [21.1], [21.5], [21.5]], :raw)
   expect classifier.classify([each(20.9, 21.3)]).label == "good"
   expect classifier.classify([each(20.8999999999, 21.3000000001)]).label == "faulty"
 }
 
 test "of two places that fit equally well, the first is reported" {
-  classifier = trained(steps([1.0, 2.0]) + [[0.0, 1.0, 0.0, 0.0], [0.0, 2.0, 0.0, 0.0]])
+  classifier = trained("ggff", steps([1.0, 2.0]) + [[0.0, 1.0, 0.0, 0.0], [0.0, 2.0, 0.0, 0.0]])
   expect "{classifier}"
     == one_question("a[0..4] fits within 0.816", "good (2 of 2)", "faulty (2 of 2)")
 
@@ -78,31 +63,28 @@ test "of two excerpts with equal gaps, the earlier wins" {
     [21.3, 21.3, 21.3, 21.2],
   ]
 
-  expect "{trained(series, :raw)}"
+  expect "{trained("ggff", series, :raw)}"
     == one_question("c[0..4] fits within 0.129", "faulty (2 of 2)", "good (2 of 2)")
 }
 
 test "real differences count in tiny units" {
-  expect "{trained(steps([1e-20, 2e-20, 5e-20, 6e-20]), :raw)}"
+  expect "{trained("ggff", steps([1e-20, 2e-20, 5e-20, 6e-20]), :raw)}"
     == one_question("a[0..4] fits within 1.25e-20", "good (2 of 2)", "faulty (2 of 2)")
 }
 
 test "real differences count on a high level" {
-  expect "{trained(steps([1.0, 2.0, 5.0, 6.0], 1e9), :raw)}"
+  expect "{trained("ggff", steps([1.0, 2.0, 5.0, 6.0], 1e9), :raw)}"
     == one_question("a[0..4] fits within 1.25", "good (2 of 2)", "faulty (2 of 2)")
 }
 
 test "the limit is where the README says" {
-  level = 1e9
-  expect trained([[level], [level], [level + 0.00001], [level + 0.00001]], :raw) succeeds
-  expect trained(
-    [[level], [level], [level + 0.0000005], [level + 0.0000005]],
-    :raw,
-  ) fails :nothing_separates
+  (low, high, close) = (1e9, 1e9 + 0.00001, 1e9 + 0.0000005)
+  expect trained("ggff", [[low], [low], [high], [high]], :raw) succeeds
+  expect trained("ggff", [[low], [low], [close], [close]], :raw) fails :nothing_separates
 }
 
 test "a slight difference in shape counts" {
   series = steps([1.0, 2.0]) + [[0.0, 0.0, 0.000001, 1.0], [0.0, 0.0, 0.000002, 2.0]]
-  expect "{trained(series)}"
+  expect "{trained("ggff", series)}"
     == one_question("a[0..4] fits within 0.000000471", "good (2 of 2)", "faulty (2 of 2)")
 }
