@@ -1,26 +1,12 @@
+// Trains and classifies, as a caller would. The other public calls are tested in tests/.
+
 import random
-import ./tests/cases { answers }
+import ./tests/cases { answers, spike_or_dip }
 import ./tests/plain
 import ./tests/samples { Grain }
 
-// It asks whether there's a spike, and if not, whether there's a long dip.
-fn spike_or_dip() -> Classifier {
-  spike = Shapelet { source: "a", start: 0, values: [0.0, 9.0], comparison: :raw }
-  dip = Shapelet { source: "b", start: 0, values: [-4.0, -4.0, -4.0], comparison: :raw }
-  second = Fork {
-    question: Question { shapelet: dip, threshold: 1.0, gain: 1.0 },
-    near: :leaf(Leaf { label: "dip", agreeing: 2, total: 3 }),
-    far: :leaf(Leaf { label: "good", agreeing: 4, total: 4 }),
-  }
-
-  root = Fork {
-    question: Question { shapelet: spike, threshold: 2.0, gain: 1.0 },
-    near: :leaf(Leaf { label: "spike", agreeing: 5, total: 5 }),
-    far: :fork(second),
-  }
-
-  Classifier { root }
-}
+// Only this module may build a classifier, so the other tests do it through this.
+pub fn classifier_of(take root: Fork) -> Classifier { Classifier { root } }
 
 test "a verdict has the evidence for each question that was asked" {
   found = spike_or_dip().classify([0.0, 0.0, -4.5, -3.5, -4.5, 0.0])
@@ -41,27 +27,6 @@ test "a recording that can't be measured gets no label" {
   expect classifier.classify([0.0, 9.0, each(F64.nan(), -F64.infinity(), 1e141)]) fails :bad_value(
     2
   )
-}
-
-expect "{ClassifyError.bad_value(2)}" == "value 2 isn't a number within ±1e+140"
-expect "{ClassifyError.too_short(3)}" == "the recording is too short for a shapelet of 3 values"
-
-test "a classifier and its verdicts can be printed" {
-  expect "{spike_or_dip()}" == """
-    if a[0..2] fits within 2.00
-      spike (5 of 5)
-    else
-      if b[0..3] fits within 1.00
-        dip (2 of 3)
-      else
-        good (4 of 4)
-    """
-
-  expect "{spike_or_dip().classify([0.0, 0.0, -4.5, -3.5, -4.5, 0.0])}" == """
-    dip (2 of 3)
-      a[0..2] fits best at 0..2, at distance 6.36 (beyond 2.00)
-      b[0..3] fits best at 2..5, at distance 0.500 (within 1.00)
-    """
 }
 
 // Noise, with a notch of 8 values if a place for it is given.
@@ -143,78 +108,6 @@ test "the largest options are taken" {
   expect train(recordings, options).classify([3.0, 3.0]).label == "kind 1"
   expect train(recordings, Options { lengths: [most] }) fails :too_short("run 0", _)
   expect train(recordings, Options { min_examples: most }) fails :too_few_recordings(_)
-}
-
-test "a classifier reads back from JSON exactly" (seed: u32, comparison: Comparison) {
-  var rng = random.new(seed)
-  classifier = train(samples.recordings(edit rng, 20, 4, :fine), Options { comparison })
-  expect json.decode<Classifier>(json.encode_deep(classifier)) == classifier
-}
-
-test "a classifier reads back at the limits of what training takes" (
-  seed: u32,
-  comparison: Comparison,
-) {
-  var rng = random.new(seed)
-  limits = [(0.0, 1e139), (0.0, 1e-159), (0.0, 1e-160), (5e12, 1.0), (1e14, 1.0), (1e15, 1.0)]
-  (level, unit) = limits[rng.below(limits.size)]
-  recordings = samples.recordings(edit rng, 12, 3, :fine).map(each => {
-    Recording { ..each, values: each.values.map(value => level + unit * value) }
-  })
-
-  options = Options { lengths: [1, 3], min_examples: 1, comparison }
-  classifier = train(recordings, options) catch :too_few_labels | :nothing_separates { return }
-  expect json.decode<Classifier>(json.encode_deep(classifier)) == classifier
-}
-
-// Asks the same question over and over.
-fn with_path_of(question_count: Size) -> Classifier {
-  var root = Fork { ..spike_or_dip().root, far: spike_or_dip().root.near }
-  for _ in 1..question_count {
-    root = Fork { question: root.question, near: root.near, far: :fork(root) }
-  }
-
-  Classifier { root }
-}
-
-test "a classifier that's too deep to load can't be saved" {
-  expect json.decode<Classifier>(json.encode_deep(with_path_of(128))) == with_path_of(128)
-  expect json.encode_deep(with_path_of(129)) fails _
-}
-
-test "a classifier that was saved without a slack loads, and parts no equal distances" {
-  saved = `{"root":{"question":{"shapelet":{"source":"a","start":0,"values":[0,0,0,1],`
-    + `"comparison":"shape"},"threshold":7.343435057440258e-17,"gain":1},`
-    + `"near":{"leaf":{"label":"good","agreeing":2,"total":2}},`
-    + `"far":{"leaf":{"label":"faulty","agreeing":2,"total":2}}}}`
-
-  classifier = json.decode<Classifier>(saved)
-  expect classifier.classify([0.0, 0.0, 0.0, F64(each(1..=8))]).label == "good"
-  expect classifier.classify([0.0, 1.0, 0.0, 0.0]).label == "faulty"
-}
-
-test "a damaged classifier is refused as it's read" {
-  (sound, damaged) = each(
-    ("[0,9]", "[]"),
-    ("[0,9]", `[0,"NaN"]`),
-    ("[0,9]", "[0,1e200]"),
-    (`"threshold":1`, `"threshold":"NaN"`),
-    (`"threshold":1`, `"threshold":"Infinity"`),
-    (`"slack":0`, `"slack":-1`),
-    (`"slack":0`, `"slack":"Infinity"`),
-    (`"slack":0`, `"slack":1.5`),
-    (`"threshold":1,"gain":1,"slack":0`, `"threshold":1e308,"gain":1,"slack":1e308`),
-    (`"gain":1`, `"gain":"NaN"`),
-    (`"gain":1`, `"gain":"Infinity"`),
-    (`"gain":1`, `"gain":-3`),
-    (`"agreeing":2,"total":3`, `"agreeing":7,"total":1`),
-    (`"agreeing":2,"total":3`, `"agreeing":0,"total":0`),
-    (`"agreeing":2,"total":3`, `"agreeing":0,"total":3`),
-  )
-
-  saved = json.encode_deep(spike_or_dip())
-  expect json.decode<Classifier>(saved) == spike_or_dip()
-  expect json.decode<Classifier>(saved.replace(sound, damaged)) fails json.Error { .. }
 }
 
 test "training ignores groups" (seed: u32, comparison: Comparison) {

@@ -1,6 +1,8 @@
 // Builds the small cases that tests write out by hand. For drawn ones, see samples.tests.
 
-import shapelets { Classifier, Comparison, Options, Recording, Verdict }
+import shapelets {
+  Classifier, Comparison, Fork, Leaf, Options, Question, Recording, Shapelet, Verdict,
+}
 
 // Names the recordings a, b, c and so on. A label is g for good, or f for faulty.
 pub fn lettered(labels: Str, series: [List<F64>]) -> List<Recording> {
@@ -62,3 +64,22 @@ pub fn one_question(question: Str, near: Str, far: Str) -> Text {
 }
 
 pub fn answers(verdict: Verdict) -> List<Bool> { verdict.steps.map(step => step.is_near) }
+
+// It asks whether there's a spike, and if not, whether there's a long dip.
+pub fn spike_or_dip() -> Classifier {
+  spike = Shapelet { source: "a", start: 0, values: [0.0, 9.0], comparison: :raw }
+  dip = Shapelet { source: "b", start: 0, values: [-4.0, -4.0, -4.0], comparison: :raw }
+  second = Fork {
+    question: Question { shapelet: dip, threshold: 1.0, gain: 1.0 },
+    near: :leaf(Leaf { label: "dip", agreeing: 2, total: 3 }),
+    far: :leaf(Leaf { label: "good", agreeing: 4, total: 4 }),
+  }
+
+  root = Fork {
+    question: Question { shapelet: spike, threshold: 2.0, gain: 1.0 },
+    near: :leaf(Leaf { label: "spike", agreeing: 5, total: 5 }),
+    far: :fork(second),
+  }
+
+  shapelets.classifier_of(root)
+}

@@ -1,8 +1,29 @@
-// A step's line mustn't contradict itself.
+// How classifiers, verdicts and their refusals print. A step's line mustn't contradict itself.
 
 import random
-import shapelets { Question, Shapelet, Step, Verdict }
-import ./cases { lettered, raw }
+import shapelets { ClassifyError, Question, Shapelet, Step, Verdict }
+import ./cases { lettered, raw, spike_or_dip }
+
+test "a classifier and its verdicts can be printed" {
+  expect "{spike_or_dip()}" == """
+    if a[0..2] fits within 2.00
+      spike (5 of 5)
+    else
+      if b[0..3] fits within 1.00
+        dip (2 of 3)
+      else
+        good (4 of 4)
+    """
+
+  expect "{spike_or_dip().classify([0.0, 0.0, -4.5, -3.5, -4.5, 0.0])}" == """
+    dip (2 of 3)
+      a[0..2] fits best at 0..2, at distance 6.36 (beyond 2.00)
+      b[0..3] fits best at 2..5, at distance 0.500 (within 1.00)
+    """
+}
+
+expect "{ClassifyError.bad_value(2)}" == "value 2 isn't a number within ±1e+140"
+expect "{ClassifyError.too_short(3)}" == "the recording is too short for a shapelet of 3 values"
 
 // How a value's distance from a good 0 prints, when the other training recording is this fault.
 fn evidence(fault: F64, value: F64) -> Text {

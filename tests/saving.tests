@@ -1,10 +1,87 @@
-// Loading refuses numbers that no training gives, and takes all that one does.
+// A saved classifier reads back exactly. Loading refuses numbers that no training gives, and takes
+// all that one does.
 
 import json
 import random
-import shapelets { Classifier, Options, Recording }
+import shapelets { Classifier, Comparison, Fork, Options, Recording }
 import /src/entropy { Entropy }
-import ./cases { rise_or_fall }
+import ./cases { rise_or_fall, spike_or_dip }
+import ./samples
+
+test "a classifier reads back from JSON exactly" (seed: u32, comparison: Comparison) {
+  var rng = random.new(seed)
+  classifier = shapelets.train(samples.recordings(edit rng, 20, 4, :fine), Options { comparison })
+  expect json.decode<Classifier>(json.encode_deep(classifier)) == classifier
+}
+
+test "a classifier reads back at the limits of what training takes" (
+  seed: u32,
+  comparison: Comparison,
+) {
+  var rng = random.new(seed)
+  limits = [(0.0, 1e139), (0.0, 1e-159), (0.0, 1e-160), (5e12, 1.0), (1e14, 1.0), (1e15, 1.0)]
+  (level, unit) = limits[rng.below(limits.size)]
+  recordings = samples.recordings(edit rng, 12, 3, :fine).map(each => {
+    Recording { ..each, values: each.values.map(value => level + unit * value) }
+  })
+
+  options = Options { lengths: [1, 3], min_examples: 1, comparison }
+  classifier = shapelets.train(recordings, options) catch :too_few_labels | :nothing_separates {
+    return
+  }
+
+  expect json.decode<Classifier>(json.encode_deep(classifier)) == classifier
+}
+
+// Asks the same question over and over.
+fn with_path_of(question_count: Size) -> Classifier {
+  var root = Fork { ..spike_or_dip().root, far: spike_or_dip().root.near }
+  for _ in 1..question_count {
+    root = Fork { question: root.question, near: root.near, far: :fork(root) }
+  }
+
+  shapelets.classifier_of(root)
+}
+
+test "a classifier that's too deep to load can't be saved" {
+  expect json.decode<Classifier>(json.encode_deep(with_path_of(128))) == with_path_of(128)
+  expect json.encode_deep(with_path_of(129)) fails _
+}
+
+test "a classifier that was saved without a slack loads, and parts no equal distances" {
+  saved = `{"root":{"question":{"shapelet":{"source":"a","start":0,"values":[0,0,0,1],`
+    + `"comparison":"shape"},"threshold":7.343435057440258e-17,"gain":1},`
+    + `"near":{"leaf":{"label":"good","agreeing":2,"total":2}},`
+    + `"far":{"leaf":{"label":"faulty","agreeing":2,"total":2}}}}`
+
+  classifier = json.decode<Classifier>(saved)
+  expect classifier.classify([0.0, 0.0, 0.0, F64(each(1..=8))]).label == "good"
+  expect classifier.classify([0.0, 1.0, 0.0, 0.0]).label == "faulty"
+}
+
+test "a damaged classifier is refused as it's read" {
+  (sound, damaged) = each(
+    ("[0,9]", "[]"),
+    ("[0,9]", `[0,"NaN"]`),
+    ("[0,9]", "[0,1e200]"),
+    (`"threshold":1`, `"threshold":"NaN"`),
+    (`"threshold":1`, `"threshold":"Infinity"`),
+    (`"slack":0`, `"slack":-1`),
+    (`"slack":0`, `"slack":"Infinity"`),
+    (`"slack":0`, `"slack":1.5`),
+    (`"threshold":1,"gain":1,"slack":0`, `"threshold":1e308,"gain":1,"slack":1e308`),
+    (`"gain":1`, `"gain":"NaN"`),
+    (`"gain":1`, `"gain":"Infinity"`),
+    (`"gain":1`, `"gain":-3`),
+    (`"agreeing":2,"total":3`, `"agreeing":7,"total":1`),
+    (`"agreeing":2,"total":3`, `"agreeing":0,"total":0`),
+    (`"agreeing":2,"total":3`, `"agreeing":0,"total":3`),
+  )
+
+  saved = json.encode_deep(spike_or_dip())
+  expect json.decode<Classifier>(saved) == spike_or_dip()
+  expect json.decode<Classifier>(saved.replace(sound, damaged)) fails json.Error { .. }
+}
 
 // Saves a classifier of shapes, changes some of its question's fields, and loads it.
 fn edited(changes: [(Text, Text)]) -> Classifier {
