@@ -1,7 +1,7 @@
 // Trains and classifies, as a caller would. The other public calls are tested in tests/.
 
 import random
-import ./tests/cases { answers, spike_or_dip }
+import ./tests/cases { answers, one_question, spike_finder, spike_or_dip }
 import ./tests/plain
 import ./tests/samples { Grain }
 
@@ -27,6 +27,16 @@ test "a recording that can't be measured gets no label" {
   expect classifier.classify([0.0, 9.0, each(F64.nan(), -F64.infinity(), 1e141)]) fails :bad_value(
     2
   )
+}
+
+test "a fault at the very edge is missed, since a shapelet has to fit whole" {
+  classifier = spike_finder(:shape)
+  expect "{classifier}"
+    == one_question("a[0..4] fits within 0.609", "faulty (2 of 2)", "good (2 of 2)")
+  expect "{classifier.classify([0.0, 0.0, 4.0, 0.0, 0.0, 0.0])}"
+    == "faulty (2 of 2)\n  a[0..4] fits best at 0..4, at distance 0 (within 0.609)"
+  expect "{classifier.classify([0.0, 4.0, 0.0, 0.0, 0.0, 0.0])}"
+    == "good (2 of 2)\n  a[0..4] fits best at 0..4, at distance 1.63 (beyond 0.609)"
 }
 
 // Noise, with a notch of 8 values if a place for it is given.

@@ -117,6 +117,12 @@ test "an assessment needs two folds and two groups" {
   expect shapelets.assess(in_groups(six_points(), "pppppp"), raw(), 3) fails FoldError.one_group
 }
 
+test "too few folds is the reason that comes before one group" {
+  recordings = in_groups(points("gf", [1, 9]), "pp")
+  expect shapelets.assess(recordings, raw(), 1) fails FoldError.too_few_folds(1)
+  expect shapelets.assess(recordings, raw(), 2) fails FoldError.one_group
+}
+
 test "a printed assessment has the evidence for each recording that was wrong" {
   expect "{shapelets.assess(six_points(), raw(), 3)}" == """
     4 of 6 right, 2 wrong, 0 without a verdict

@@ -100,6 +100,50 @@ test "an extra is left out of the training that judges its own group, and no oth
   }
 }
 
+test "an extra stays out of its group's whole fold" {
+  recordings = in_groups(points("gggggf", [1, 2, 2, 1, 3, 9]), "ppqqrr")
+  found = shapelets.assess(recordings, raw(), 2, in_groups(staged_faults(), "pp"))
+  expect folds_of(found) == [0, 0, 1, 1, 0, 0]
+  expect found.judgments[2..4].all(each => each.is_right())
+  for at in [0, 1, 4, 5] {
+    expect found.judgments[at].outcome == :not_trained(:too_few_labels)
+  }
+
+  expect totals(shapelets.assess(recordings, raw(), 2, staged_faults())) == (6, 0, 0)
+}
+
+test "a copy under another name is learned from, unless both name the same group" {
+  recordings = in_groups(one_fault(), "---p")
+  twin = as_extras(points("f", [9]))
+  expect totals(shapelets.assess(recordings, raw(), extras: twin)) == (4, 0, 0)
+
+  found = shapelets.assess(recordings, raw(), extras: in_groups(twin, "p"))
+  expect totals(found) == (3, 0, 1)
+  expect found.judgments[3].outcome == :not_trained(:too_few_labels)
+}
+
+fn has_only_shapelets_of(found: Assessment, length: Size) -> Bool {
+  found.judgments.all(each => {
+    each.outcome is :verdict(verdict)
+      and verdict.steps.all(step => step.question.shapelet.values.size == length)
+  })
+}
+
+test "a short extra shortens the default lengths" {
+  rise: List<F64> = [0.0, 0.0, 1.0, 1.0]
+  fall: List<F64> = [1.0, 1.0, 0.0, 0.0]
+  recordings = lettered("ggff", [rise, rise, fall, fall])
+  without = shapelets.assess(recordings, raw())
+  expect totals(without) == (4, 0, 0) and has_only_shapelets_of(without, 4)
+
+  extras = as_extras(points("f", [1]))
+  found = shapelets.assess(recordings, raw(), extras: extras)
+  expect totals(found) == (0, 4, 0) and has_only_shapelets_of(found, 1)
+
+  named = Options { ..raw(), lengths: [4] }
+  expect shapelets.assess(recordings, named, extras: extras) fails TrainError.too_short("x", 4)
+}
+
 test "a shapelet may come from an extra" {
   recordings = lettered("ggf", [[0.0, 0.0, 0.0], [0.0, 1.0, 0.0], [0.0, 0.0, 7.0]])
   extras = as_extras(lettered("f", [[0.0, 9.0, 0.0]]))

@@ -95,6 +95,17 @@ test "being stuck can itself be learned as the fault" {
     == "good (2 of 2)\n  c[0..4] fits best at 0..4, at distance 1.00 (beyond 0.500)"
 }
 
+test "a flat stretch can be near a faint shapelet when centered, but not when only shape counts" {
+  bump: List<F64> = [0.0, 0.0, 1.0, 0.0]
+  climb: List<F64> = [0.0, 3.0, 6.0, 9.0]
+  series = [bump, bump, climb, climb]
+  flat = List.filled(4, 5.0)
+  expect "{trained("ffgg", series, :centered).classify(flat)}"
+    == "faulty (2 of 2)\n  a[0..4] fits best at 0..4, at distance 0.433 (within 1.63)"
+  expect "{trained("ffgg", series, :shape).classify(flat)}"
+    == "good (2 of 2)\n  a[0..4] fits best at 0..4, at distance 2.00 (beyond 0.609)"
+}
+
 // Noise on a level of 20. Every other recording is faulty, and has a faint ripple.
 fn faint_ripples(edit rng: random.Rng) -> List<Recording> {
   List.filled_by(20, number => Recording {
