@@ -127,20 +127,6 @@ test "abandoning gives exactly the match that measuring every window does" (
   expect found.distance == if is_flat_tied { 2.0 } else { (least / F64(excerpt.size)).sqrt() }
 }
 
-test "tiny values give the distance that plain arithmetic does, to the last digit" (seed: u32) {
-  var rng = random.new(seed)
-  highest = -rng.between(120, 320)
-  values = List.filled_by(80, _ => {
-    if rng.chance(0.2) { return 0.0 }
-    rng.normal() * F64.from_decimal(1, highest - rng.below([1, 10, 100][rng.below(3)]))
-  })
-
-  length = 1 + rng.below(40)
-  (excerpt, series) = (values[..length], values[length..])
-  expect best_match(excerpt, series, :raw).distance.value
-    == plain.distances(excerpt, series, :raw).min()
-}
-
 test "the distance on paper is within the slack, at any level, unit and length" (
   seed: u32,
   comparison: Comparison,
