@@ -141,12 +141,12 @@ fn judge_all(
 fn outside(recordings: [Recording], folds: [Size], fold: Size) -> List<Recording> {
   claim identical(result, others(recordings, folds, fold))
 
-  var kept = List<Recording>()
+  var rest = List<Recording>()
   for at, each in recordings {
-    if folds[at] != fold { kept.push(each) }
+    if folds[at] != fold { rest.push(each) }
   }
 
-  kept
+  rest
 }
 
 // Returns the extras that share no group with this fold, in their given order. Learning from the

@@ -121,9 +121,10 @@ spec fn is_slice_of(shapelet: Shapelet, source: Recording) -> Bool {
 
 spec fn has_best_threshold(question: Question, examples: [Example], splitter: Splitter) -> Bool {
   readings = examples.map(example => reading_of(example, question.shapelet))
-  splitter.allows(readings, limit_of(question)) and every other: F64 {
+  splitter.allows(readings, highest_threshold(question)) and every other: F64 {
     if splitter.allows(readings, other) {
-      splitter.disorder_at(readings, limit_of(question)) <= splitter.disorder_at(readings, other)
+      splitter.disorder_at(readings, highest_threshold(question))
+        <= splitter.disorder_at(readings, other)
     }
   }
 }
@@ -134,17 +135,18 @@ spec fn reading_of(example: Example, shapelet: Shapelet) -> Reading {
 }
 
 // The highest that the threshold could be on paper.
-spec fn limit_of(question: Question) -> F64 { question.threshold + question.slack }
+spec fn highest_threshold(question: Question) -> F64 { question.threshold + question.slack }
 
 spec fn near_side(examples: [Example], question: Question) -> [Example] {
   examples.filter(
-    example => reading_of(example, question.shapelet).distance.low() <= limit_of(question)
+    example => reading_of(example, question.shapelet).distance.low() <= highest_threshold(question)
   )
 }
 
 spec fn far_side(examples: [Example], question: Question) -> [Example] {
   examples.filter(
-    example => not (reading_of(example, question.shapelet).distance.low() <= limit_of(question))
+    example => not (reading_of(example, question.shapelet).distance.low()
+      <= highest_threshold(question))
   )
 }
 
@@ -188,12 +190,15 @@ proof fn sides_have_enough(question: Question, examples: [Example], splitter: Sp
   claim far_side(examples, question).size >= splitter.min_examples
 
   spec readings = examples.map(example => reading_of(example, question.shapelet))
-  prove readings.count(reading => reading.distance.low() <= limit_of(question)) == examples.count(
-    example => reading_of(example, question.shapelet).distance.low() <= limit_of(question)
-  )
-  prove readings.count(reading => not (reading.distance.low() <= limit_of(question)))
+  prove readings.count(reading => reading.distance.low() <= highest_threshold(question))
     == examples.count(
-      example => not (reading_of(example, question.shapelet).distance.low() <= limit_of(question))
+      example => reading_of(example, question.shapelet).distance.low()
+        <= highest_threshold(question)
+    )
+  prove readings.count(reading => not (reading.distance.low() <= highest_threshold(question)))
+    == examples.count(
+      example => not (reading_of(example, question.shapelet).distance.low()
+        <= highest_threshold(question))
     )
 }
 
@@ -247,18 +252,20 @@ proof fn sides_grow(examples: [Example], question: Question) {
   )
 
   prove identical(examples, rest + [last])
-  prove (reading_of(last, question.shapelet).distance.low() <= limit_of(question)) == is_near
+  prove (reading_of(last, question.shapelet).distance.low() <= highest_threshold(question))
+    == is_near
   prove identical(near_side([last], question), if is_near { [last] } else { [] })
   prove identical(far_side([last], question), if is_near { [] } else { [last] })
   filter_join(
     rest,
     [last],
-    example => reading_of(example, question.shapelet).distance.low() <= limit_of(question),
+    example => reading_of(example, question.shapelet).distance.low() <= highest_threshold(question),
   )
   filter_join(
     rest,
     [last],
-    example => not (reading_of(example, question.shapelet).distance.low() <= limit_of(question)),
+    example => not (reading_of(example, question.shapelet).distance.low()
+      <= highest_threshold(question)),
   )
 }
 

@@ -42,7 +42,7 @@ pub fn best_match(excerpt: [F64], series: [F64], comparison: Comparison) -> Matc
 }
 
 // An excerpt without what the comparison ignores, and what its distances' slack depends on.
-pub type Pattern { values: List<F64>, range: F64, blur: F64, is_shapeless: Bool, is_faint: Bool }
+pub type Pattern { values: List<F64>, range: F64, blur: F64, is_flat: Bool, has_tiny: Bool }
 
 pub fn Pattern.new(excerpt: [F64], comparison: Comparison) -> Pattern {
   require excerpt.size >= 1
@@ -58,25 +58,25 @@ pub fn Pattern.new(excerpt: [F64], comparison: Comparison) -> Pattern {
     values,
     range,
     blur,
-    is_shapeless: is_shapeless(scale, comparison),
-    is_faint: is_faint(stretch, comparison),
+    is_flat: is_flat_scale(scale, comparison),
+    has_tiny: may_have_tiny_differences(stretch, comparison),
   }
 }
 
 // Some differences from these values may be tiny. A shape's aren't, since it's scaled up.
-fn is_faint(values: [F64], comparison: Comparison) -> Bool {
-  comparison is not :shape and values.any(tiny.is_faint)
+fn may_have_tiny_differences(values: [F64], comparison: Comparison) -> Bool {
+  comparison is not :shape and values.any(tiny.is_tiny)
 }
 
 // When only shape counts, a flat stretch has nothing to compare.
-fn is_shapeless(scale: F64, comparison: Comparison) -> Bool {
+fn is_flat_scale(scale: F64, comparison: Comparison) -> Bool {
   comparison is :shape and scale == 0.0
 }
 
-// A shapeless place fits another exactly, and any shape as badly as can be. This isn't measured, so
+// A flat place fits another exactly, and any shape as badly as can be. This isn't measured, so
 // it has no slack that could make it near.
-fn Pattern.distance_from_shapeless(self) -> Distance {
-  if @is_shapeless { 0.0 } else { max_shape_distance }
+fn Pattern.distance_from_flat(self) -> Distance {
+  if @is_flat { 0.0 } else { max_shape_distance }
 }
 
 // A little more than four roundings can move a number, as a share of its size.
@@ -109,8 +109,8 @@ fn offset_and_scale(stretch: [F64], comparison: Comparison) -> (F64, F64) {
     :centered => {
       // Equal values center to exactly 0 on any level. A scale of 0 keeps the level out of the
       // slack.
-      is_flat = stretch.all(value => value == stretch[0])
-      (mean_of(stretch), if is_flat { 0.0 } else { 1.0 })
+      is_constant = stretch.all(value => value == stretch[0])
+      (mean_of(stretch), if is_constant { 0.0 } else { 1.0 })
     }
     :shape => {
       mean = mean_of(stretch)
@@ -139,7 +139,7 @@ fn deviation_of(stretch: [F64], mean: F64) -> F64 {
 
   squares = math.sum_of(stretch, value => {
     difference = (value - mean) * magnifier
-    if tiny.is_faint(mean) { tiny.square(difference) } else { difference * difference }
+    if tiny.is_tiny(mean) { tiny.square(difference) } else { difference * difference }
   })
 
   // The quotient would be subnormal and so slow, and the stretch is flat anyway.
@@ -154,15 +154,15 @@ const lanes = 16
 const values_per_look = 16
 
 // All the stretches of one length in a series, ready to be compared with many patterns. The lists
-// are padded to whole blocks, with windows that are infinitely far from any pattern. A shapeless
+// are padded to whole blocks, with windows that are infinitely far from any pattern. A flat
 // window is left as padding too, and the first of those stands for them all.
 pub type Windows {
   length: Size,
   values: List<F64>,
   offsets: List<F64>,
   scales: List<F64>,
-  first_shapeless: Size?,
-  faint_blocks: List<Bool>,
+  first_flat: Size?,
+  tiny_blocks: List<Bool>,
 } where length >= 1 and offsets.size >= 1
 
 pub fn Windows.new(series: [F64], length: Size, comparison: Comparison) -> Windows {
@@ -174,24 +174,24 @@ pub fn Windows.new(series: [F64], length: Size, comparison: Comparison) -> Windo
   count = series.size - length + 1
   padded_count = count.round_up(lanes)
   var offsets = List.filled(padded_count, F64.infinity()), scales = List.filled(padded_count, 1.0)
-  var first_shapeless: Size? = none
+  var first_flat: Size? = none
   for start in 0..count {
     invariant offsets.size == padded_count and scales.size == padded_count
 
     (offset, scale) = offset_and_scale(values[start..start + length], comparison)
-    if not is_shapeless(scale, comparison) {
+    if not is_flat_scale(scale, comparison) {
       (offsets[start], scales[start]) = (offset, scale)
-    } else if first_shapeless is none {
-      first_shapeless = start
+    } else if first_flat is none {
+      first_flat = start
     }
   }
 
-  faint_blocks = List.filled_by(padded_count / lanes, block => {
-    is_faint(values[block * lanes..].first_items(length + lanes - 1), comparison)
+  tiny_blocks = List.filled_by(padded_count / lanes, block => {
+    may_have_tiny_differences(values[block * lanes..].first_items(length + lanes - 1), comparison)
   })
 
   values.grow_by(padded_count - count, 0.0)
-  Windows { length, values, offsets, scales, first_shapeless, faint_blocks }
+  Windows { length, values, offsets, scales, first_flat, tiny_blocks }
 }
 
 // Returns the window that's closest to a pattern as the floats have it. An earlier one may tie.
@@ -200,8 +200,8 @@ pub simd fn Windows.closest(self, pattern: Pattern) -> Match {
 
   claim @is_closest(result, pattern)
 
-  bar = @sum_to_beat(pattern)
-  var best_start: Size = 0, best_sum = bar
+  to_beat = @sum_to_beat(pattern)
+  var best_start: Size = 0, best_sum = to_beat
   for first in 0..@offsets.size by lanes {
     sums = @block_sums(first, pattern, [best_sum; lanes]) else continue
     for lane in 0..lanes {
@@ -211,8 +211,8 @@ pub simd fn Windows.closest(self, pattern: Pattern) -> Match {
     }
   }
 
-  if @first_shapeless is some(start) and not (best_sum < bar) {
-    return Match { start, distance: Estimate { value: pattern.distance_from_shapeless() } }
+  if @first_flat is some(start) and not (best_sum < to_beat) {
+    return Match { start, distance: Estimate { value: pattern.distance_from_flat() } }
   }
 
   value = (best_sum / F64(@length)).sqrt()
@@ -220,13 +220,13 @@ pub simd fn Windows.closest(self, pattern: Pattern) -> Match {
   Match { start: best_start, distance: Estimate { value, slack } }
 }
 
-// A window is closer than the shapeless ones if its sum of squared differences is below this. It
+// A window is closer than the flat ones if its sum of squared differences is below this. It
 // only allows for the sum's own rounding, since a level's slack would let them hide a better place.
 fn Windows.sum_to_beat(self, pattern: Pattern) -> F64 {
-  claim identical(result, @bar_of(pattern))
+  claim identical(result, @spec_sum_to_beat(pattern))
 
-  if @first_shapeless is none { return F64.infinity() }
-  distance = pattern.distance_from_shapeless()
+  if @first_flat is none { return F64.infinity() }
+  distance = pattern.distance_from_flat()
   closer = distance - rounding * F64(@length) * (pattern.range + distance)
   closer * closer * F64(@length)
 }
@@ -256,7 +256,7 @@ simd fn Windows.first_tie(self, closest: Match, pattern: Pattern) -> Size {
 
 // A window ties with the least distance if its sum of squared differences is below this.
 fn Windows.tie_limit(self, start: Size, least: Estimate, pattern: Pattern) -> F64 {
-  claim identical(result, @limit_of(start, least, pattern))
+  claim identical(result, @spec_tie_limit(start, least, pattern))
 
   farthest = least.high() + @slack_at(start, pattern, least.value)
   farthest * farthest * F64(@length)
@@ -282,10 +282,10 @@ inline fn Windows.block_sums(
   claim @are_block_sums(result, first, pattern, limits)
 
   // Each of these is compiled by itself, so ordinary values don't pay for the choice.
-  if pattern.is_faint or @faint_blocks[first / lanes] {
-    @add_up_block(first, pattern, limits, is_faint: true)
+  if pattern.has_tiny or @tiny_blocks[first / lanes] {
+    @add_up_block(first, pattern, limits, has_tiny: true)
   } else {
-    @add_up_block(first, pattern, limits, is_faint: false)
+    @add_up_block(first, pattern, limits, has_tiny: false)
   }
 }
 
@@ -294,9 +294,9 @@ inline fn Windows.add_up_block(
   first: Size,
   pattern: Pattern,
   limits: [F64; lanes],
-  is_faint: Bool,
+  has_tiny: Bool,
 ) -> [F64; lanes]? {
-  proved require every lane in 0..lanes { @is_faint_at(first + lane, pattern) == is_faint }
+  proved require every lane in 0..lanes { @has_tiny_at(first + lane, pattern) == has_tiny }
   claim @are_block_sums(result, first, pattern, limits)
 
   offsets = @offsets[first..first + lanes]
@@ -309,7 +309,7 @@ inline fn Windows.add_up_block(
 
       for lane in 0..lanes {
         difference = (values[at + lane] - offsets[lane]) * scales[lane] - pattern.values[at]
-        sums[lane] += if is_faint { tiny.square(difference) } else { difference * difference }
+        sums[lane] += if has_tiny { tiny.square(difference) } else { difference * difference }
       }
     }
 

@@ -26,11 +26,11 @@ pub spec fn Pairing.is_best_match(self, start: Int, distance: Estimate) -> Bool 
     and every earlier in 0..start { not @ties_at(earlier, distance) }
 }
 
-// The root mean square difference at the closest place, unless that's shapeless. The last 0 only
+// The root mean square difference at the closest place, unless that's flat. The last 0 only
 // gives this a value for every input.
 pub spec fn Pairing.distance(self) -> Estimate {
   opaque
-  if @is_shapeless_best() { return Estimate { value: @shapeless_distance() } }
+  if @is_flat_best() { return Estimate { value: @flat_distance() } }
   value = (@least_sum(@place_count()) / F64(@length())).sqrt()
   slack = @slack_at(@closest_place(@place_count()), value)
   is_sound = value >= 0.0 and slack >= 0.0 and value - slack <= value + slack
@@ -43,37 +43,37 @@ spec fn Pairing.length(self) -> Size { min(@excerpt.size, 1 << 48) }
 spec fn Pairing.place_count(self) -> Int { @series.size - @length() + 1 }
 
 spec fn Pairing.best_place(self) -> Int {
-  if @is_shapeless_best() { @first_shapeless() } else { @closest_place(@place_count()) }
+  if @is_flat_best() { @first_flat() } else { @closest_place(@place_count()) }
 }
 
 // Only shape counts, and the series is flat at this place.
-spec fn Pairing.is_shapeless_at(self, start: Int) -> Bool {
-  0 <= start < @place_count() and has_no_shape(@stretch_at(start), @comparison)
+spec fn Pairing.is_flat_at(self, start: Int) -> Bool {
+  0 <= start < @place_count() and is_flat(@stretch_at(start), @comparison)
 }
 
 // The first such place, or the number of places if there's none.
-spec fn Pairing.first_shapeless(self) -> Int { @shapeless_before(@place_count()) }
+spec fn Pairing.first_flat(self) -> Int { @flat_before(@place_count()) }
 
-spec fn Pairing.shapeless_before(self, end: Int) -> Int {
+spec fn Pairing.flat_before(self, end: Int) -> Int {
   claim 0 <= result <= max(end, 0)
-  claim if result < end { @is_shapeless_at(result) }
-  claim every start in 0..result { not @is_shapeless_at(start) }
+  claim if result < end { @is_flat_at(result) }
+  claim every start in 0..result { not @is_flat_at(start) }
 
   if end <= 0 { return 0 }
-  earlier = @shapeless_before(end - 1)
-  if earlier < end - 1 or @is_shapeless_at(end - 1) { earlier } else { end }
+  earlier = @flat_before(end - 1)
+  if earlier < end - 1 or @is_flat_at(end - 1) { earlier } else { end }
 }
 
-// There's a shapeless place, and no other is closer.
-spec fn Pairing.is_shapeless_best(self) -> Bool {
-  @first_shapeless() < @place_count() and not (@least_sum(@place_count()) < @sum_to_beat())
+// There's a flat place, and no other is closer.
+spec fn Pairing.is_flat_best(self) -> Bool {
+  @first_flat() < @place_count() and not (@least_sum(@place_count()) < @sum_to_beat())
 }
 
-spec fn Pairing.is_excerpt_shapeless(self) -> Bool { has_no_shape(kept(@excerpt), @comparison) }
+spec fn Pairing.is_excerpt_flat(self) -> Bool { is_flat(negligible_as_zero(@excerpt), @comparison) }
 
 // Only shape counts, and the series is flat at this place but the excerpt isn't.
-pub spec fn Pairing.is_idle_at(self, start: Int) -> Bool {
-  @is_shapeless_at(start) and not @is_excerpt_shapeless()
+pub spec fn Pairing.pairs_shape_with_flat(self, start: Int) -> Bool {
+  @is_flat_at(start) and not @is_excerpt_flat()
 }
 
 // No place with a shape is closer than 2, by more than its sum's rounding.
@@ -82,14 +82,14 @@ pub spec fn Pairing.fits_nowhere(self) -> Bool {
   every start in 0..@place_count() { not (@sum_at(start) < closer * closer * F64(@length())) }
 }
 
-spec fn Pairing.shapeless_distance(self) -> F64 {
-  if @is_excerpt_shapeless() { 0.0 } else { 2.0 }
+spec fn Pairing.flat_distance(self) -> F64 {
+  if @is_excerpt_flat() { 0.0 } else { 2.0 }
 }
 
-// To be closer than a shapeless place is to be so by more than the sum's rounding.
+// To be closer than a flat place is to be so by more than the sum's rounding.
 spec fn Pairing.sum_to_beat(self) -> F64 {
-  if @first_shapeless() >= @place_count() { return F64.infinity() }
-  closer = @shapeless_distance() - rounding * F64(@length()) * (@range() + @shapeless_distance())
+  if @first_flat() >= @place_count() { return F64.infinity() }
+  closer = @flat_distance() - rounding * F64(@length()) * (@range() + @flat_distance())
   closer * closer * F64(@length())
 }
 
@@ -120,38 +120,40 @@ spec fn Pairing.tie_limit(self, start: Int, least: Estimate) -> F64 {
 
 spec fn Pairing.slack_at(self, start: Int, distance: F64) -> F64 {
   (offset, scale) = frame_of(@stretch_at(start), @comparison)
-  blur = max(own_blur(kept(@excerpt), @comparison), blur_of(offset, scale))
+  blur = max(own_blur(negligible_as_zero(@excerpt), @comparison), blur_of(offset, scale))
   blur + rounding * F64(@length()) * (@range() + distance)
 }
 
-spec fn Pairing.range(self) -> F64 { range_of(normalized(kept(@excerpt), @comparison)) }
+spec fn Pairing.range(self) -> F64 {
+  range_of(normalized(negligible_as_zero(@excerpt), @comparison))
+}
 
-// The sum of the squared differences at one place. A shapeless one isn't measured.
+// The sum of the squared differences at one place. A flat one isn't measured.
 spec fn Pairing.sum_at(self, start: Int) -> F64 {
   opaque
-  if @is_shapeless_at(start) { return F64.infinity() }
+  if @is_flat_at(start) { return F64.infinity() }
   window = normalized(@stretch_at(start), @comparison)
   squared_differences(
     window,
-    normalized(kept(@excerpt), @comparison),
+    normalized(negligible_as_zero(@excerpt), @comparison),
     @length(),
-    @is_faint_at(start),
+    @has_tiny_at(start),
   )
 }
 
 // This only says which of two ways is taken to square a difference.
-spec fn Pairing.is_faint_at(self, start: Int) -> Bool {
-  has_faint_value(kept(@excerpt), @comparison)
-    or is_faint_block(kept(@series), start / lanes, @length(), @comparison)
+spec fn Pairing.has_tiny_at(self, start: Int) -> Bool {
+  has_tiny_value(negligible_as_zero(@excerpt), @comparison)
+    or is_tiny_block(negligible_as_zero(@series), start / lanes, @length(), @comparison)
 }
 
-spec fn is_faint_block(values: [F64], block: Int, length: Int, comparison: Comparison) -> Bool {
+spec fn is_tiny_block(values: [F64], block: Int, length: Int, comparison: Comparison) -> Bool {
   size = min(length + lanes - 1, values.size - block * lanes)
-  has_faint_value(stretch_of(values, block * lanes, size), comparison)
+  has_tiny_value(stretch_of(values, block * lanes, size), comparison)
 }
 
 spec fn Pairing.stretch_at(self, start: Int) -> [F64] {
-  stretch_of(kept(@series), start, @length())
+  stretch_of(negligible_as_zero(@series), start, @length())
 }
 
 spec fn stretch_of(values: [F64], start: Int, length: Int) -> [F64] {
@@ -159,32 +161,32 @@ spec fn stretch_of(values: [F64], start: Int, length: Int) -> [F64] {
 }
 
 // The limit is written out here too.
-spec fn kept(values: [F64]) -> [F64] {
+spec fn negligible_as_zero(values: [F64]) -> [F64] {
   values.map(value => if value.abs() < 1e-200 { 0.0 } else { value })
 }
 
-spec fn has_faint_value(values: [F64], comparison: Comparison) -> Bool {
-  comparison is not :shape and any value in values { tiny.is_faint(value) }
+spec fn has_tiny_value(values: [F64], comparison: Comparison) -> Bool {
+  comparison is not :shape and any value in values { tiny.is_tiny(value) }
 }
 
-spec fn has_no_shape(stretch: [F64], comparison: Comparison) -> Bool {
+spec fn is_flat(stretch: [F64], comparison: Comparison) -> Bool {
   comparison is :shape and frame_of(stretch, comparison).1 == 0.0
 }
 
 // The two ways are proved to agree unless x is below 1.5e-154, and there they're tested to.
-spec fn squared(x: F64, is_faint: Bool) -> F64 {
+spec fn squared(x: F64, has_tiny: Bool) -> F64 {
   opaque
 
   claim not (result < 0.0)
   claim x.abs() < 1.5e-154 or identical(result, x * x)
 
-  if is_faint { tiny.square(x) } else { x * x }
+  if has_tiny { tiny.square(x) } else { x * x }
 }
 
-spec fn squared_differences(a: [F64], b: [F64], count: Int, is_faint: Bool) -> F64 {
+spec fn squared_differences(a: [F64], b: [F64], count: Int, has_tiny: Bool) -> F64 {
   if count <= 0 { return 0.0 }
   difference = (a.get(count - 1) else 0.0) - (b.get(count - 1) else 0.0)
-  squared_differences(a, b, count - 1, is_faint) + squared(difference, is_faint)
+  squared_differences(a, b, count - 1, has_tiny) + squared(difference, has_tiny)
 }
 
 spec fn normalized(stretch: [F64], comparison: Comparison) -> [F64] {

@@ -5,25 +5,25 @@ part of matching
 
 // It's the match that adding up every window in full would give.
 pub spec fn Windows.is_closest(self, found: Match, pattern: Pattern) -> Bool {
-  bar = @bar_of(pattern)
-  if @first_shapeless is some(start)
-      and every other in 0..@offsets.size { not (@sum_at(other, pattern, @length) < bar) } {
+  to_beat = @spec_sum_to_beat(pattern)
+  if @first_flat is some(start)
+      and every other in 0..@offsets.size { not (@sum_at(other, pattern, @length) < to_beat) } {
     return found.start == start
-      and identical(found.distance, Estimate { value: pattern.distance_from_shapeless() })
+      and identical(found.distance, Estimate { value: pattern.distance_from_flat() })
   }
 
   sum = @sum_at(found.start, pattern, @length)
-  least = if sum < bar { sum } else { bar }
+  least = if sum < to_beat { sum } else { to_beat }
   found.start < @offsets.size
     and @is_best_before(@offsets.size, found.start, least, pattern)
     and identical(found.distance.value, (least / F64(@length)).sqrt())
-    and identical(found.distance.slack, @slack_of(found.start, pattern, found.distance.value))
+    and identical(found.distance.slack, @spec_slack_at(found.start, pattern, found.distance.value))
 }
 
-spec fn Windows.bar_of(self, pattern: Pattern) -> F64 {
+spec fn Windows.spec_sum_to_beat(self, pattern: Pattern) -> F64 {
   opaque
-  if @first_shapeless is none { return F64.infinity() }
-  distance = pattern.distance_from_shapeless()
+  if @first_flat is none { return F64.infinity() }
+  distance = pattern.distance_from_flat()
   closer = distance - rounding * F64(@length) * (pattern.range + distance)
   closer * closer * F64(@length)
 }
@@ -39,16 +39,16 @@ spec fn Windows.has_no_tie_before(self, end: Int, closest: Match, pattern: Patte
 }
 
 spec fn Windows.is_tie(self, start: Int, closest: Match, pattern: Pattern) -> Bool {
-  @sum_at(start, pattern, @length) < @limit_of(start, closest.distance, pattern)
+  @sum_at(start, pattern, @length) < @spec_tie_limit(start, closest.distance, pattern)
 }
 
-spec fn Windows.limit_of(self, start: Int, least: Estimate, pattern: Pattern) -> F64 {
+spec fn Windows.spec_tie_limit(self, start: Int, least: Estimate, pattern: Pattern) -> F64 {
   opaque
-  farthest = least.value + least.slack + @slack_of(start, pattern, least.value)
+  farthest = least.value + least.slack + @spec_slack_at(start, pattern, least.value)
   farthest * farthest * F64(@length)
 }
 
-spec fn Windows.slack_of(self, start: Int, pattern: Pattern, distance: F64) -> F64 {
+spec fn Windows.spec_slack_at(self, start: Int, pattern: Pattern, distance: F64) -> F64 {
   blur = max(pattern.blur, blur_of(@offsets.get(start) else 0.0, @scales.get(start) else 0.0))
   blur + rounding * F64(@length) * (pattern.range + distance)
 }
@@ -60,11 +60,11 @@ spec fn Windows.sum_at(self, start: Int, pattern: Pattern, count: Int) -> F64 {
   offset = @offsets.get(start) else 0.0
   scale = @scales.get(start) else 0.0
   difference = (value - offset) * scale - (pattern.values.get(count - 1) else 0.0)
-  @sum_at(start, pattern, count - 1) + squared(difference, @is_faint_at(start, pattern))
+  @sum_at(start, pattern, count - 1) + squared(difference, @has_tiny_at(start, pattern))
 }
 
-spec fn Windows.is_faint_at(self, start: Int, pattern: Pattern) -> Bool {
-  pattern.is_faint or (@faint_blocks.get(start / lanes) else false)
+spec fn Windows.has_tiny_at(self, start: Int, pattern: Pattern) -> Bool {
+  pattern.has_tiny or (@tiny_blocks.get(start / lanes) else false)
 }
 
 // They're the block's full sums, or else none of those is below its limit.
@@ -93,10 +93,10 @@ spec fn Windows.has_sums(
 
 // No window before `end` has a smaller sum, and none before `start` has one as small.
 spec fn Windows.is_best_before(self, end: Int, start: Int, sum: F64, pattern: Pattern) -> Bool {
-  (if sum < @bar_of(pattern) {
+  (if sum < @spec_sum_to_beat(pattern) {
     identical(sum, @sum_at(start, pattern, pattern.values.size))
   } else {
-    identical(sum, @bar_of(pattern)) and start == 0
+    identical(sum, @spec_sum_to_beat(pattern)) and start == 0
   })
     and (every other in 0..end { not (@sum_at(other, pattern, pattern.values.size) < sum) })
     and (every other in 0..start { not (@sum_at(other, pattern, pattern.values.size) <= sum) })
@@ -145,13 +145,13 @@ proof fn sums_never_shrink(
 }
 
 pub spec fn Pattern.is_of(self, excerpt: [F64], comparison: Comparison) -> Bool {
-  stretch = kept(excerpt)
+  stretch = negligible_as_zero(excerpt)
   values = normalized(stretch, comparison)
   identical(@values, values)
     and identical(@range, range_of(values))
     and identical(@blur, own_blur(stretch, comparison))
-    and @is_shapeless == has_no_shape(stretch, comparison)
-    and @is_faint == has_faint_value(stretch, comparison)
+    and @is_flat == is_flat(stretch, comparison)
+    and @has_tiny == has_tiny_value(stretch, comparison)
 }
 
 // There's a window for each place in the series, and any others are padding.
@@ -162,16 +162,16 @@ pub spec fn Windows.is_of(self, series: [F64], length: Int, comparison: Comparis
     and 1 <= count <= @offsets.size
     and @offsets.size == @scales.size
     and series.size <= @values.size
-    and (every at in 0..series.size { identical(@values[at], kept(series)[at]) })
-    and are_frames_before(count, @offsets, @scales, kept(series), length, comparison)
-    and is_first_shapeless(@first_shapeless, count, kept(series), length, comparison)
-    and @offsets.size <= @faint_blocks.size * lanes
-    and every block, is_faint in @faint_blocks {
-      is_faint == is_faint_block(kept(series), block, length, comparison)
+    and (every at in 0..series.size { identical(@values[at], negligible_as_zero(series)[at]) })
+    and are_frames_before(count, @offsets, @scales, negligible_as_zero(series), length, comparison)
+    and is_first_flat(@first_flat, count, negligible_as_zero(series), length, comparison)
+    and @offsets.size <= @tiny_blocks.size * lanes
+    and every block, has_tiny in @tiny_blocks {
+      has_tiny == is_tiny_block(negligible_as_zero(series), block, length, comparison)
     }
 }
 
-// Each place before `end` that isn't shapeless has its offset and scale, and the rest are padding.
+// Each place before `end` that isn't flat has its offset and scale, and the rest are padding.
 spec fn are_frames_before(
   end: Int,
   offsets: [F64],
@@ -182,7 +182,7 @@ spec fn are_frames_before(
 ) -> Bool {
   offsets.size == scales.size and every start in 0..offsets.size {
     stretch = stretch_of(values, start, length)
-    if start < end and not has_no_shape(stretch, comparison) {
+    if start < end and not is_flat(stretch, comparison) {
       identical((offsets[start], scales[start]), frame_of(stretch, comparison))
     } else {
       offsets[start] == F64.infinity() and scales[start] == 1.0
@@ -190,7 +190,7 @@ spec fn are_frames_before(
   }
 }
 
-spec fn is_first_shapeless(
+spec fn is_first_flat(
   first: Size?,
   end: Int,
   values: [F64],
@@ -198,10 +198,10 @@ spec fn is_first_shapeless(
   comparison: Comparison,
 ) -> Bool {
   (if first is some(start) {
-    start < end and has_no_shape(stretch_of(values, start, length), comparison)
+    start < end and is_flat(stretch_of(values, start, length), comparison)
   })
     and every start in 0..(first else end) {
-      not has_no_shape(stretch_of(values, start, length), comparison)
+      not is_flat(stretch_of(values, start, length), comparison)
     }
 }
 
@@ -212,13 +212,13 @@ pub spec fn Pairing.is_prepared_as(self, windows: Windows, pattern: Pattern) -> 
 proof fn sums_agree(pairing: Pairing, windows: Windows, pattern: Pattern, start: Int, count: Int) {
   require pairing.is_prepared_as(windows, pattern)
   require 0 <= start < pairing.place_count(), 0 <= count <= windows.length
-  require not pairing.is_shapeless_at(start)
+  require not pairing.is_flat_at(start)
 
   spec window = normalized(pairing.stretch_at(start), pairing.comparison)
 
   claim identical(
     windows.sum_at(start, pattern, count),
-    squared_differences(window, pattern.values, count, pairing.is_faint_at(start)),
+    squared_differences(window, pattern.values, count, pairing.has_tiny_at(start)),
   )
 
   decreases count
@@ -256,36 +256,36 @@ proof fn every_sum_agrees(pairing: Pairing, windows: Windows, pattern: Pattern) 
   require pairing.is_prepared_as(windows, pattern)
   claim pattern.values.size == windows.length and pairing.length() == windows.length
   claim every start in 0..pairing.place_count() {
-    if not pairing.is_shapeless_at(start) {
+    if not pairing.is_flat_at(start) {
       identical(windows.sum_at(start, pattern, windows.length), pairing.sum_at(start))
     }
   } by {
-    if not pairing.is_shapeless_at(start) {
+    if not pairing.is_flat_at(start) {
       sums_agree(pairing, windows, pattern, start, windows.length)
     }
   }
 
   claim every start in 0..windows.offsets.size {
-    if start >= pairing.place_count() or pairing.is_shapeless_at(start) {
+    if start >= pairing.place_count() or pairing.is_flat_at(start) {
       not (windows.sum_at(start, pattern, windows.length) < F64.infinity())
     }
   } by {
-    if start >= pairing.place_count() or pairing.is_shapeless_at(start) {
+    if start >= pairing.place_count() or pairing.is_flat_at(start) {
       padding_is_far(windows, start, pattern, windows.length)
     }
   }
 
   claim every start in 0..pairing.place_count() {
-    if pairing.is_shapeless_at(start) { pairing.sum_at(start) == F64.infinity() }
+    if pairing.is_flat_at(start) { pairing.sum_at(start) == F64.infinity() }
   }
 }
 
-proof fn shapeless_places_agree(pairing: Pairing, windows: Windows, pattern: Pattern) {
+proof fn flat_places_agree(pairing: Pairing, windows: Windows, pattern: Pattern) {
   require pairing.is_prepared_as(windows, pattern)
-  claim pairing.first_shapeless() == (windows.first_shapeless else pairing.place_count())
-  claim (windows.first_shapeless is none) == (pairing.first_shapeless() == pairing.place_count())
-  claim identical(pattern.distance_from_shapeless(), pairing.shapeless_distance())
-  claim identical(windows.bar_of(pattern), pairing.sum_to_beat())
+  claim pairing.first_flat() == (windows.first_flat else pairing.place_count())
+  claim (windows.first_flat is none) == (pairing.first_flat() == pairing.place_count())
+  claim identical(pattern.distance_from_flat(), pairing.flat_distance())
+  claim identical(windows.spec_sum_to_beat(pattern), pairing.sum_to_beat())
 }
 
 pub proof fn closest_has_the_distance(
@@ -299,7 +299,7 @@ pub proof fn closest_has_the_distance(
   claim identical(closest.distance, pairing.distance())
 
   every_sum_agrees(pairing, windows, pattern)
-  shapeless_places_agree(pairing, windows, pattern)
+  flat_places_agree(pairing, windows, pattern)
   least_sum_is_least(pairing, pairing.place_count())
 }
 
@@ -317,22 +317,22 @@ proof fn first_tie_is_best_match(
 
   every_sum_agrees(pairing, windows, pattern)
   prove every place in 0..pairing.place_count() {
-    pairing.is_shapeless_at(place)
+    pairing.is_flat_at(place)
       or identical(
-        windows.limit_of(place, closest.distance, pattern),
+        windows.spec_tie_limit(place, closest.distance, pattern),
         pairing.tie_limit(place, closest.distance),
       )
   }
 }
 
-pub proof fn idle_is_a_last_resort(pairing: Pairing, start: Int, distance: Estimate) {
-  require pairing.is_best_match(start, distance), pairing.is_idle_at(start)
+pub proof fn flat_is_a_last_resort(pairing: Pairing, start: Int, distance: Estimate) {
+  require pairing.is_best_match(start, distance), pairing.pairs_shape_with_flat(start)
   claim distance.value == 2.0 and distance.slack == 0.0 and pairing.fits_nowhere()
 
   unfold pairing.is_best_match(start, distance)
   least_sum_is_least(pairing, pairing.place_count())
   prove pairing.sum_at(start) == F64.infinity()
   prove not pairing.ties_at(start, distance)
-  prove pairing.is_shapeless_best()
+  prove pairing.is_flat_best()
   unfold pairing.distance()
 }

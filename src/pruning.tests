@@ -16,7 +16,7 @@ test "three readings can show that a candidate won't match a perfect split" {
   expect not is_hopeless(splitter, [], [50, 50], 0)
 }
 
-test "a candidate that could still tie is kept, since it may have a wider margin" {
+test "a candidate that could still tie is kept, since it may have a wider gap" {
   splitter = Splitter { class_count: 2, min_examples: 1, entropy: Entropy(100) }
   one_misplaced = splitter.entropy.disorder([1, 50])
   expect not is_hopeless(splitter, ranked([0, 1, 0]), [50, 50], one_misplaced)

@@ -197,7 +197,7 @@ fn Search.split_within(self, max_disorder: Int, candidate: Candidate, round: Rou
     readings.push(Reading { distance: closest.distance, class: round.examples[position].class })
   }
 
-  // The order of readings that tie can move a margin, so they go back into the examples' order.
+  // The order of readings that tie can move a gap, so they go back into the examples' order.
   var by_example = copy readings
   for at, position in round.order {
     invariant if is_ready {
@@ -220,13 +220,13 @@ fn Search.split_within(self, max_disorder: Int, candidate: Candidate, round: Rou
   if split.disorder <= max_disorder { split } else { none }
 }
 
-// Two margins that each count as equal to a third may differ from each other. So all that tie are
+// Two gaps that each count as equal to a third may differ from each other. So all that tie are
 // kept to the end, or the winner would depend on how the candidates were grouped.
 fn keep_unbeaten(edit leaders: List<Leader>) {
   claim is_unbeaten(leaders) and only_drops_beaten(old leaders, leaders)
 
   // This one beats all that any other does.
-  top = leaders.min_by(leader => (leader.split.disorder, -leader.split.margin.low()))?.split
+  top = leaders.min_by(leader => (leader.split.disorder, -leader.split.gap.low()))?.split
     else return
   leaders.retain(leader => not top.beats(leader.split))
 }

@@ -11,11 +11,11 @@ fn winner_among(series: [(Text, List<F64>)], lengths: [Size], stride: Size = 1) 
   search.winner(recording.examples_of(recordings))
 }
 
-test "of the perfect candidates, the one with the widest margin wins" {
+test "of the perfect candidates, the one with the widest gap wins" {
   series: List<(Text, List<F64>)> = [("good", [0.0, 0.0, 0.0]), ("bad", [0.0, 7.0, 9.0, 0.0])]
   expect winner_among(series, [2, 3]) == Candidate { source: 1, start: 1, length: 2 }
 
-  // This stride skips [7, 9]. The margin of [9, 0] is 6.36, and that of [0, 0, 0] is 6.58.
+  // This stride skips [7, 9]. The gap of [9, 0] is 6.36, and that of [0, 0, 0] is 6.58.
   expect winner_among(series, [2], stride: 2) == Candidate { source: 1, start: 2, length: 2 }
   expect winner_among(series, [2, 3], stride: 2) == Candidate { source: 0, start: 0, length: 3 }
 }
@@ -25,8 +25,8 @@ test "a full tie goes to the shortest and earliest candidate" {
   expect winner_among(series, [1, 2]) == Candidate { source: 0, start: 0, length: 1 }
 }
 
-test "among margins that tie in a chain, the first that no other beats wins" {
-  // The margins are 10, 11.5 and 13, each with a slack of 1. The middle one ties with both others.
+test "among gaps that tie in a chain, the first that no other beats wins" {
+  // The gaps are 10, 11.5 and 13, each with a slack of 1. The middle one ties with both others.
   level = 1e15
   series: List<(Text, List<F64>)> = [
     ("good", [level + 10.0]),

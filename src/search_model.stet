@@ -44,11 +44,10 @@ spec fn Contest.is_beaten(self, split: Split) -> Bool {
   }
 }
 
-// It has less disorder, or the same and a margin that's wider by more than their slacks.
+// It has less disorder, or the same and a gap that's wider by more than their slacks.
 spec fn outdoes(a: Split, b: Split) -> Bool {
   a.disorder < b.disorder
-    or (a.disorder == b.disorder
-      and b.margin.value + b.margin.slack < a.margin.value - a.margin.slack)
+    or (a.disorder == b.disorder and b.gap.value + b.gap.slack < a.gap.value - a.gap.slack)
 }
 
 // A position in the order that settles ties.

@@ -172,12 +172,14 @@ spec fn is_unbeaten(leaders: [Leader]) -> Bool {
 }
 
 spec fn only_drops_beaten(before: [Leader], after: [Leader]) -> Bool {
-  (every kept in after {
-    any leader in before { identical(leader, kept) }
+  (every survivor in after {
+    any leader in before { identical(leader, survivor) }
   })
     and (if is_in_order(before) { is_in_order(after) })
     and every leader in before {
-      any kept in after { identical(kept, leader) or outdoes(kept.split, leader.split) }
+      any survivor in after {
+        identical(survivor, leader) or outdoes(survivor.split, leader.split)
+      }
     }
 }
 

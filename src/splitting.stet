@@ -8,13 +8,13 @@ import ./estimate { Distance, Estimate }
 // How far one example is from the shapelet. Its class is a number that stands for its label.
 pub data Reading { distance: Estimate, class: Size }
 
-// The examples that aren't above the threshold are near, and the others are far. The margin is the
-// gap between the farthest near one and the nearest far one.
-pub data Split { threshold: Estimate, disorder: Int, margin: Estimate }
+// The examples that aren't above the threshold are near, and the others are far. The gap is the
+// room between the farthest near one and the nearest far one.
+pub data Split { threshold: Estimate, disorder: Int, gap: Estimate }
 
 // The more informative split wins, and if they tie, the one with more room for error.
 pub fn Split.beats(self, other: Split) -> Bool {
-  @disorder < other.disorder or (@disorder == other.disorder and other.margin.is_below(@margin))
+  @disorder < other.disorder or (@disorder == other.disorder and other.gap.is_below(@gap))
 }
 
 // What all the splits of one training set have in common.
@@ -65,7 +65,7 @@ fn Splitter.best_of_sorted(self, sorted: [Reading]) -> Split? {
     split = Split {
       threshold: threshold_between(below.distance, above.distance, reach),
       disorder: @entropy.disorder(near) + @entropy.disorder(far),
-      margin: Estimate {
+      gap: Estimate {
         value: above.distance.value - below.distance.value,
         slack: above.distance.slack + below.distance.slack,
       },

@@ -10,7 +10,7 @@ fn split_of(points: [(F64, Int)], min_examples: Size, slack: F64 = 0.0) -> Split
 
 test "the threshold is in the middle of the gap, whatever the order" {
   expect split_of([(6.0, 1), (1.0, 0), (7.0, 1), (2.0, 0)], 1)
-    == Split { threshold: Estimate { value: 4.0 }, disorder: 0, margin: Estimate { value: 4.0 } }
+    == Split { threshold: Estimate { value: 4.0 }, disorder: 0, gap: Estimate { value: 4.0 } }
 }
 
 test "a perfect split is passed over if it leaves too few on one side" {
@@ -44,22 +44,22 @@ test "a vague distance isn't parted from an equal one that isn't its neighbor" {
   expect splitter.best_split(readings) is none
 }
 
-test "a tie goes to the wider margin, and then to the lower threshold" {
+test "a tie goes to the wider gap, and then to the lower threshold" {
   expect split_of([(1.0, 0), (2.0, 1), (4.0, 0)], 1)?.threshold.value == 3.0
   expect split_of([(1.0, 0), (2.0, 1), (3.0, 0)], 1)?.threshold.value == 1.5
 }
 
-test "margins that are within their slacks tie" {
+test "gaps that are within their slacks tie" {
   points = [(1.0, 0), (2.0, 1), (3.25, 0)]
   expect split_of(points, 1, slack: 0.0625)?.threshold.value == 1.5
   expect split_of(points, 1, slack: 0.03125)?.threshold.value == 2.625
 }
 
-test "among margins that tie in a chain, a later threshold has to beat the best so far" {
-  // Every cut gains nothing. The margins are 10, 11.5 and 13, each with a slack of 1.
+test "among gaps that tie in a chain, a later threshold has to beat the best so far" {
+  // Every cut gains nothing. The gaps are 10, 11.5 and 13, each with a slack of 1.
   points = [(0.0, 0), (10.0, 0), (21.5, 0), (34.5, 0)]
-  expect split_of(points[..3], 1, slack: 0.5)?.margin.value == 10.0
-  expect split_of(points, 1, slack: 0.5)?.margin.value == 13.0
+  expect split_of(points[..3], 1, slack: 0.5)?.gap.value == 10.0
+  expect split_of(points, 1, slack: 0.5)?.gap.value == 13.0
 }
 
 test "neighboring floats end up on different sides" {

@@ -9,9 +9,9 @@ pub fn zero_if_negligible(value: F64) -> F64 {
 }
 
 // Differences of values above this are either 0 or large enough to have a normal square.
-const least_loud_value = 1e-130
+const least_ordinary_value = 1e-130
 
-pub fn is_faint(value: F64) -> Bool { 0.0 < value.abs() < least_loud_value }
+pub fn is_tiny(value: F64) -> Bool { 0.0 < value.abs() < least_ordinary_value }
 
 // This is 2^-511, whose square is the smallest normal float.
 const least_root = 1.4916681462400413e-154
@@ -25,10 +25,10 @@ pub inline fn square(x: F64) -> F64 {
   claim not (result < 0.0)
   claim x.abs() < least_root or identical(result, x * x)
 
-  is_tiny = x.abs() < least_root
-  tiny_square = F64.from_bits(x.mul_add(x, F64.smallest_normal()).bits() & fraction_bits)
+  is_subnormal = x.abs() < least_root
+  subnormal_square = F64.from_bits(x.mul_add(x, F64.smallest_normal()).bits() & fraction_bits)
 
   // Vector code works out both sides of an `if`, so a tiny x has to be kept out of this product.
-  large = if is_tiny { 0.0 } else { x }
-  if is_tiny { tiny_square } else { large * large }
+  large = if is_subnormal { 0.0 } else { x }
+  if is_subnormal { subnormal_square } else { large * large }
 }

@@ -76,7 +76,10 @@ fn ask(question: Question, values: [F64]) -> Step fails ClassifyError {
   length = question.shapelet.values.size
   Match { start, distance } = question.shapelet.best_match(values) else fail :too_short(length)
   spec pairing = question.shapelet.paired_with(values)
-  proof if pairing.is_idle_at(start) { matching.idle_is_a_last_resort(pairing, start, distance) }
+  proof if pairing.pairs_shape_with_flat(start) {
+    matching.flat_is_a_last_resort(pairing, start, distance)
+  }
+
   is_near = question.is_near(distance)
   Step { question, start, end: start + length, distance: distance.value, is_near }
 }
@@ -112,7 +115,7 @@ spec fn is_true_answer(step: Step, question: Question, values: [F64]) -> Bool {
     and step.end - step.start == question.shapelet.values.size
     and step.is_near == (step.distance - distance.slack <= question.threshold + question.slack)
     // A flat stretch is never near a shape, and never hides a place that fits it better.
-    and if pairing.is_idle_at(step.start) {
+    and if pairing.pairs_shape_with_flat(step.start) {
       step.distance == 2.0 and not step.is_near and pairing.fits_nowhere()
     }
 }

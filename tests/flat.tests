@@ -1,4 +1,4 @@
-// What a recording does while nothing is happening mustn't pass for a match, or hide one.
+// A stretch that's flat, or nearly so, mustn't pass for a match or hide one.
 
 import json
 import random
@@ -140,9 +140,10 @@ test "a sensor that gets stuck doesn't hide a faint ripple" {
   expect shapelets.assess(stuck, Options { lengths: [128] }).right >= 18
 }
 
-type Idle = fading | settling | stuck
+// The ways in which a signal comes to be flat.
+type Lull = fading | settling | stuck
 
-fn Idle.values(self, edit rng: random.Rng) -> List<F64> {
+fn Lull.values(self, edit rng: random.Rng) -> List<F64> {
   height = [1.0, -1.0][rng.below(2)] * (0.5 + rng.float())
   share = 0.05 + 0.6 * rng.float()
   match self {
@@ -172,7 +173,7 @@ fn fair_views(stretch: [F64], comparison: Comparison) -> List<List<F64>> {
 test "the place that's reported is at the distance that's reported, give or take little" (
   seed: u32,
   comparison: Comparison,
-  idle: Idle,
+  lull: Lull,
 ) {
   var rng = random.new(seed)
   length = 2 + rng.below(20)
@@ -180,15 +181,15 @@ test "the place that's reported is at the distance that's reported, give or take
     noise(edit rng, length)
   } else {
     start = rng.below(50)
-    idle.values(edit rng)[start..start + length]
+    lull.values(edit rng)[start..start + length]
   }
 
-  series = idle.values(edit rng) + noise(edit rng, rng.below(2) * 40)
+  series = lull.values(edit rng) + noise(edit rng, rng.below(2) * 40)
   found = matching.best_match(excerpt, series, comparison)
 
   // How far the match may be from what the stored values say.
   tolerance = match comparison {
-    :shape => if idle is :settling { 0.021 } else { 1e-9 }
+    :shape => if lull is :settling { 0.021 } else { 1e-9 }
     :centered => 1e-9 * max(1.0, found.distance.value)
     :raw => 1e-9 * max(1.0, found.distance.value) + 1e-14 * excerpt[0].abs()
   }
