@@ -4,6 +4,7 @@ part matching_model, matching_proofs
 
 import math
 import ./estimate { Distance, Estimate }
+import ./slack { Precision, blur_of, rounding }
 import ./tiny { zero_if_negligible }
 
 // What counts when two stretches are compared.
@@ -42,7 +43,7 @@ pub fn best_match(excerpt: [F64], series: [F64], comparison: Comparison) -> Matc
 }
 
 // An excerpt without what the comparison ignores, and what its distances' slack depends on.
-pub type Pattern { values: List<F64>, range: F64, blur: F64, is_flat: Bool, has_tiny: Bool }
+pub type Pattern { values: List<F64>, precision: Precision, is_flat: Bool, has_tiny: Bool }
 
 pub fn Pattern.new(excerpt: [F64], comparison: Comparison) -> Pattern {
   require excerpt.size >= 1
@@ -56,8 +57,7 @@ pub fn Pattern.new(excerpt: [F64], comparison: Comparison) -> Pattern {
   blur = blur_of(mean_of(stretch), scale)
   Pattern {
     values,
-    range,
-    blur,
+    precision: Precision { length: excerpt.size, range, blur },
     is_flat: is_flat_scale(scale, comparison),
     has_tiny: may_have_tiny_differences(stretch, comparison),
   }
@@ -79,12 +79,6 @@ fn Pattern.distance_from_flat(self) -> Distance {
   if @is_flat { 0.0 } else { max_shape_distance }
 }
 
-// A little more than four roundings can move a number, as a share of its size.
-const rounding = 5e-16
-
-// How far a root mean square can move because its squares are too small for a float.
-const underflow = 1e-161
-
 // A stretch whose standard deviation is below this is flat, on any level.
 const least_deviation = 1e-160
 
@@ -95,9 +89,6 @@ const max_shape_blur = 0.01
 // Differences are multiplied by this before they're squared, so that even the least deviation keeps
 // all its digits. It's a power of two, which adds no rounding.
 const magnifier = 2_097_152.0
-
-// How far a distance can move because values at this level are stored inexactly.
-fn blur_of(level: F64, scale: F64) -> F64 { rounding * level.abs() * scale + underflow }
 
 fn offset_and_scale(stretch: [F64], comparison: Comparison) -> (F64, F64) {
   require stretch.size >= 1
@@ -200,7 +191,12 @@ pub simd fn Windows.closest(self, pattern: Pattern) -> Match {
 
   claim @is_closest(result, pattern)
 
-  to_beat = @sum_to_beat(pattern)
+  to_beat = if @first_flat is none {
+    F64.infinity()
+  } else {
+    pattern.precision.sum_to_beat(pattern.distance_from_flat())
+  }
+
   var best_start: Size = 0, best_sum = to_beat
   for first in 0..@offsets.size by lanes {
     sums = @block_sums(first, pattern, [best_sum; lanes]) else continue
@@ -216,19 +212,8 @@ pub simd fn Windows.closest(self, pattern: Pattern) -> Match {
   }
 
   value = (best_sum / F64(@length)).sqrt()
-  slack = @slack_at(best_start, pattern, value)
+  slack = pattern.precision.slack_at(@blur_at(best_start), value)
   Match { start: best_start, distance: Estimate { value, slack } }
-}
-
-// A window is closer than the flat ones if its sum of squared differences is below this. It
-// only allows for the sum's own rounding, since a level's slack would let them hide a better place.
-fn Windows.sum_to_beat(self, pattern: Pattern) -> F64 {
-  claim identical(result, @spec_sum_to_beat(pattern))
-
-  if @first_flat is none { return F64.infinity() }
-  distance = pattern.distance_from_flat()
-  closer = distance - rounding * F64(@length) * (pattern.range + distance)
-  closer * closer * F64(@length)
 }
 
 // Returns the start of the first window whose distance counts as equal to the closest one's.
@@ -240,7 +225,7 @@ simd fn Windows.first_tie(self, closest: Match, pattern: Pattern) -> Size {
   for first in 0..closest.start by lanes {
     var limits = [0.0; lanes]
     for lane in 0..lanes {
-      limits[lane] = @tie_limit(first + lane, closest.distance, pattern)
+      limits[lane] = pattern.precision.tie_limit(@blur_at(first + lane), closest.distance)
     }
 
     sums = @block_sums(first, pattern, limits) else continue
@@ -254,21 +239,8 @@ simd fn Windows.first_tie(self, closest: Match, pattern: Pattern) -> Size {
   closest.start
 }
 
-// A window ties with the least distance if its sum of squared differences is below this.
-fn Windows.tie_limit(self, start: Size, least: Estimate, pattern: Pattern) -> F64 {
-  claim identical(result, @spec_tie_limit(start, least, pattern))
-
-  farthest = least.high() + @slack_at(start, pattern, least.value)
-  farthest * farthest * F64(@length)
-}
-
-// How far rounding can have moved a window's distance from a pattern. The stored values' errors
-// grow with their level, and those of the sums with the length. A raw window has no offset, but its
-// level is within the distance of the pattern's.
-fn Windows.slack_at(self, start: Size, pattern: Pattern, distance: Distance) -> Distance {
-  blur = max(pattern.blur, blur_of(@offsets[start], @scales[start]))
-  blur + rounding * F64(@length) * (pattern.range + distance)
-}
+// A raw window has no offset, but its level is within the distance of the pattern's.
+fn Windows.blur_at(self, start: Size) -> F64 { blur_of(@offsets[start], @scales[start]) }
 
 // Returns the sum of squared differences for each window of a block, or none once they have all
 // reached their limits. A sum never shrinks, even by rounding, so none could end below its limit.

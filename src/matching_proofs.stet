@@ -17,15 +17,19 @@ pub spec fn Windows.is_closest(self, found: Match, pattern: Pattern) -> Bool {
   found.start < @offsets.size
     and @is_best_before(@offsets.size, found.start, least, pattern)
     and identical(found.distance.value, (least / F64(@length)).sqrt())
-    and identical(found.distance.slack, @spec_slack_at(found.start, pattern, found.distance.value))
+    and identical(
+      found.distance.slack,
+      pattern.precision.spec_slack_at(@spec_blur_at(found.start), found.distance.value),
+    )
 }
 
 spec fn Windows.spec_sum_to_beat(self, pattern: Pattern) -> F64 {
-  opaque
   if @first_flat is none { return F64.infinity() }
-  distance = pattern.distance_from_flat()
-  closer = distance - rounding * F64(@length) * (pattern.range + distance)
-  closer * closer * F64(@length)
+  pattern.precision.spec_sum_to_beat(pattern.distance_from_flat())
+}
+
+spec fn Windows.spec_blur_at(self, start: Int) -> F64 {
+  blur_of(@offsets.get(start) else 0.0, @scales.get(start) else 0.0)
 }
 
 // It's the first tie that adding up every window in full would find.
@@ -39,18 +43,8 @@ spec fn Windows.has_no_tie_before(self, end: Int, closest: Match, pattern: Patte
 }
 
 spec fn Windows.is_tie(self, start: Int, closest: Match, pattern: Pattern) -> Bool {
-  @sum_at(start, pattern, @length) < @spec_tie_limit(start, closest.distance, pattern)
-}
-
-spec fn Windows.spec_tie_limit(self, start: Int, least: Estimate, pattern: Pattern) -> F64 {
-  opaque
-  farthest = least.value + least.slack + @spec_slack_at(start, pattern, least.value)
-  farthest * farthest * F64(@length)
-}
-
-spec fn Windows.spec_slack_at(self, start: Int, pattern: Pattern, distance: F64) -> F64 {
-  blur = max(pattern.blur, blur_of(@offsets.get(start) else 0.0, @scales.get(start) else 0.0))
-  blur + rounding * F64(@length) * (pattern.range + distance)
+  @sum_at(start, pattern, @length)
+    < pattern.precision.spec_tie_limit(@spec_blur_at(start), closest.distance)
 }
 
 // The sum of squared differences between a window and the pattern, over their first `count` values.
@@ -148,8 +142,9 @@ pub spec fn Pattern.is_of(self, excerpt: [F64], comparison: Comparison) -> Bool 
   stretch = negligible_as_zero(excerpt)
   values = normalized(stretch, comparison)
   identical(@values, values)
-    and identical(@range, range_of(values))
-    and identical(@blur, own_blur(stretch, comparison))
+    and @precision.length == excerpt.size
+    and identical(@precision.range, range_of(values))
+    and identical(@precision.blur, own_blur(stretch, comparison))
     and @is_flat == is_flat(stretch, comparison)
     and @has_tiny == has_tiny_value(stretch, comparison)
 }
@@ -319,7 +314,7 @@ proof fn first_tie_is_best_match(
   prove every place in 0..pairing.place_count() {
     pairing.is_flat_at(place)
       or identical(
-        windows.spec_tie_limit(place, closest.distance, pattern),
+        pattern.precision.spec_tie_limit(windows.spec_blur_at(place), closest.distance),
         pairing.tie_limit(place, closest.distance),
       )
   }
