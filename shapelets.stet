@@ -5,6 +5,7 @@ pub module
 
 import json { Json }
 import ./src/assessing
+import ./src/comparing
 import ./src/dealing
 import ./src/describing
 import ./src/estimate
@@ -22,7 +23,7 @@ pub type Positive = input.Positive
 
 pub type Recording = recording.Recording
 pub type Options = input.Options
-pub type Comparison = matching.Comparison
+pub type Comparison = comparing.Comparison
 pub type TrainError = input.TrainError
 
 pub type Shapelet = tree.Shapelet

@@ -1,7 +1,7 @@
 import random
 import /tests/plain
 import /tests/samples
-import ./matching { Comparison }
+import ./comparing { Comparison }
 
 // Grows a tree from recordings of one value each.
 fn tree_of(points: [(Text, F64)], max_questions: Size = 5) -> Fork {

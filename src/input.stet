@@ -1,6 +1,7 @@
 // What a caller gives to training, and the reasons why it may be refused.
 
-import ./matching { Comparison, can_be_measured, is_first_bad_value, is_measurable, max_magnitude }
+import ./comparing { Comparison }
+import ./matching { can_be_measured, is_first_bad_value, is_measurable, max_magnitude }
 import ./recording { Recording }
 
 pub type Positive = Size where it >= 1

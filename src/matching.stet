@@ -2,16 +2,13 @@
 
 part matching_model, matching_proofs
 
-import math
+import ./comparing {
+  Comparison, Frame, fits_in_memory, is_flat, mean_of, normalized, place_blur, spec_view_of,
+  view_of,
+}
 import ./estimate { Distance, Estimate }
-import ./slack { Precision, blur_of, rounding }
+import ./slack { Precision, blur_of, least_blur, rounding }
 import ./tiny { zero_if_negligible }
-
-// What counts when two stretches are compared.
-pub type Comparison =
-  | shape     // Each is shifted to a mean of 0, and scaled to a standard deviation of 1.
-  | centered  // Each is shifted to a mean of 0, so size counts but level doesn't.
-  | raw       // The values are compared as they are.
 
 pub data Match { start: Size, distance: Estimate }
 
@@ -51,26 +48,29 @@ pub fn Pattern.new(excerpt: [F64], comparison: Comparison) -> Pattern {
   claim result.is_of(excerpt, comparison)
 
   stretch = excerpt.map(zero_if_negligible)
-  (offset, scale) = offset_and_scale(stretch, comparison)
-  values = stretch.map(value => (value - offset) * scale)
+  view = view_of(stretch, comparison)
+  (values, view_blur) = match view {
+    :framed(frame) => (stretch.map(value => (value - frame.offset) * frame.scale), frame.blur())
+    :flat => (stretch.map(_ => 0.0), least_blur)
+  }
+
   range = (values.max() else panic("it has values")) - (values.min() else panic("it has values"))
-  blur = blur_of(mean_of(stretch), scale)
+
+  // A raw frame has no offset, and so no level. The excerpt's own stands for every place's, since a
+  // place's level is within its distance of that.
+  blur = if comparison is :raw { blur_of(mean_of(stretch), 1.0) } else { view_blur }
   Pattern {
     values,
     precision: Precision { length: excerpt.size, range, blur },
-    is_flat: is_flat_scale(scale, comparison),
+    is_flat: view is :flat,
     has_tiny: may_have_tiny_differences(stretch, comparison),
   }
 }
 
 // Some differences from these values may be tiny. A shape's aren't, since it's scaled up.
 fn may_have_tiny_differences(values: [F64], comparison: Comparison) -> Bool {
-  comparison is not :shape and values.any(tiny.is_tiny)
-}
-
-// When only shape counts, a flat stretch has nothing to compare.
-fn is_flat_scale(scale: F64, comparison: Comparison) -> Bool {
-  comparison is :shape and scale == 0.0
+  // Unlike `any`, this has no early exit, and so runs as vector code.
+  comparison is not :shape and values.count(tiny.is_tiny) > 0
 }
 
 // A flat place fits another exactly, and any shape as badly as can be. This isn't measured, so
@@ -79,79 +79,30 @@ fn Pattern.distance_from_flat(self) -> Distance {
   if @is_flat { 0.0 } else { max_shape_distance }
 }
 
-// A stretch whose standard deviation is below this is flat, on any level.
-const least_deviation = 1e-160
-
-// A stretch is also flat if rounding could move its shape by more than this. With much more slack,
-// it would tie with places that fit far better, and be near thresholds that it's far beyond.
-const max_shape_blur = 0.01
-
-// Differences are multiplied by this before they're squared, so that even the least deviation keeps
-// all its digits. It's a power of two, which adds no rounding.
-const magnifier = 2_097_152.0
-
-fn offset_and_scale(stretch: [F64], comparison: Comparison) -> (F64, F64) {
-  require stretch.size >= 1
-
-  claim never panics
-
-  match comparison {
-    :raw => (0.0, 1.0)
-    :centered => {
-      // Equal values center to exactly 0 on any level. A scale of 0 keeps the level out of the
-      // slack.
-      is_constant = stretch.all(value => value == stretch[0])
-      (mean_of(stretch), if is_constant { 0.0 } else { 1.0 })
-    }
-    :shape => {
-      mean = mean_of(stretch)
-      deviation = deviation_of(stretch, mean)
-      scale = 1.0 / deviation
-
-      // Scaling up a flat stretch would make a shape out of its rounding errors.
-      is_flat = deviation < least_deviation or blur_of(mean, scale) > max_shape_blur
-      (mean, if is_flat { 0.0 } else { scale })
-    }
-  }
-}
-
-// Summing the differences from the first value keeps a high level from drowning a small signal.
-fn mean_of(stretch: [F64]) -> F64 {
-  require stretch.size >= 1
-
-  claim never panics
-
-  first = stretch[0]
-  first + math.sum_of(stretch, value => value - first) / F64(stretch.size)
-}
-
-fn deviation_of(stretch: [F64], mean: F64) -> F64 {
-  claim never panics
-
-  squares = math.sum_of(stretch, value => {
-    difference = (value - mean) * magnifier
-    if tiny.is_tiny(mean) { tiny.square(difference) } else { difference * difference }
-  })
-
-  // The quotient would be subnormal and so slow, and the stretch is flat anyway.
-  if squares < F64.smallest_normal() * F64(stretch.size) { return 0.0 }
-  (squares / F64(stretch.size)).sqrt() / magnifier
-}
-
 // This many neighboring windows make a block, and are measured side by side.
 const lanes = 16
 
 // How many values a block compares before it looks again at whether to give up.
 const values_per_look = 16
 
-// All the stretches of one length in a series, ready to be compared with many patterns. The lists
-// are padded to whole blocks, with windows that are infinitely far from any pattern. A flat
-// window is left as padding too, and the first of those stands for them all.
+// What's in one lane of a block. The first two kinds say whether its window's frame is exact.
+type Kind = rounded | exact | flat | padding
+
+fn Kind.is_measured(self) -> Bool { self is :rounded | :exact }
+
+fn Kind.frame(self, offset: F64, scale: F64) -> Frame {
+  Frame { offset, scale, is_exact: self is :exact }
+}
+
+// All the stretches of one length in a series, ready to be compared with many patterns. Each part
+// of their frames has its own list, so that a block can load it as a vector. The lists are padded
+// to whole blocks.
 pub type Windows {
   length: Size,
   values: List<F64>,
   offsets: List<F64>,
   scales: List<F64>,
+  kinds: List<Kind>,
   first_flat: Size?,
   tiny_blocks: List<Bool>,
 } where length >= 1 and offsets.size >= 1
@@ -164,16 +115,20 @@ pub fn Windows.new(series: [F64], length: Size, comparison: Comparison) -> Windo
   var values = series.map(zero_if_negligible)
   count = series.size - length + 1
   padded_count = count.round_up(lanes)
-  var offsets = List.filled(padded_count, F64.infinity()), scales = List.filled(padded_count, 1.0)
-  var first_flat: Size? = none
+  var offsets = List.filled(padded_count, 0.0), scales = List.filled(padded_count, 0.0)
+  var kinds = List.filled(padded_count, Kind.padding), first_flat: Size? = none
   for start in 0..count {
     invariant offsets.size == padded_count and scales.size == padded_count
 
-    (offset, scale) = offset_and_scale(values[start..start + length], comparison)
-    if not is_flat_scale(scale, comparison) {
-      (offsets[start], scales[start]) = (offset, scale)
-    } else if first_flat is none {
-      first_flat = start
+    match view_of(values[start..start + length], comparison) {
+      :framed(frame) => {
+        (offsets[start], scales[start]) = (frame.offset, frame.scale)
+        kinds[start] = if frame.is_exact { :exact } else { :rounded }
+      }
+      :flat => {
+        kinds[start] = :flat
+        if first_flat is none { first_flat = start }
+      }
     }
   }
 
@@ -182,7 +137,7 @@ pub fn Windows.new(series: [F64], length: Size, comparison: Comparison) -> Windo
   })
 
   values.grow_by(padded_count - count, 0.0)
-  Windows { length, values, offsets, scales, first_flat, tiny_blocks }
+  Windows { length, values, offsets, scales, kinds, first_flat, tiny_blocks }
 }
 
 // Returns the window that's closest to a pattern as the floats have it. An earlier one may tie.
@@ -212,7 +167,8 @@ pub simd fn Windows.closest(self, pattern: Pattern) -> Match {
   }
 
   value = (best_sum / F64(@length)).sqrt()
-  slack = pattern.precision.slack_at(@blur_at(best_start), value)
+  blur = @kinds[best_start].frame(@offsets[best_start], @scales[best_start]).blur()
+  slack = pattern.precision.slack_at(blur, value)
   Match { start: best_start, distance: Estimate { value, slack } }
 }
 
@@ -223,11 +179,7 @@ simd fn Windows.first_tie(self, closest: Match, pattern: Pattern) -> Size {
   claim @is_first_tie(result, closest, pattern)
 
   for first in 0..closest.start by lanes {
-    var limits = [0.0; lanes]
-    for lane in 0..lanes {
-      limits[lane] = pattern.precision.tie_limit(@blur_at(first + lane), closest.distance)
-    }
-
+    limits = @tie_limits(first, closest.distance, pattern)
     sums = @block_sums(first, pattern, limits) else continue
     for lane in 0..min(lanes, closest.start - first) {
       invariant @has_no_tie_before(first + lane, closest, pattern)
@@ -239,8 +191,26 @@ simd fn Windows.first_tie(self, closest: Match, pattern: Pattern) -> Size {
   closest.start
 }
 
-// A raw window has no offset, but its level is within the distance of the pattern's.
-fn Windows.blur_at(self, start: Size) -> F64 { blur_of(@offsets[start], @scales[start]) }
+inline fn Windows.tie_limits(self, first: Size, least: Estimate, pattern: Pattern) -> [F64; lanes] {
+  claim every lane in 0..lanes {
+    identical(result[lane], pattern.precision.spec_tie_limit(@spec_blur_at(first + lane), least))
+  }
+
+  // With slices and a loop for each step, this runs as vector code.
+  offsets = @offsets[first..first + lanes]
+  scales = @scales[first..first + lanes]
+  kinds = @kinds[first..first + lanes]
+  var blurs = [0.0; lanes], limits = [0.0; lanes]
+  for lane in 0..lanes {
+    blurs[lane] = kinds[lane].frame(offsets[lane], scales[lane]).blur()
+  }
+
+  for lane in 0..lanes {
+    limits[lane] = pattern.precision.tie_limit(blurs[lane], least)
+  }
+
+  limits
+}
 
 // Returns the sum of squared differences for each window of a block, or none once they have all
 // reached their limits. A sum never shrinks, even by rounding, so none could end below its limit.
@@ -274,7 +244,14 @@ inline fn Windows.add_up_block(
   offsets = @offsets[first..first + lanes]
   scales = @scales[first..first + lanes]
   values = @values[first..first + pattern.values.size + lanes - 1]
+  kinds = @kinds[first..first + lanes]
+
+  // A lane that isn't measured is never below a limit.
   var sums = [0.0; lanes]
+  for lane in 0..lanes {
+    sums[lane] = if kinds[lane].is_measured() { 0.0 } else { F64.infinity() }
+  }
+
   for from in 0..pattern.values.size by values_per_look {
     for at in from..min(from + values_per_look, pattern.values.size) {
       invariant @has_sums(sums, first, pattern, at)

@@ -37,7 +37,9 @@ pub spec fn Pairing.distance(self) -> Estimate {
   if is_sound { Estimate { value, slack } } else { Estimate { value: 0.0 } }
 }
 
-spec fn Pairing.length(self) -> Size { min(@excerpt.size, 1 << 48) }
+spec fn Pairing.length(self) -> Size {
+  if fits_in_memory(@excerpt) { @excerpt.size } else { Size.max_items() }
+}
 
 // The excerpt has to fit whole.
 spec fn Pairing.place_count(self) -> Int { @series.size - @length() + 1 }
@@ -119,8 +121,10 @@ spec fn Pairing.tie_limit(self, start: Int, least: Estimate) -> F64 {
 }
 
 spec fn Pairing.slack_at(self, start: Int, distance: F64) -> F64 {
-  (offset, scale) = frame_of(@stretch_at(start), @comparison)
-  blur = max(own_blur(negligible_as_zero(@excerpt), @comparison), blur_of(offset, scale))
+  blur = max(
+    own_blur(negligible_as_zero(@excerpt), @comparison),
+    place_blur(@stretch_at(start), @comparison),
+  )
   blur + rounding * F64(@length()) * (@range() + distance)
 }
 
@@ -169,10 +173,6 @@ spec fn has_tiny_value(values: [F64], comparison: Comparison) -> Bool {
   comparison is not :shape and any value in values { tiny.is_tiny(value) }
 }
 
-spec fn is_flat(stretch: [F64], comparison: Comparison) -> Bool {
-  comparison is :shape and frame_of(stretch, comparison).1 == 0.0
-}
-
 // The two ways are proved to agree unless x is below 1.5e-154, and there they're tested to.
 spec fn squared(x: F64, has_tiny: Bool) -> F64 {
   opaque
@@ -189,20 +189,14 @@ spec fn squared_differences(a: [F64], b: [F64], count: Int, has_tiny: Bool) -> F
   squared_differences(a, b, count - 1, has_tiny) + squared(difference, has_tiny)
 }
 
-spec fn normalized(stretch: [F64], comparison: Comparison) -> [F64] {
-  (offset, scale) = frame_of(stretch, comparison)
-  stretch.map(value => (value - offset) * scale)
-}
-
-spec fn frame_of(stretch: [F64], comparison: Comparison) -> (F64, F64) {
-  if 1 <= stretch.size <= 1 << 48 { offset_and_scale(stretch, comparison) } else { (0.0, 1.0) }
-}
-
 spec fn range_of(values: [F64]) -> F64 {
-  if values.size <= 1 << 48 { (values.max() else 0.0) - (values.min() else 0.0) } else { 0.0 }
+  if fits_in_memory(values) { (values.max() else 0.0) - (values.min() else 0.0) } else { 0.0 }
 }
 
 spec fn own_blur(excerpt: [F64], comparison: Comparison) -> F64 {
-  if not (1 <= excerpt.size <= 1 << 48) { return 0.0 }
-  blur_of(mean_of(excerpt), frame_of(excerpt, comparison).1)
+  if comparison is :raw and excerpt.size >= 1 and fits_in_memory(excerpt) {
+    return blur_of(mean_of(excerpt), 1.0)
+  }
+
+  place_blur(excerpt, comparison)
 }

@@ -29,7 +29,8 @@ spec fn Windows.spec_sum_to_beat(self, pattern: Pattern) -> F64 {
 }
 
 spec fn Windows.spec_blur_at(self, start: Int) -> F64 {
-  blur_of(@offsets.get(start) else 0.0, @scales.get(start) else 0.0)
+  kind = @kinds.get(start) else Kind.padding
+  kind.frame(@offsets.get(start) else 0.0, @scales.get(start) else 0.0).blur()
 }
 
 // It's the first tie that adding up every window in full would find.
@@ -49,12 +50,19 @@ spec fn Windows.is_tie(self, start: Int, closest: Match, pattern: Pattern) -> Bo
 
 // The sum of squared differences between a window and the pattern, over their first `count` values.
 spec fn Windows.sum_at(self, start: Int, pattern: Pattern, count: Int) -> F64 {
-  if count <= 0 { return 0.0 }
+  if count <= 0 {
+    return if @is_measured_at(start) { 0.0 } else { F64.infinity() }
+  }
+
   value = @values.get(start + count - 1) else 0.0
   offset = @offsets.get(start) else 0.0
   scale = @scales.get(start) else 0.0
   difference = (value - offset) * scale - (pattern.values.get(count - 1) else 0.0)
   @sum_at(start, pattern, count - 1) + squared(difference, @has_tiny_at(start, pattern))
+}
+
+spec fn Windows.is_measured_at(self, start: Int) -> Bool {
+  @kinds.get(start) is some(kind) and kind.is_measured()
 }
 
 spec fn Windows.has_tiny_at(self, start: Int, pattern: Pattern) -> Bool {
@@ -158,7 +166,15 @@ pub spec fn Windows.is_of(self, series: [F64], length: Int, comparison: Comparis
     and @offsets.size == @scales.size
     and series.size <= @values.size
     and (every at in 0..series.size { identical(@values[at], negligible_as_zero(series)[at]) })
-    and are_frames_before(count, @offsets, @scales, negligible_as_zero(series), length, comparison)
+    and are_frames_before(
+      count,
+      @offsets,
+      @scales,
+      @kinds,
+      negligible_as_zero(series),
+      length,
+      comparison,
+    )
     and is_first_flat(@first_flat, count, negligible_as_zero(series), length, comparison)
     and @offsets.size <= @tiny_blocks.size * lanes
     and every block, has_tiny in @tiny_blocks {
@@ -171,16 +187,18 @@ spec fn are_frames_before(
   end: Int,
   offsets: [F64],
   scales: [F64],
+  kinds: [Kind],
   values: [F64],
   length: Int,
   comparison: Comparison,
 ) -> Bool {
-  offsets.size == scales.size and every start in 0..offsets.size {
+  offsets.size == scales.size == kinds.size and every start in 0..offsets.size {
     stretch = stretch_of(values, start, length)
-    if start < end and not is_flat(stretch, comparison) {
-      identical((offsets[start], scales[start]), frame_of(stretch, comparison))
+    if start < end and spec_view_of(stretch, comparison) is :framed(frame) {
+      identical((offsets[start], scales[start]), (frame.offset, frame.scale))
+        and kinds[start] == if frame.is_exact { Kind.exact } else { Kind.rounded }
     } else {
-      offsets[start] == F64.infinity() and scales[start] == 1.0
+      not kinds[start].is_measured()
     }
   }
 }
@@ -221,12 +239,12 @@ proof fn sums_agree(pairing: Pairing, windows: Windows, pattern: Pattern, start:
   if count > 0 { sums_agree(pairing, windows, pattern, start, count - 1) }
 }
 
-proof fn padding_is_far(windows: Windows, start: Int, pattern: Pattern, count: Int) {
-  require windows.offsets.get(start) == F64.infinity(), windows.scales.get(start) == 1.0, count >= 1
+proof fn unmeasured_is_far(windows: Windows, start: Int, pattern: Pattern, count: Int) {
+  require not windows.is_measured_at(start), count >= 0
   claim not (windows.sum_at(start, pattern, count) < F64.infinity())
   decreases count
 
-  if count > 1 { padding_is_far(windows, start, pattern, count - 1) }
+  if count > 0 { unmeasured_is_far(windows, start, pattern, count - 1) }
 }
 
 proof fn least_sum_is_least(pairing: Pairing, end: Int) {
@@ -266,7 +284,7 @@ proof fn every_sum_agrees(pairing: Pairing, windows: Windows, pattern: Pattern) 
     }
   } by {
     if start >= pairing.place_count() or pairing.is_flat_at(start) {
-      padding_is_far(windows, start, pattern, windows.length)
+      unmeasured_is_far(windows, start, pattern, windows.length)
     }
   }
 

@@ -3,8 +3,9 @@
 part search_model, search_proofs
 
 import parallel
+import ./comparing { Comparison }
 import ./estimate { Estimate }
-import ./matching { Comparison, Match, Pairing, Pattern, Windows }
+import ./matching { Match, Pairing, Pattern, Windows }
 import ./pruning { is_hopeless }
 import ./recording { Example }
 import ./splitting { Reading, Split, Splitter }

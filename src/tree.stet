@@ -2,8 +2,9 @@
 
 part tree_model
 
+import ./comparing { Comparison }
 import ./estimate { Distance, Estimate }
-import ./matching { Comparison, Match, Pairing, is_measurable, max_shape_distance }
+import ./matching { Match, Pairing, is_measurable, max_shape_distance }
 
 // The values of the training recording named `source`, from `start` on.
 pub data Shapelet {

@@ -2,8 +2,8 @@
 // more and longer recordings. test/optimized.sh builds it as a user would, and runs it.
 
 import random
+import /src/comparing { Comparison }
 import /src/entropy { Entropy }
-import /src/matching { Comparison }
 import /src/recording { Recording }
 import /src/search { Search }
 import /src/splitting { Splitter }

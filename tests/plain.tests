@@ -1,7 +1,7 @@
 // A slow and obvious model, written from SPEC.md and NOTES.md. It calls none of the package's code.
 
+import /src/comparing { Comparison }
 import /src/input { Options }
-import /src/matching { Comparison }
 import /src/recording { Recording }
 
 pub data Labeled { distance: F64, label: Text }
