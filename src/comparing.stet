@@ -2,7 +2,7 @@
 
 import math
 import ./slack { blur_of, least_blur }
-import ./tiny
+import ./tiny { Squaring }
 
 // What counts when two stretches are compared.
 pub type Comparison =
@@ -75,14 +75,22 @@ const magnifier = 2_097_152.0
 fn deviation_of(stretch: [F64], mean: F64) -> F64 {
   claim never panics
 
-  squares = math.sum_of(stretch, value => {
-    difference = (value - mean) * magnifier
-    if tiny.is_tiny(mean) { tiny.square(difference) } else { difference * difference }
-  })
+  // Every difference is from the mean, so one look at that saves looking at all the values. A mean
+  // of exactly 0 can hide tiny ones, but that's rare, and only costs time.
+  squaring = tiny.squaring_around(mean)
+  squares = math.sum_of(stretch, value => squaring.square((value - mean) * magnifier))
 
   // The quotient would be subnormal and so slow, and the stretch is flat anyway.
   if squares < F64.smallest_normal() * F64(stretch.size) { return 0.0 }
   (squares / F64(stretch.size)).sqrt() / magnifier
+}
+
+// Returns the faster way to square the differences when these values are compared. A shape is
+// scaled up first, so its differences aren't tiny.
+pub fn squaring_for(values: [F64], comparison: Comparison) -> Squaring {
+  claim result == spec_squaring_for(values, comparison)
+
+  if comparison is :shape { :plain } else { tiny.squaring_among(values) }
 }
 
 // A proof's lists can be of any size, but code can only be given one that fits in memory. Every
@@ -110,4 +118,9 @@ pub spec fn normalized(stretch: [F64], comparison: Comparison) -> [F64] {
 
 pub spec fn place_blur(stretch: [F64], comparison: Comparison) -> F64 {
   if spec_view_of(stretch, comparison) is :framed(frame) { frame.blur() } else { least_blur }
+}
+
+pub spec fn spec_squaring_for(values: [F64], comparison: Comparison) -> Squaring {
+  has_tiny = comparison is not :shape and any value in values { tiny.is_tiny(value) }
+  if has_tiny { :careful } else { :plain }
 }

@@ -3,12 +3,12 @@
 part matching_model, matching_proofs
 
 import ./comparing {
-  Comparison, Frame, fits_in_memory, is_flat, mean_of, normalized, place_blur, spec_view_of,
-  view_of,
+  Comparison, Frame, fits_in_memory, is_flat, mean_of, normalized, place_blur, spec_squaring_for,
+  spec_view_of, squaring_for, view_of,
 }
 import ./estimate { Distance, Estimate }
 import ./slack { Precision, blur_of, least_blur, rounding }
-import ./tiny { zero_if_negligible }
+import ./tiny { Squaring, negligible_as_zero, zero_if_negligible }
 
 pub data Match { start: Size, distance: Estimate }
 
@@ -40,7 +40,7 @@ pub fn best_match(excerpt: [F64], series: [F64], comparison: Comparison) -> Matc
 }
 
 // An excerpt without what the comparison ignores, and what its distances' slack depends on.
-pub type Pattern { values: List<F64>, precision: Precision, is_flat: Bool, has_tiny: Bool }
+pub type Pattern { values: List<F64>, precision: Precision, is_flat: Bool, squaring: Squaring }
 
 pub fn Pattern.new(excerpt: [F64], comparison: Comparison) -> Pattern {
   require excerpt.size >= 1
@@ -63,14 +63,8 @@ pub fn Pattern.new(excerpt: [F64], comparison: Comparison) -> Pattern {
     values,
     precision: Precision { length: excerpt.size, range, blur },
     is_flat: view is :flat,
-    has_tiny: may_have_tiny_differences(stretch, comparison),
+    squaring: squaring_for(stretch, comparison),
   }
-}
-
-// Some differences from these values may be tiny. A shape's aren't, since it's scaled up.
-fn may_have_tiny_differences(values: [F64], comparison: Comparison) -> Bool {
-  // Unlike `any`, this has no early exit, and so runs as vector code.
-  comparison is not :shape and values.count(tiny.is_tiny) > 0
 }
 
 // A flat place fits another exactly, and any shape as badly as can be. This isn't measured, so
@@ -104,7 +98,7 @@ pub type Windows {
   scales: List<F64>,
   kinds: List<Kind>,
   first_flat: Size?,
-  tiny_blocks: List<Bool>,
+  squarings: List<Squaring>,
 } where length >= 1 and offsets.size >= 1
 
 pub fn Windows.new(series: [F64], length: Size, comparison: Comparison) -> Windows {
@@ -132,12 +126,12 @@ pub fn Windows.new(series: [F64], length: Size, comparison: Comparison) -> Windo
     }
   }
 
-  tiny_blocks = List.filled_by(padded_count / lanes, block => {
-    may_have_tiny_differences(values[block * lanes..].first_items(length + lanes - 1), comparison)
+  squarings = List.filled_by(padded_count / lanes, block => {
+    squaring_for(values[block * lanes..].first_items(length + lanes - 1), comparison)
   })
 
   values.grow_by(padded_count - count, 0.0)
-  Windows { length, values, offsets, scales, kinds, first_flat, tiny_blocks }
+  Windows { length, values, offsets, scales, kinds, first_flat, squarings }
 }
 
 // Returns the window that's closest to a pattern as the floats have it. An earlier one may tie.
@@ -224,10 +218,10 @@ inline fn Windows.block_sums(
   claim @are_block_sums(result, first, pattern, limits)
 
   // Each of these is compiled by itself, so ordinary values don't pay for the choice.
-  if pattern.has_tiny or @tiny_blocks[first / lanes] {
-    @add_up_block(first, pattern, limits, has_tiny: true)
+  if pattern.squaring is :careful or @squarings[first / lanes] is :careful {
+    @add_up_block(first, pattern, limits, :careful)
   } else {
-    @add_up_block(first, pattern, limits, has_tiny: false)
+    @add_up_block(first, pattern, limits, :plain)
   }
 }
 
@@ -236,9 +230,9 @@ inline fn Windows.add_up_block(
   first: Size,
   pattern: Pattern,
   limits: [F64; lanes],
-  has_tiny: Bool,
+  squaring: Squaring,
 ) -> [F64; lanes]? {
-  proved require every lane in 0..lanes { @has_tiny_at(first + lane, pattern) == has_tiny }
+  proved require every lane in 0..lanes { @squaring_at(first + lane, pattern) == squaring }
   claim @are_block_sums(result, first, pattern, limits)
 
   offsets = @offsets[first..first + lanes]
@@ -258,7 +252,7 @@ inline fn Windows.add_up_block(
 
       for lane in 0..lanes {
         difference = (values[at + lane] - offsets[lane]) * scales[lane] - pattern.values[at]
-        sums[lane] += if has_tiny { tiny.square(difference) } else { difference * difference }
+        sums[lane] += squaring.square(difference)
       }
     }
 

@@ -141,19 +141,20 @@ spec fn Pairing.sum_at(self, start: Int) -> F64 {
     window,
     normalized(negligible_as_zero(@excerpt), @comparison),
     @length(),
-    @has_tiny_at(start),
+    @squaring_at(start),
   )
 }
 
-// This only says which of two ways is taken to square a difference.
-spec fn Pairing.has_tiny_at(self, start: Int) -> Bool {
-  has_tiny_value(negligible_as_zero(@excerpt), @comparison)
-    or is_tiny_block(negligible_as_zero(@series), start / lanes, @length(), @comparison)
+// This is all that the model knows of blocks. It couldn't be proved that the way makes no
+// difference.
+spec fn Pairing.squaring_at(self, start: Int) -> Squaring {
+  if spec_squaring_for(negligible_as_zero(@excerpt), @comparison) is :careful { return :careful }
+  block_squaring(negligible_as_zero(@series), start / lanes, @length(), @comparison)
 }
 
-spec fn is_tiny_block(values: [F64], block: Int, length: Int, comparison: Comparison) -> Bool {
+spec fn block_squaring(values: [F64], block: Int, length: Int, comparison: Comparison) -> Squaring {
   size = min(length + lanes - 1, values.size - block * lanes)
-  has_tiny_value(stretch_of(values, block * lanes, size), comparison)
+  spec_squaring_for(stretch_of(values, block * lanes, size), comparison)
 }
 
 spec fn Pairing.stretch_at(self, start: Int) -> [F64] {
@@ -164,29 +165,10 @@ spec fn stretch_of(values: [F64], start: Int, length: Int) -> [F64] {
   if 0 <= start <= start + length <= values.size { values[start..start + length] } else { [] }
 }
 
-// The limit is written out here too.
-spec fn negligible_as_zero(values: [F64]) -> [F64] {
-  values.map(value => if value.abs() < 1e-200 { 0.0 } else { value })
-}
-
-spec fn has_tiny_value(values: [F64], comparison: Comparison) -> Bool {
-  comparison is not :shape and any value in values { tiny.is_tiny(value) }
-}
-
-// The two ways are proved to agree unless x is below 1.5e-154, and there they're tested to.
-spec fn squared(x: F64, has_tiny: Bool) -> F64 {
-  opaque
-
-  claim not (result < 0.0)
-  claim x.abs() < 1.5e-154 or identical(result, x * x)
-
-  if has_tiny { tiny.square(x) } else { x * x }
-}
-
-spec fn squared_differences(a: [F64], b: [F64], count: Int, has_tiny: Bool) -> F64 {
+spec fn squared_differences(a: [F64], b: [F64], count: Int, squaring: Squaring) -> F64 {
   if count <= 0 { return 0.0 }
   difference = (a.get(count - 1) else 0.0) - (b.get(count - 1) else 0.0)
-  squared_differences(a, b, count - 1, has_tiny) + squared(difference, has_tiny)
+  squared_differences(a, b, count - 1, squaring) + squaring.spec_square(difference)
 }
 
 spec fn range_of(values: [F64]) -> F64 {

@@ -58,15 +58,15 @@ spec fn Windows.sum_at(self, start: Int, pattern: Pattern, count: Int) -> F64 {
   offset = @offsets.get(start) else 0.0
   scale = @scales.get(start) else 0.0
   difference = (value - offset) * scale - (pattern.values.get(count - 1) else 0.0)
-  @sum_at(start, pattern, count - 1) + squared(difference, @has_tiny_at(start, pattern))
+  @sum_at(start, pattern, count - 1) + @squaring_at(start, pattern).spec_square(difference)
 }
 
 spec fn Windows.is_measured_at(self, start: Int) -> Bool {
   @kinds.get(start) is some(kind) and kind.is_measured()
 }
 
-spec fn Windows.has_tiny_at(self, start: Int, pattern: Pattern) -> Bool {
-  pattern.has_tiny or (@tiny_blocks.get(start / lanes) else false)
+spec fn Windows.squaring_at(self, start: Int, pattern: Pattern) -> Squaring {
+  if pattern.squaring is :careful { :careful } else { @squarings.get(start / lanes) else :plain }
 }
 
 // They're the block's full sums, or else none of those is below its limit.
@@ -154,7 +154,7 @@ pub spec fn Pattern.is_of(self, excerpt: [F64], comparison: Comparison) -> Bool 
     and identical(@precision.range, range_of(values))
     and identical(@precision.blur, own_blur(stretch, comparison))
     and @is_flat == is_flat(stretch, comparison)
-    and @has_tiny == has_tiny_value(stretch, comparison)
+    and @squaring == spec_squaring_for(stretch, comparison)
 }
 
 // There's a window for each place in the series, and any others are padding.
@@ -176,9 +176,9 @@ pub spec fn Windows.is_of(self, series: [F64], length: Int, comparison: Comparis
       comparison,
     )
     and is_first_flat(@first_flat, count, negligible_as_zero(series), length, comparison)
-    and @offsets.size <= @tiny_blocks.size * lanes
-    and every block, has_tiny in @tiny_blocks {
-      has_tiny == is_tiny_block(negligible_as_zero(series), block, length, comparison)
+    and @offsets.size <= @squarings.size * lanes
+    and every block, squaring in @squarings {
+      squaring == block_squaring(negligible_as_zero(series), block, length, comparison)
     }
 }
 
@@ -231,7 +231,7 @@ proof fn sums_agree(pairing: Pairing, windows: Windows, pattern: Pattern, start:
 
   claim identical(
     windows.sum_at(start, pattern, count),
-    squared_differences(window, pattern.values, count, pairing.has_tiny_at(start)),
+    squared_differences(window, pattern.values, count, pairing.squaring_at(start)),
   )
 
   decreases count
