@@ -124,3 +124,7 @@ pub spec fn spec_squaring_for(values: [F64], comparison: Comparison) -> Squaring
   has_tiny = comparison is not :shape and any value in values { tiny.is_tiny(value) }
   if has_tiny { :careful } else { :plain }
 }
+
+pub spec fn stretch_of(values: [F64], start: Int, length: Int) -> [F64] {
+  if 0 <= start <= start + length <= values.size { values[start..start + length] } else { [] }
+}

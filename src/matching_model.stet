@@ -152,33 +152,12 @@ spec fn Pairing.squaring_at(self, start: Int) -> Squaring {
   block_squaring(negligible_as_zero(@series), start / lanes, @length(), @comparison)
 }
 
-spec fn block_squaring(values: [F64], block: Int, length: Int, comparison: Comparison) -> Squaring {
-  size = min(length + lanes - 1, values.size - block * lanes)
-  spec_squaring_for(stretch_of(values, block * lanes, size), comparison)
-}
-
 spec fn Pairing.stretch_at(self, start: Int) -> [F64] {
   stretch_of(negligible_as_zero(@series), start, @length())
-}
-
-spec fn stretch_of(values: [F64], start: Int, length: Int) -> [F64] {
-  if 0 <= start <= start + length <= values.size { values[start..start + length] } else { [] }
 }
 
 spec fn squared_differences(a: [F64], b: [F64], count: Int, squaring: Squaring) -> F64 {
   if count <= 0 { return 0.0 }
   difference = (a.get(count - 1) else 0.0) - (b.get(count - 1) else 0.0)
   squared_differences(a, b, count - 1, squaring) + squaring.spec_square(difference)
-}
-
-spec fn range_of(values: [F64]) -> F64 {
-  if fits_in_memory(values) { (values.max() else 0.0) - (values.min() else 0.0) } else { 0.0 }
-}
-
-spec fn own_blur(excerpt: [F64], comparison: Comparison) -> F64 {
-  if comparison is :raw and excerpt.size >= 1 and fits_in_memory(excerpt) {
-    return blur_of(mean_of(excerpt), 1.0)
-  }
-
-  place_blur(excerpt, comparison)
 }

@@ -5,10 +5,12 @@ part search_model, search_proofs
 import parallel
 import ./comparing { Comparison }
 import ./estimate { Estimate }
-import ./matching { Match, Pairing, Pattern, Windows }
+import ./matching { Match, Pairing }
+import ./pattern { Pattern }
 import ./pruning { is_hopeless }
 import ./recording { Example }
 import ./splitting { Reading, Split, Splitter }
+import ./windows { Windows }
 
 const candidates_per_scout = 16
 
@@ -190,7 +192,7 @@ fn Search.split_within(self, max_disorder: Int, candidate: Candidate, round: Rou
       next_look += next_look / 2
     }
 
-    closest = round.targets[position].closest(pattern)
+    closest = matching.closest_match(round.targets[position], pattern)
     proof if is_ready {
       reading_is_true(self, round, candidate, position, pattern, closest)
     }

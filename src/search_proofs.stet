@@ -46,7 +46,7 @@ proof fn reading_is_true(
   require search.is_ready(round), candidate.length == round.length, contest.has_room_for(candidate)
   require 0 <= position < min(round.examples.size, round.targets.size)
   require pattern.is_of(contest.excerpt_of(candidate), search.comparison)
-  require round.targets[position].is_closest(closest, pattern)
+  require matching.is_closest(closest, round.targets[position], pattern)
 
   claim identical(contest.readings_of(candidate)[position], Reading {
     distance: closest.distance,
