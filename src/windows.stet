@@ -90,8 +90,11 @@ pub simd fn Windows.least_sum(self, pattern: Pattern, limit: F64) -> (Size, F64)
 
   var best_start: Size = 0, best_sum = limit
   for first in 0..@offsets.size by lanes {
+    invariant best_start < @size()
+
     sums = @block_sums(first, pattern, [best_sum; lanes]) else continue
     for lane in 0..lanes {
+      invariant best_start < @size()
       invariant @is_least_before(first + lane, best_start, best_sum, pattern, limit)
 
       if sums[lane] < best_sum { (best_start, best_sum) = (first + lane, sums[lane]) }
