@@ -1,6 +1,6 @@
 // Grows a tree, by making the best excerpt a question and going on with each of its sides.
 
-part growing_proofs
+part growing_model, growing_proofs
 
 import ./entropy { Entropy }
 import ./input { Options, TrainError }

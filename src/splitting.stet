@@ -1,6 +1,6 @@
 // Chooses the threshold that best divides examples by their distances from one shapelet.
 
-part splitting_proofs
+part splitting_model, splitting_proofs
 
 import ./entropy { Entropy }
 import ./estimate { Distance, Estimate }
