@@ -1,4 +1,5 @@
-// Rules that join training to classifying.
+// Rules that take more than one call to state. The first two join training to classifying, and the
+// rest say what an assessment learns from, what it judges, and how it deals its folds.
 
 import ./shapelets { Options, Recording }
 import ./src/assessing

@@ -72,7 +72,8 @@ pub fn train(recordings: [Recording], options: Options = Options {}) -> Classifi
     growing.has_best_splits(result.root, contest.examples, contest.search.splitter)
   }
 
-  claim if succeeds { growing.is_true_to(result.root, contest.examples) }
+  claim if succeeds { growing.keeps_equals_together(result.root, contest.examples) }
+  claim if succeeds { growing.has_true_leaves(result.root, contest.examples) }
   claim if succeeds { growing.has_true_counts(result.root, recordings) }
   claim if succeeds {
     every each in recordings { result.root.unmet_length(each.values) is none }

@@ -24,7 +24,8 @@ pub fn grow(recordings: [Recording], options: Options) -> Fork fails TrainError 
     has_best_splits(result, contest.examples, contest.search.splitter)
   }
 
-  claim if succeeds { is_true_to(result, contest.examples) }
+  claim if succeeds { keeps_equals_together(result, contest.examples) }
+  claim if succeeds { has_true_leaves(result, contest.examples) }
   claim if succeeds { has_true_counts(result, recordings) }
   claim if succeeds {
     every each in recordings { result.unmet_length(each.values) is none }
@@ -70,7 +71,8 @@ fn grow_fork(examples: [Example], search: Search, questions_left: Size) -> Fork?
     is_cut_from(fork, examples) and has_best_splits(fork, examples, search.splitter)
   }
 
-  claim if result is some(fork) { is_true_to(fork, examples) }
+  claim if result is some(fork) { keeps_equals_together(fork, examples) }
+  claim if result is some(fork) { has_true_leaves(fork, examples) }
   claim if result is some(fork) { fork.depth() <= questions_left and fits_all(fork, examples) }
   claim match result {
     some(fork) => asks_winners(fork, Contest { search, examples }, questions_left)
@@ -97,9 +99,10 @@ fn grow_node(examples: [Example], search: Search, questions_left: Size) -> Node 
     is_cut_from(fork, examples) and has_best_splits(fork, examples, search.splitter)
   }
 
+  claim if result is :fork(fork) { keeps_equals_together(fork, examples) }
   claim match result {
     :leaf(leaf) => sums_up(leaf, examples)
-    :fork(fork) => is_true_to(fork, examples)
+    :fork(fork) => has_true_leaves(fork, examples)
   }
 
   claim if result is :fork(fork) { fork.depth() <= questions_left and fits_all(fork, examples) }

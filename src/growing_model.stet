@@ -59,19 +59,26 @@ pub spec fn has_best_splits(fork: Fork, examples: [Example], splitter: Splitter)
     and (if fork.far is :fork(inner) { has_best_splits(inner, far, splitter) })
 }
 
-// No question parts two examples whose distances count as equal, and each leaf sums up just the
-// examples whose answers lead to it.
-pub spec fn is_true_to(fork: Fork, examples: [Example]) -> Bool {
+// No question parts two examples whose distances count as equal.
+pub spec fn keeps_equals_together(fork: Fork, examples: [Example]) -> Bool {
   near = near_side(examples, fork.question)
   far = far_side(examples, fork.question)
   parts_no_equals(fork.question, examples)
-    and match fork.near {
-      :leaf(leaf) => sums_up(leaf, near)
-      :fork(inner) => is_true_to(inner, near)
-    }
+    and (if fork.near is :fork(inner) { keeps_equals_together(inner, near) })
+    and (if fork.far is :fork(inner) { keeps_equals_together(inner, far) })
+}
+
+// Each leaf sums up just the examples whose answers lead to it.
+pub spec fn has_true_leaves(fork: Fork, examples: [Example]) -> Bool {
+  near = near_side(examples, fork.question)
+  far = far_side(examples, fork.question)
+  (match fork.near {
+    :leaf(leaf) => sums_up(leaf, near)
+    :fork(inner) => has_true_leaves(inner, near)
+  })
     and match fork.far {
       :leaf(leaf) => sums_up(leaf, far)
-      :fork(inner) => is_true_to(inner, far)
+      :fork(inner) => has_true_leaves(inner, far)
     }
 }
 

@@ -136,7 +136,7 @@ proof fn answers_agree(fork: Fork, one: [F64], other: [F64]) {
 }
 
 proof fn leaf_counts_those_alike(fork: Fork, examples: [Example], series: [F64]) {
-  require is_true_to(fork, examples)
+  require has_true_leaves(fork, examples)
   claim sums_up(fork.leaf_for(series), answering_alike(fork, examples, series))
 
   alike_on_one_side(fork, examples, series)
@@ -176,7 +176,7 @@ proof fn alike_labels_agree(
 }
 
 proof fn counts_are_of_recordings(fork: Fork, examples: [Example], recordings: [Recording]) {
-  require is_true_to(fork, examples), examples.size == recordings.size
+  require has_true_leaves(fork, examples), examples.size == recordings.size
   require every at, example in examples { identical(example.recording, recordings[at]) }
   claim has_true_counts(fork, recordings)
 

@@ -37,7 +37,6 @@ pub ClassifyError is Shown {
 
 pub fn classify(root: Fork, values: [F64]) -> Verdict fails ClassifyError {
   claim if succeeds { result.is_true_of(root, values) }
-  claim if succeeds { values.all(value => value.is_finite()) }
   claim succeeds == (can_be_measured(values) and root.unmet_length(values) is none)
   claim if fails ClassifyError(reason) { reason.is_true_of(root, values) }
 
