@@ -17,6 +17,32 @@ import ./splitting { Reading, Splitter, far_side, is_in_order, near_side, thresh
 // The ways to place classes double with each one, so the smallest of any more are left out.
 const max_placed_classes = 4
 
+// Two readings at different distances fit any way of parting the classes, so three are the fewest
+// that are worth a look.
+const first_look = 3
+
+// Decides, as one candidate's readings come in, when to give up on it.
+pub type Lookout { next_look: Int }
+
+pub fn Lookout.new() -> Lookout { Lookout { next_look: first_look } }
+
+// This is to be asked before each new reading. The arguments are those of `is_hopeless`.
+pub inline fn Lookout.gives_up(
+  edit self,
+  splitter: Splitter,
+  measured: [Reading],
+  totals: [Int],
+  max_disorder: Int,
+) -> Bool {
+  claim if result { rules_out(splitter, measured, totals, max_disorder) }
+
+  if measured.size != @next_look { return false }
+
+  // A look takes longer as the readings grow, so the looks get further apart.
+  @next_look += @next_look / 2
+  is_hopeless(splitter, measured, totals, max_disorder)
+}
+
 // Returns true only if every split will have more than `max_disorder`, wherever the remaining
 // examples fall. The totals count each class's examples, whether or not they've been measured.
 pub fn is_hopeless(

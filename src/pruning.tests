@@ -16,6 +16,17 @@ test "three readings can show that a candidate won't match a perfect split" {
   expect not is_hopeless(splitter, [], [50, 50], 0)
 }
 
+test "a lookout first looks at three readings, and then ever less often" {
+  splitter = Splitter { class_count: 2, min_examples: 1, entropy: Entropy(100) }
+  hopeless = ranked(List.filled_by(20, at => at % 2))
+  var lookout = Lookout(), looks = List<Int>()
+  for count in 0..=20 {
+    if lookout.gives_up(splitter, hopeless[..count], [50, 50], 0) { looks.push(count) }
+  }
+
+  expect looks == [3, 4, 6, 9, 13, 19]
+}
+
 test "a candidate that could still tie is kept, since it may have a wider gap" {
   splitter = Splitter { class_count: 2, min_examples: 1, entropy: Entropy(100) }
   one_misplaced = splitter.entropy.disorder([1, 50])

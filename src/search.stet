@@ -7,11 +7,13 @@ import ./comparing { Comparison }
 import ./estimate { Estimate }
 import ./matching { Match, Pairing }
 import ./pattern { Pattern }
-import ./pruning { is_hopeless }
+import ./pruning { Lookout }
 import ./recording { Example }
 import ./splitting { Reading, Split, Splitter }
 import ./windows { Windows }
 
+// The scouting pass tries one candidate in this many, which adds few to the total. That's enough to
+// set a useful bar, since excerpts that overlap split much alike. Any number gives the same winner.
 const candidates_per_scout = 16
 
 // The candidates are the excerpts of these lengths that start at a multiple of the stride.
@@ -37,6 +39,8 @@ pub fn Search.winner(self, examples: [Example]) -> Candidate? {
 
   claim if result is some(winner) { contest.is_winner(winner) } else { contest.has_no_winner() }
 
+  // These can't leave enough on both sides. With no split to find, nothing would lower the bar, and
+  // nearly every candidate would be measured in full.
   if examples.size < 2 * @splitter.min_examples {
     proof too_few_have_no_winner(contest)
     return none
@@ -66,7 +70,7 @@ fn Search.leaders(self, examples: [Example], totals: [Int], stride: Int, bar: In
   proved require totals == contest.totals() and totals.sum() <= @splitter.entropy.capacity()
   proved require stride >= 1
 
-  // With no split to find, nothing would lower the bar, and few candidates would be abandoned.
+  // This is only for speed, as `winner` explains.
   proved require examples.size >= 2 * @splitter.min_examples
   claim pass.is_shortlist(result, first_place(), @place_before(@lengths.size))
     and is_unbeaten(result)
@@ -164,63 +168,63 @@ fn Search.best_in_source(self, source: Size, round: Round) -> List<Leader> {
 // Returns a candidate's best split, or none if that has more than `max_disorder`.
 fn Search.split_within(self, max_disorder: Int, candidate: Candidate, round: Round) -> Split? {
   spec contest = Contest { search: self, examples: round.examples }
-  spec is_ready = @is_ready(round) and candidate.length == round.length
 
-  claim if is_ready {
-    identical(result, contest.split_up_to(max_disorder, candidate))
+  proved require @is_ready(round) and candidate.length == round.length
+  claim identical(result, contest.split_up_to(max_disorder, candidate))
+
+  readings = try @measure(max_disorder, candidate, round)
+
+  // The order of readings that tie can move a gap, so they go back into the examples' order.
+  by_example = in_example_order(readings, round.order)
+  proof reordering_is_undone(self, round, candidate, readings, by_example)
+  split = try @splitter.best_split(by_example)
+  if split.disorder <= max_disorder { split } else { none }
+}
+
+// Returns a candidate's readings in the round's order, or none once it's sure to have more than
+// `max_disorder`.
+fn Search.measure(self, max_disorder: Int, candidate: Candidate, round: Round) -> List<Reading>? {
+  spec contest = Contest { search: self, examples: round.examples }
+  spec all = contest.readings_of(candidate)
+
+  proved require @is_ready(round) and candidate.length == round.length
+  claim match result {
+    some(readings) => is_reordering(readings, all, round.order)
+    none => contest.split_up_to(max_disorder, candidate) is none
   }
 
   Candidate { source, start, length } = candidate
   excerpt = round.examples[source].recording.values[start..start + length]
   pattern = Pattern(excerpt, @comparison)
-  spec all = contest.readings_of(candidate)
-  var readings = List<Reading>(), next_look = 3
+  var readings = List<Reading>(), lookout = Lookout()
   for at, position in round.order {
-    invariant readings.size == at
-    invariant if is_ready { is_reordering(readings, all, round.order[..at]) }
+    invariant readings.size == at and is_reordering(readings, all, round.order[..at])
 
-    // A look takes longer as the readings grow, so the looks get further apart.
-    if readings.size == next_look {
-      if is_hopeless(@splitter, readings, round.totals, max_disorder) {
-        proof if is_ready {
-          abandoned_candidate_loses(self, round, candidate, readings, max_disorder)
-        }
-
-        return none
-      }
-
-      next_look += next_look / 2
+    if lookout.gives_up(@splitter, readings, round.totals, max_disorder) {
+      proof abandoned_candidate_loses(self, round, candidate, readings, max_disorder)
+      return none
     }
 
     closest = matching.closest_match(round.targets[position], pattern)
-    proof if is_ready {
-      reading_is_true(self, round, candidate, position, pattern, closest)
-    }
-
+    proof reading_is_true(self, round, candidate, position, pattern, closest)
     readings.push(Reading { distance: closest.distance, class: round.examples[position].class })
   }
 
-  // The order of readings that tie can move a gap, so they go back into the examples' order.
+  readings
+}
+
+// Puts each reading at the position that the order gives for it.
+fn in_example_order(readings: [Reading], order: [Int]) -> List<Reading> {
+  claim result.size == readings.size and is_put_back(result, readings, order)
+
   var by_example = copy readings
-  for at, position in round.order {
-    invariant if is_ready {
-      every done in round.order[..at] {
-        0 <= done < all.size and identical(by_example[done], all[done])
-      }
-    }
+  for at, position in order {
+    invariant by_example.size == readings.size and is_put_back(by_example, readings, order[..at])
 
     by_example[position] = readings[at]
   }
 
-  prove all.size == round.examples.size
-  proof if is_ready {
-    order_is_a_permutation(self, round)
-    order_has_every_position(round.order, all.size)
-  }
-
-  prove if is_ready { identical(by_example, all) }
-  split = try @splitter.best_split(by_example)
-  if split.disorder <= max_disorder { split } else { none }
+  by_example
 }
 
 // Two gaps that each count as equal to a third may differ from each other. So all that tie are

@@ -26,6 +26,35 @@ spec fn is_reordering(readings: [Reading], all: [Reading], order: [Int]) -> Bool
   }
 }
 
+// Each position in the order holds a reading that was taken for it.
+spec fn is_put_back(by_example: [Reading], readings: [Reading], order: [Int]) -> Bool {
+  order.size <= readings.size and every position in order {
+    0 <= position < by_example.size and any at in 0..order.size {
+      order[at] == position and identical(by_example[position], readings[at])
+    }
+  }
+}
+
+proof fn reordering_is_undone(
+  search: Search,
+  round: Round,
+  candidate: Candidate,
+  readings: [Reading],
+  by_example: [Reading],
+) {
+  spec all = Contest { search, examples: round.examples }.readings_of(candidate)
+
+  require search.is_ready(round), is_reordering(readings, all, round.order)
+  require by_example.size == readings.size, is_put_back(by_example, readings, round.order)
+
+  claim identical(by_example, all)
+
+  prove all.size == round.examples.size
+  order_is_a_permutation(search, round)
+  order_has_every_position(round.order, all.size)
+  prove every position in round.order { identical(by_example[position], all[position]) }
+}
+
 proof fn order_has_every_position(order: [Int], size: Int) {
   require is_permutation(order, range_list(0, size)), size >= 0
   claim order.size == size
