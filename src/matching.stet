@@ -8,7 +8,7 @@ import ./comparing {
   Comparison, fits_in_memory, is_flat, normalized, place_blur, spec_squaring_for, stretch_of,
 }
 import ./estimate { Distance, Estimate }
-import ./pattern { Pattern, own_blur, range_of }
+import ./pattern { Pattern, excerpt_blur, range_of }
 import ./slack { rounding }
 import ./tiny { Squaring, negligible_as_zero }
 import ./windows { Windows, block_squaring, lanes, unmeasured_is_far }

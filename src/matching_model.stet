@@ -1,5 +1,5 @@
-// What a best match is, in terms of the excerpt and the series alone, with no blocks, no padding
-// and no giving up. A comparison is written as `not (a < b)` where it has to hold for a NaN too.
+// What a best match is, in terms of the excerpt and the series alone, with no padding and no giving
+// up. A comparison is written as `not (a < b)` where it has to hold for a NaN too.
 
 part of matching
 
@@ -37,6 +37,7 @@ pub spec fn Pairing.distance(self) -> Estimate {
   if is_sound { Estimate { value, slack } } else { Estimate { value: 0.0 } }
 }
 
+// A length has to be a `Size` to become a float, and that of any real excerpt is.
 spec fn Pairing.length(self) -> Size {
   if fits_in_memory(@excerpt) { @excerpt.size } else { Size.max_items() }
 }
@@ -122,7 +123,7 @@ spec fn Pairing.tie_limit(self, start: Int, least: Estimate) -> F64 {
 
 spec fn Pairing.slack_at(self, start: Int, distance: F64) -> F64 {
   blur = max(
-    own_blur(negligible_as_zero(@excerpt), @comparison),
+    excerpt_blur(negligible_as_zero(@excerpt), @comparison),
     place_blur(@stretch_at(start), @comparison),
   )
   blur + rounding * F64(@length()) * (@range() + distance)
@@ -145,8 +146,8 @@ spec fn Pairing.sum_at(self, start: Int) -> F64 {
   )
 }
 
-// This is all that the model knows of blocks. It couldn't be proved that the way makes no
-// difference.
+// This is all that the model knows of blocks. It has to follow the code's choice, since it's only
+// tested that both ways give the same square of a tiny difference.
 spec fn Pairing.squaring_at(self, start: Int) -> Squaring {
   if spec_squaring_for(negligible_as_zero(@excerpt), @comparison) is :careful { return :careful }
   block_squaring(negligible_as_zero(@series), start / lanes, @length(), @comparison)

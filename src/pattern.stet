@@ -35,13 +35,14 @@ pub fn Pattern.new(excerpt: [F64], comparison: Comparison) -> Pattern {
   }
 }
 
+// It's the pattern that the model of matching would make of the excerpt.
 pub spec fn Pattern.is_of(self, excerpt: [F64], comparison: Comparison) -> Bool {
   stretch = negligible_as_zero(excerpt)
   values = normalized(stretch, comparison)
   identical(@values, values)
     and @precision.length == excerpt.size
     and identical(@precision.range, range_of(values))
-    and identical(@precision.blur, own_blur(stretch, comparison))
+    and identical(@precision.blur, excerpt_blur(stretch, comparison))
     and @is_flat == is_flat(stretch, comparison)
     and @squaring == spec_squaring_for(stretch, comparison)
 }
@@ -50,7 +51,7 @@ pub spec fn range_of(values: [F64]) -> F64 {
   if fits_in_memory(values) { (values.max() else 0.0) - (values.min() else 0.0) } else { 0.0 }
 }
 
-pub spec fn own_blur(excerpt: [F64], comparison: Comparison) -> F64 {
+pub spec fn excerpt_blur(excerpt: [F64], comparison: Comparison) -> F64 {
   if comparison is :raw and excerpt.size >= 1 and fits_in_memory(excerpt) {
     return blur_of(mean_of(excerpt), 1.0)
   }

@@ -25,9 +25,9 @@ fn Kind.frame(self, offset: F64, scale: F64) -> Frame {
   Frame { offset, scale, is_exact: self is :exact }
 }
 
-// All the stretches of one length in a series, ready to be compared with many patterns. Each part
-// of their frames has its own list, so that a block can load it as a vector. The lists are padded
-// to whole blocks.
+// A window for each place of one length in a series, ready to be compared with many patterns. Each
+// part of their frames has its own list, so that a block can load it as a vector. The lists are
+// padded to whole blocks.
 pub type Windows {
   pub readonly length: Size,
   values: List<F64>,
