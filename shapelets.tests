@@ -39,6 +39,21 @@ test "a fault at the very edge is missed, since a shapelet has to fit whole" {
     == "good (2 of 2)\n  a[0..4] fits best at 0..4, at distance 1.63 (beyond 0.609)"
 }
 
+test "the README's example prints what it shows" {
+  recordings = [
+    Recording { name: "mon", label: "good", values: [1.0, 2.0, 3.0, 4.0, 5.0, 6.0] },
+    Recording { name: "tue", label: "good", values: [2.0, 3.0, 5.0, 6.0, 7.0] },
+    Recording { name: "wed", label: "faulty", values: [1.0, 2.0, 9.0, 1.0, 5.0, 6.0] },
+    Recording { name: "thu", label: "faulty", values: [2.0, 3.0, 4.0, 9.0, 2.0, 6.0] },
+  ]
+
+  classifier = train(recordings, Options { lengths: [3] })
+  expect "{classifier}"
+    == one_question("wed[2..5] fits within 0.856", "faulty (2 of 2)", "good (2 of 2)")
+  expect "{classifier.classify([10.0, 20.0, 30.0, 40.0, 95.0, 20.0, 60.0, 70.0])}"
+    == "faulty (2 of 2)\n  wed[2..5] fits best at 4..7, at distance 0.0385 (within 0.856)"
+}
+
 // Noise, with a notch of 8 values if a place for it is given.
 fn noise(edit rng: random.Rng, notch_start: Int?) -> List<F64> {
   List.filled_by(40, at => {
