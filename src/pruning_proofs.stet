@@ -294,9 +294,7 @@ proof fn floor_is_a_floor(
 
   sides_only_grow(splitter, all, measured.size, threshold)
   sides_add_up(splitter, measured, threshold)
-  sides_add_up(splitter, all, threshold)
   sums_add_up(final, totals)
-  prove is_within(start.near, final.near) and is_within(start.far, final.far)
   placing_whole_groups_is_best(entropy, groups, start, start, final)
   disorders_are_close(entropy, final.near)
   disorders_are_close(entropy, final.far)

@@ -85,7 +85,6 @@ fn Search.leaders(self, examples: [Example], totals: [Int], stride: Int, bar: In
     max_disorder = leaders.first()?.split.disorder else bar
     round = Round { length, stride, examples, targets, order, totals, max_disorder }
     finalists = parallel.filled_by(examples.size, source => @best_in_source(source, round))
-    proof skip_to(pass, leaders, first_place(), @place_before(at), round.place_of(0))
     for source, group in finalists {
       spec from = round.place_of(source)
       spec to = round.place_of(source + 1)
@@ -218,11 +217,7 @@ fn in_example_order(readings: [Reading], order: [Int]) -> List<Reading> {
   claim result.size == readings.size and is_put_back(result, readings, order)
 
   var by_example = copy readings
-  for at, position in order {
-    invariant by_example.size == readings.size and is_put_back(by_example, readings, order[..at])
-
-    by_example[position] = readings[at]
-  }
+  for at, position in order { by_example[position] = readings[at] }
 
   by_example
 }

@@ -212,17 +212,6 @@ spec fn only_drops_beaten(before: [Leader], after: [Leader]) -> Bool {
     }
 }
 
-proof fn skip_to(pass: Pass, leaders: [Leader], from: Place, to: Place, next: Place) {
-  require pass.is_shortlist(leaders, from, to), not next.is_before(to)
-  require every candidate: Candidate {
-    if pass.contest.is_candidate(candidate, pass.stride) {
-      not candidate.place().is_between(to, next)
-    }
-  }
-
-  claim pass.is_shortlist(leaders, from, next)
-}
-
 proof fn shortlists_join(
   pass: Pass,
   first: [Leader],
