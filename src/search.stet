@@ -196,6 +196,7 @@ fn Search.measure(self, max_disorder: Int, candidate: Candidate, round: Round) -
   excerpt = round.examples[source].recording.values[start..start + length]
   pattern = Pattern(excerpt, @comparison)
   var readings = List<Reading>(), lookout = Lookout()
+  readings.reserve(round.order.size)
   for at, position in round.order {
     invariant readings.size == at and is_reordering(readings, all, round.order[..at])
 
